@@ -9,6 +9,36 @@ pub spec fn follows(lanes: [Step], route: [Point]) -> Bool {
     and every i in 1..route.size { lanes.has(Step { from: route[i - 1], to: route[i] }) }
 }
 
+pub fn reached_from(starts: [Point], lanes: [Step]) -> Set<Point> {
+  claim every point: Point {
+    result.has(point) == any route: [Point] {
+      follows(lanes, route) and starts.has(route[0]) and route[route.size - 1] == point
+    }
+  }
+
+  Set.of(shortest_from(starts, lanes).keys())
+}
+
+// Searches backward from the ends, against the direction of every lane.
+pub fn leading_to(ends: [Point], lanes: [Step]) -> Set<Point> {
+  claim every point: Point {
+    result.has(point) == any route: [Point] {
+      follows(lanes, route) and route[0] == point and ends.has(route[route.size - 1])
+    }
+  }
+
+  backward = lanes.map(lane => lane.reversed())
+  prove every route: [Point] {
+    if follows(lanes, route) { follows(backward, route.reversed()) }
+  }
+
+  prove every route: [Point] {
+    if follows(backward, route) { follows(lanes, route.reversed()) }
+  }
+
+  reached_from(ends, backward)
+}
+
 // Returns a route to each point that can be reached from any of the starts.
 pub fn shortest_from(starts: [Point], lanes: [Step]) -> Map<Point, Route> {
   claim are_drivable(result, starts, lanes)
