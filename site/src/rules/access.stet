@@ -60,6 +60,10 @@ pub data Access { ways_in: Set<Point>, ways_out: Set<Point> }
 
 pub fn Access.is_open(self, point: Point) -> Bool { @ways_in.has(point) and @ways_out.has(point) }
 
+pub fn Access.has_traffic(self, point: Point) -> Bool {
+  @ways_in.has(point) or @ways_out.has(point)
+}
+
 pub fn survey(town: Town, barricades: [Step]) -> Access {
   claim every point: Point {
     result.ways_in.has(point) == has_way_in(town, barricades, point)
