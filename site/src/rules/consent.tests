@@ -1,0 +1,63 @@
+import ./grid { Step, at }
+import ./helpers { SpotNumber, barricades_at, mouth_of_wren_court, wren }
+import ./larkfield { town }
+
+fn wren_court_signed_by(written: [Text]) -> Petition {
+  var petition = Petition { barricades: [mouth_of_wren_court] }
+  for address in written { petition.sign("Someone", address) }
+  petition
+}
+
+test "three quarters of five households is four" {
+  three = count(town, wren_court_signed_by(["1 Wren", "2 Wren", "3 Wren"]))
+  expect three.required == 4 and three.missing() == 1 and not three.is_met()
+  expect count(town, wren_court_signed_by(["1 Wren", "2 Wren", "3 Wren", "5 Wren"])).is_met()
+}
+
+test "only the first signature from an affected household counts" {
+  petition = wren_court_signed_by(["1 Wren Court", "wren ct 1", "14 Maple", "3 Maple", "9 Wren"])
+  tally = count(town, petition)
+  expect tally.agreed.keys() == [wren(1)]
+  verdicts = explain(town, petition.signatures, tally.affected).map(entry => entry.verdict)
+  expect verdicts == [:counts, :same_household, :not_affected, :ambiguous, :unknown]
+}
+
+test "moving a barricade changes what's required and whose signature helps" {
+  var petition = wren_court_signed_by(["1 Wren", "2 Wren", "3 Wren", "4 Wren"])
+  petition.move(mouth_of_wren_court, Step { from: at(9, 5), to: at(9, 4) })
+  tally = count(town, petition)
+  expect (tally.affected.size, tally.required, tally.agreed.size) == (3, 3, 2)
+  expect tally.to_ask.keys() == [wren(5)]
+}
+
+test "a refusal takes a door off the list, but doesn't lower what's required" {
+  var petition = wren_court_signed_by(["1 Wren"])
+  petition.note(wren(2), :refused)
+  petition.note(wren(3), :not_home)
+  tally = count(town, petition)
+  expect tally.to_ask.keys() == [wren(3), wren(4), wren(5)]
+  expect tally.required == 4 and tally.refusals() == 1 and tally.is_within_reach()
+  petition.note(wren(4), :refused)
+  expect not count(town, petition).is_within_reach()
+}
+
+test "a signature outweighs a refusal at the same door" {
+  var petition = wren_court_signed_by(["1 Wren"])
+  petition.note(wren(1), :refused)
+  tally = count(town, petition)
+  expect tally.agreed.size == 1 and tally.refusals() == 0
+}
+
+test "as many signatures are said to count as households have agreed" (
+  chosen: List<SpotNumber>,
+  signers: List<u8>,
+) {
+  var petition = Petition { barricades: barricades_at(chosen) }
+  for i in signers {
+    petition.sign("Someone", town.homes[i % town.homes.size].address.text())
+  }
+
+  tally = count(town, petition)
+  entries = explain(town, petition.signatures, tally.affected)
+  expect entries.count(entry => entry.verdict == :counts) == tally.agreed.size
+}
