@@ -20,6 +20,8 @@ pub data Street { name: Text, traffic: Traffic, points: List<Point> }
 
 pub fn Street.steps(self) -> List<Step> { grid.steps_along(@points) }
 
+pub fn Street.has(self, step: Step) -> Bool { @points.has(step.from) and @points.has(step.to) }
+
 // Cars come from the rest of the world, and go back to it, at the gateways.
 pub data Town { streets: List<Street>, gateways: List<Point>, homes: List<Home> }
 
@@ -31,7 +33,7 @@ pub fn Town.is_junction(self, point: Point) -> Bool { @streets_at(point).size > 
 
 // The street that a step lies on, in either direction.
 pub fn Town.street_of(self, step: Step) -> read Street {
-  @streets.first_where(street => street.points.has(step.from) and street.points.has(step.to))
+  @streets.first_where(street => street.has(step))
     else panic("steps come from the town's own streets")
 }
 

@@ -1,7 +1,7 @@
 // The street diagram is laid out on a square grid, with north at the top.
 import json { Json }
 
-pub const meters_per_step = 15
+pub const meters_per_step = 20
 
 pub data Point { x: Int, y: Int }
 pub Point is Json
