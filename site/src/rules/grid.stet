@@ -26,6 +26,8 @@ pub fn at(x: Int, y: Int) -> Point { Point { x, y } }
 
 pub fn Point.toward(self, heading: Heading) -> Point { at(@x + heading.dx, @y + heading.dy) }
 
+pub fn Point.steps_to(self, other: Point) -> Int { (other.x - @x).abs() + (other.y - @y).abs() }
+
 // The compass direction that's nearest to the straight line from here to there.
 pub fn Point.heading_to(self, other: Point) -> Heading {
   (dx, dy) = (other.x - @x, other.y - @y)
