@@ -1,10 +1,8 @@
-import ./map/diagram { Diagram }
-import ./rules/closure
-import ./rules/larkfield
+import ./map/editor { Editor }
 
 view Page() {
   <main class="flow">
     <h1>"Block Party Permit"</h1>
-    <Diagram closed={closure.find(larkfield.town, [])}/>
+    <Editor/>
   </main>
 }

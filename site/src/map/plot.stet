@@ -20,3 +20,8 @@ pub fn middle_y(step: Step) -> Int { (y(step.from) + y(step.to)) / 2 }
 pub fn degrees(step: Step) -> Int { (Int(step.heading()) - 1) * 90 }
 
 pub fn line(points: [Point]) -> Text { points.map(point => "{x(point)},{y(point)}").join(" ") }
+
+// Moves a shape that's drawn facing east to the middle of a step, and turns it to face along that.
+pub fn onto(step: Step) -> Text {
+  "translate({middle_x(step)} {middle_y(step)}) rotate({degrees(step)})"
+}

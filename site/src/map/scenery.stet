@@ -73,11 +73,7 @@ fn off_the_edge(points: [Point]) -> List<Point> {
 
 pub view Markings() {
   for i, step in arrow_spots key i {
-    <path
-      class="arrow"
-      d="M-9 0H8M2-5 8 0 2 5"
-      transform="translate({plot.middle_x(step)} {plot.middle_y(step)}) rotate({plot.degrees(step)})"
-    />
+    <path class="arrow" d="M-9 0H8M2-5 8 0 2 5" transform={plot.onto(step)}/>
   }
   for i, step in name_spots key i {
     turn = if step.from.x == step.to.x { -90 } else { 0 }

@@ -1,0 +1,17 @@
+// Steps that many of the page's tests take.
+import test_tabs { BrowserTab, css }
+
+pub fn spot(place: Str) -> Text { css(".spot[data-place='{place}']") }
+pub fn barricade(number: Int) -> Text { css(".handle[data-number='{number}']") }
+pub fn house(address: Str) -> Text { css(".house[data-address='{address}']") }
+
+pub fn close_wren_court(tab: BrowserTab) {
+  tab.click(spot("Wren Court, 10 m north of Maple Street"))
+}
+
+pub fn close_middle_of_maple(tab: BrowserTab) {
+  tab.click(spot("Maple Street, 30 m west of Wren Court"))
+  tab.click(spot("Maple Street, 30 m east of Mill Lane"))
+  tab.click(spot("Mill Lane, 10 m north of Maple Street"))
+  tab.click(spot("Tanner Row, 10 m south of Maple Street"))
+}
