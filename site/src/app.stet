@@ -1,8 +1,60 @@
+import icons { Icon }
+import widgets/shortcuts { Command }
+import widgets/tooltips
+import ./draft
 import ./map/editor { Editor }
 
+type Shortcut = undo | redo | cancel_drag
+
+const commands: List<Command<Shortcut>> = [
+  Command { id: :undo, label: "Undo", keys: "mod+z" },
+  Command { id: :redo, label: "Redo", keys: "mod+shift+z" },
+  Command { id: :cancel_drag, label: "Put the barricade back", keys: "escape" },
+]
+
+fn run(shortcut: Shortcut) {
+  match shortcut {
+    :undo => draft.step_back()
+    :redo => draft.step_forward()
+    :cancel_drag => draft.cancel_drag()
+  }
+}
+
 view Page() {
-  <main class="flow">
-    <h1>"Block Party Permit"</h1>
-    <Editor/>
-  </main>
+  var listener = shortcuts.Listener()
+
+  <div class="page" on.keydown={if @listener.press(event, commands) is some(id) { run(id) }}>
+    <Masthead/>
+    <main><Editor/></main>
+    <tooltips.Tooltips/>
+  </div>
+}
+
+view Masthead() {
+  <header>
+    <hgroup>
+      <h1>"Block Party Permit"</h1>
+      <p>"Larkfield Town Council"</p>
+    </hgroup>
+    <div class="tools">
+      <button
+        class="ghost icon"
+        aria-label="Undo"
+        data-tip="Undo"
+        disabled={not draft.can_undo}
+        on.click={draft.step_back()}
+      >
+        <Icon name={icons.undo_2}/>
+      </button>
+      <button
+        class="ghost icon"
+        aria-label="Redo"
+        data-tip="Redo"
+        disabled={not draft.can_redo}
+        on.click={draft.step_forward()}
+      >
+        <Icon name={icons.redo_2}/>
+      </button>
+    </div>
+  </header>
 }

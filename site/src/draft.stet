@@ -1,6 +1,7 @@
 // The petition that's being worked on, and all that follows from it. It's kept in the browser.
 import json
 import storage
+import extra/undo { History }
 import ./rules/closure
 import ./rules/consent
 import ./rules/detours
@@ -8,7 +9,19 @@ import ./rules/grid { Step }
 import ./rules/larkfield { town }
 import ./rules/petitions { Petition }
 
-live saved = storage.slot("petition", Petition {}, from_text: read_petition)
+// Another tab's change clears the history, since Undo would otherwise erase it.
+live saved = storage.slot(
+  "petition",
+  Petition {},
+  from_text: read_petition,
+  on.outside_change: @history.clear(),
+)
+
+var history = History<Petition>.new()
+
+// A barricade that's being dragged. The page follows it, but nothing is saved until it's dropped.
+data Drag { from: Step, to: Step }
+var drag: Drag? = none
 
 // A barricade that's off the streets could be neither drawn nor taken down.
 fn read_petition(text: Str) -> Petition? {
@@ -16,12 +29,62 @@ fn read_petition(text: Str) -> Petition? {
   if found.barricades.all(spot => larkfield.spots.has(spot)) { found } else { none }
 }
 
-pub live petition = @saved.value
+fn during(drag: Drag?, take petition: Petition) -> Petition {
+  if drag is some(held) { petition.move(held.from, held.to) }
+  petition
+}
+
+pub live petition = during(@drag, @saved.value)
 pub live barricades = @petition.barricades
 pub live closed = closure.find(town, @barricades)
 pub live diversions = detours.find(town, @barricades, @closed.access)
 pub live traps = detours.trap_entrances(town, @barricades, @closed.access)
 pub live tally = consent.count(town, @petition)
 
-pub fn put_up(spot: Step) { @saved.change(it => it.put_up(spot)) }
-pub fn take_down(spot: Step) { @saved.change(it => it.take_down(spot)) }
+pub live is_dragging = @drag is not none
+pub live can_undo = @history.can_undo()
+pub live can_redo = @history.can_redo()
+
+// Ends any drag, and returns what's saved now, which another tab may just have changed.
+fn latest() -> Petition {
+  @drag = none
+  @saved.read_again()
+  @saved.value
+}
+
+// Makes a change as one step for Undo.
+fn change(make_change: pure fn(edit Petition)) {
+  before = latest()
+  @saved.change(make_change)
+  if @saved.value != before { @history.record(before) }
+}
+
+pub fn step_back() {
+  var version = latest()
+  if @history.undo(edit version) { @saved.set(version) }
+}
+
+pub fn step_forward() {
+  var version = latest()
+  if @history.redo(edit version) { @saved.set(version) }
+}
+
+pub fn put_up(spot: Step) { change(it => it.put_up(spot)) }
+pub fn take_down(spot: Step) { change(it => it.take_down(spot)) }
+pub fn move(from: Step, to: Step) { change(it => it.move(from, to)) }
+
+pub fn pick_up(spot: Step) { @drag = Drag { from: spot, to: spot } }
+pub fn cancel_drag() { @drag = none }
+
+// Returns whether the pointer has left the spot where the drag began. The barricade waits at its
+// last spot while the pointer is over another barricade.
+pub fn drag_to(spot: Step) -> Bool {
+  from = @drag?.from else return false
+  if not @barricades.has(spot) { @drag = Drag { from, to: spot } }
+  spot != from
+}
+
+pub fn drop() {
+  held = copy (@drag else return)
+  move(held.from, held.to)
+}

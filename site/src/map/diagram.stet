@@ -7,13 +7,12 @@ import ./plot
 import ./scenery
 
 // The children are drawn on top, in the diagram's own units.
-pub view Diagram(children: view(), ...svg) {
+pub view Diagram(children: view()) {
   <svg
     class="diagram"
     viewBox="0 0 {plot.width} {plot.height}"
     role="img"
     aria-label="Street diagram of Larkfield"
-    ...
   >
     <scenery.Ground/>
     <Driveways homes={town.homes}/>

@@ -5,10 +5,23 @@
   background: var(--card);
 }
 
-.reach, .handle { fill: transparent }
-.spot, .handle { cursor: pointer }
+.layers { position: relative; width: 100% }
+.reach { fill: transparent }
+.spot { cursor: pointer }
 .preview { fill: #f2621a; stroke: #fff; stroke-width: 2; opacity: 0 }
 
 @media (hover: hover) {
   .spot:hover .preview { opacity: .85 }
 }
+
+.handle {
+  position: absolute;
+  width: 4.8%;
+  aspect-ratio: 1;
+  translate: -50% -50%;
+  border-radius: 50%;
+  cursor: grab;
+  touch-action: none;
+}
+
+.held { cursor: grabbing }

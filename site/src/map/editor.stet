@@ -9,16 +9,50 @@ import ./legend { Legend }
 import ./plot
 
 pub view Editor() {
+  // A drag ends with a click too, which mustn't take the barricade down.
+  var was_dragged = false
+
+  fn grab(spot: Step, pointer: PointerEvent) {
+    if pointer.button != 0 { return }
+
+    // The frame would otherwise pan the map along with the barricade.
+    pointer.stop_propagation()
+    @was_dragged = false
+    draft.pick_up(spot)
+  }
+
+  fn follow(pointer: PointerEvent) {
+    if draft.is_dragging and draft.drag_to(plot.nearest_spot(pointer)) { @was_dragged = true }
+  }
+
   <section class="editor" aria-label="Map">
     <Zoomable label="Larkfield" most={4.0}>
-      <Diagram>
-        for i, spot in larkfield.spots key i { <Spot spot={spot}/> }
-        for i, spot in draft.barricades key i { <Handle spot={spot} number={i + 1}/> }
-      </Diagram>
+      <div class="layers" on.pointermove={follow(event)}>
+        <Diagram>
+          for i, spot in larkfield.spots key i { <Spot spot={spot}/> }
+        </Diagram>
+        // These are HTML, since a finger on an SVG shape scrolls the page whatever its style says.
+        for i, spot in draft.barricades key i {
+          <div
+            class="handle"
+            class.held={draft.is_dragging}
+            data-number={i + 1}
+            style.left="{percent(plot.middle_x(spot), plot.width)}%"
+            style.top="{percent(plot.middle_y(spot), plot.height)}%"
+            on.pointerdown={grab(spot, event)}
+            on.pointermove={}
+            on.pointerup={draft.drop()}
+            on.pointercancel={draft.cancel_drag()}
+            on.click={if not @was_dragged { draft.take_down(spot) }}
+          ></div>
+        }
+      </div>
     </Zoomable>
     <Legend/>
   </section>
 }
+
+fn percent(part: Int, whole: Int) -> F64 { 100.0 * F64(part) / F64(whole) }
 
 view Spot(spot: Step) {
   <g
@@ -37,17 +71,4 @@ fn reach(spot: Step) -> Text {
   back = if town.is_junction(spot.from) { -6 } else { -24 }
   ahead = if town.is_junction(spot.to) { 6 } else { 24 }
   "M-24 0 {back}-18H{ahead}L24 0 {ahead} 18H{back}Z"
-}
-
-view Handle(spot: Step, number: Int) {
-  <rect
-    class="handle"
-    data-number={number}
-    x="-16"
-    y="-24"
-    width="32"
-    height="48"
-    transform={plot.onto(spot)}
-    on.click={draft.take_down(spot)}
-  />
 }

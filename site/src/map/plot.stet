@@ -25,3 +25,15 @@ pub fn line(points: [Point]) -> Text { points.map(point => "{x(point)},{y(point)
 pub fn onto(step: Step) -> Text {
   "translate({middle_x(step)} {middle_y(step)}) rotate({degrees(step)})"
 }
+
+// The place for a barricade that's nearest to a pointer on the diagram.
+pub fn nearest_spot(pointer: PointerEvent) -> Step {
+  (across, down) =
+    (pointer.x * F64(width) / pointer.width, pointer.y * F64(height) / pointer.height)
+  nearest = larkfield.spots.min_by(spot => {
+    (dx, dy) = (F64(middle_x(spot)) - across, F64(middle_y(spot)) - down)
+    dx * dx + dy * dy
+  })
+
+  nearest else panic("Larkfield has streets")
+}

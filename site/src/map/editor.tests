@@ -1,0 +1,117 @@
+import test_tabs { BrowserTab, css, open_blank_tab, open_tab }
+import ../steps { barricade, close_middle_of_maple, close_wren_court, house }
+
+with test_tabs
+
+test "the diagram shows every household" {
+  tab = open_tab("/")
+  expect tab.count(css(".house[data-impact=unaffected]")) == 89
+}
+
+test "barricades color each home by what it loses, and the key counts them" {
+  tab = open_tab("/")
+  close_middle_of_maple(tab)
+  expect tab.texts(css(".legend .impact"))
+    == ["Inside the closure 12", "Cut off 5", "No way in 12", "No way out 6"]
+  expect tab.attribute(house("10 Maple Street"), "data-impact") == "unaffected"
+  expect tab.attribute(house("12 Maple Street"), "data-impact") == "inside"
+  expect tab.attribute(house("5 Wren Court"), "data-impact") == "cut_off"
+  expect tab.attribute(house("7 Maple Court"), "data-impact") == "no_way_in"
+  expect tab.attribute(house("1 Mill Lane"), "data-impact") == "no_way_out"
+}
+
+test "the diagram draws the closure, its detours and the sign at the trap" {
+  tab = open_tab("/")
+  close_middle_of_maple(tab)
+  expect tab.attribute(css(".party"), "points")
+    == "392,368 416,368 464,368 512,368 560,368 608,368 656,368 704,368 728,368"
+  expect tab.attribute(css(".no-entry"), "transform") == "translate(656 104)"
+  expect tab.count(css(".detour")) == 2 and tab.count(css(".detour path")) == 2 * (6 + 12 + 6)
+}
+
+test "a barricade outlasts a reload, and a tap takes it down" {
+  tab = open_tab("/")
+  close_wren_court(tab)
+  tab.reload()
+  expect tab.attribute(css(".barricade"), "transform") == "translate(464 344)"
+  tab.click(barricade(1))
+  expect tab.count(css(".barricade")) == 0 and tab.count(css(".party")) == 0
+}
+
+test "a saved barricade that's off the streets isn't loaded" {
+  tab = open_tab("/")
+  tab.store(:local, "petition", `{"barricades":[{"from":{"x":50,"y":0},"to":{"x":51,"y":0}}]}`)
+  tab.reload()
+  close_wren_court(tab)
+  expect tab.count(css(".barricade")) == 1
+}
+
+fn homes_inside(tab: BrowserTab) -> Int { tab.count(css(".house[data-impact=inside]")) }
+
+// Picks up the barricade at the mouth of Wren Court, and holds it near the dead end.
+fn hold_near_dead_end(tab: BrowserTab) {
+  close_wren_court(tab)
+  tab.hover(barricade(1))
+  tab.pointer_down()
+  tab.hover(steps.spot("Wren Court, 50 m north of Maple Street"))
+}
+
+test "the homes follow a barricade as it's dragged, and the drag is one step to undo" {
+  tab = open_tab("/")
+  hold_near_dead_end(tab)
+  expect homes_inside(tab) == 3
+  tab.pointer_up()
+  expect homes_inside(tab) == 3
+  tab.click("Undo")
+  expect homes_inside(tab) == 5
+  tab.press("ctrl+shift+z")
+  expect homes_inside(tab) == 3 and tab.is_disabled("Redo")
+}
+
+test "Escape puts a dragged barricade back" {
+  tab = open_tab("/")
+  hold_near_dead_end(tab)
+  tab.press("escape")
+  tab.pointer_up()
+  expect homes_inside(tab) == 5
+}
+
+test "a finger can place, drag and remove a barricade, and an interrupted drag changes nothing" {
+  tab = open_blank_tab()
+  tab.add_touch_screen()
+  tab.visit("/")
+  tab.tap(steps.spot("Wren Court, 10 m north of Maple Street"))
+  for is_interrupted in [true, false] {
+    tab.finger_down(barricade(1), 10.0, 10.0)
+    tab.finger_move(steps.spot("Wren Court, 30 m north of Maple Street"), 10.0, 10.0)
+    tab.finger_move(steps.spot("Wren Court, 50 m north of Maple Street"), 10.0, 10.0)
+    if is_interrupted { tab.cancel_touch() } else { tab.finger_up() }
+    expect homes_inside(tab) == if is_interrupted { 5 } else { 3 }
+  }
+
+  tab.tap(barricade(1))
+  expect tab.count(css(".barricade")) == 0
+}
+
+test "a barricade can be dragged on a map that's zoomed in" {
+  tab = open_tab("/")
+  tab.click("Zoom in")
+  test_tabs.wait(1s)
+  hold_near_dead_end(tab)
+  tab.pointer_up()
+  expect homes_inside(tab) == 3
+}
+
+test "Undo can't erase what another tab did" {
+  (first, second) = (open_tab("/"), open_tab("/"))
+  close_wren_court(first)
+  close_middle_of_maple(second)
+  expect first.count(css(".barricade")) == 5 and first.is_disabled("Undo")
+}
+
+test "work goes on when the browser has no room to save it" {
+  tab = open_tab("/")
+  tab.set_storage_full(true)
+  close_middle_of_maple(tab)
+  expect homes_inside(tab) == 12
+}
