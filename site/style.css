@@ -10,6 +10,8 @@
   --ink: #33303b;
   --grass: #dfebc9;
   --asphalt: #666a75;
+  --agreed: #1f8a55;
+  --refused: #c9352b;
 }
 
 [data-impact="inside"] { --impact: #ff9dba }
@@ -17,3 +19,6 @@
 [data-impact="no_way_in"] { --impact: #8ccbff }
 [data-impact="no_way_out"] { --impact: #c7a9ff }
 [data-impact="unaffected"] { --impact: #fffdf6 }
+
+h2 { font-size: 1.3rem }
+h3 { font-size: 1.05rem }

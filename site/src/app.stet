@@ -3,6 +3,8 @@ import widgets/shortcuts { Command }
 import widgets/tooltips
 import ./draft
 import ./map/editor { Editor }
+import ./panels/barricades { Barricades }
+import ./panels/meter { Meter }
 
 type Shortcut = undo | redo | cancel_drag
 
@@ -25,7 +27,13 @@ view Page() {
 
   <div class="page" on.keydown={if @listener.press(event, commands) is some(id) { run(id) }}>
     <Masthead/>
-    <main><Editor/></main>
+    <main>
+      <Editor/>
+      <div class="stack">
+        <Meter/>
+        <Barricades/>
+      </div>
+    </main>
     <tooltips.Tooltips/>
   </div>
 }

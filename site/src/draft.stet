@@ -37,6 +37,7 @@ fn during(drag: Drag?, take petition: Petition) -> Petition {
 pub live petition = during(@drag, @saved.value)
 pub live barricades = @petition.barricades
 pub live closed = closure.find(town, @barricades)
+pub live gaps = @closed.gaps(town, @barricades)
 pub live diversions = detours.find(town, @barricades, @closed.access)
 pub live traps = detours.trap_entrances(town, @barricades, @closed.access)
 pub live tally = consent.count(town, @petition)
@@ -72,6 +73,11 @@ pub fn step_forward() {
 pub fn put_up(spot: Step) { change(it => it.put_up(spot)) }
 pub fn take_down(spot: Step) { change(it => it.take_down(spot)) }
 pub fn move(from: Step, to: Step) { change(it => it.move(from, to)) }
+
+pub fn fill_gaps() {
+  spots = copy @gaps
+  change(it => for spot in spots { it.put_up(spot) })
+}
 
 pub fn pick_up(spot: Step) { @drag = Drag { from: spot, to: spot } }
 pub fn cancel_drag() { @drag = none }

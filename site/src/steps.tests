@@ -15,3 +15,6 @@ pub fn close_middle_of_maple(tab: BrowserTab) {
   tab.click(spot("Mill Lane, 10 m north of Maple Street"))
   tab.click(spot("Tanner Row, 10 m south of Maple Street"))
 }
+
+// How many households are affected, how many must agree, and how many have.
+pub fn figures(tab: BrowserTab) -> Text { tab.texts(css(".meter dd")).join(" ") }

@@ -9,6 +9,7 @@
 .reach { fill: transparent }
 .spot { cursor: pointer }
 .preview { fill: #f2621a; stroke: #fff; stroke-width: 2; opacity: 0 }
+.gap .preview { fill-opacity: .45; stroke: var(--ink); stroke-dasharray: 4 3; opacity: 1 }
 
 @media (hover: hover) {
   .spot:hover .preview { opacity: .85 }

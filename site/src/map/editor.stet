@@ -57,6 +57,7 @@ fn percent(part: Int, whole: Int) -> F64 { 100.0 * F64(part) / F64(whole) }
 view Spot(spot: Step) {
   <g
     class="spot"
+    class.gap={draft.gaps.has(spot)}
     data-place="{town.street_of(spot).name}, {wording.position(town, spot)}"
     transform={plot.onto(spot)}
     on.click={draft.put_up(spot)}
