@@ -1,11 +1,12 @@
 .editor {
+  container-type: inline-size;
   overflow: clip;
   border: 1px solid var(--border);
   border-radius: 14px;
   background: var(--card);
 }
 
-.layers { position: relative; width: 100% }
+.layers { position: relative; width: 100cqw }
 .reach { fill: transparent }
 .spot { cursor: pointer }
 .preview { fill: #f2621a; stroke: #fff; stroke-width: 2; opacity: 0 }
@@ -26,3 +27,8 @@
 }
 
 .held { cursor: grabbing }
+
+/* The map stays in view beside a long list. */
+@media (width >= 60rem) and (height >= 34rem) {
+  .editor { position: sticky; top: 1rem }
+}
