@@ -22,3 +22,6 @@
 
 h2 { font-size: 1.3rem }
 h3 { font-size: 1.05rem }
+
+/* Fields that stand side by side. */
+.pair { display: grid; grid-auto-flow: column; grid-auto-columns: minmax(0, 1fr); align-items: start; gap: .75rem }

@@ -12,7 +12,7 @@ hgroup p { margin: 0; color: var(--muted-foreground); font-size: .8125rem }
 .tools { display: flex; margin-inline-start: auto }
 
 /* The map is as wide as it can be while it and its key still fit the window's height. */
-main {
+.workspace {
   display: grid;
   grid-template-columns: minmax(0, max(36rem, (100dvh - 9.5rem) * 1.35)) minmax(26rem, 1fr);
   align-items: start;
@@ -20,5 +20,5 @@ main {
 }
 
 @media (width < 60rem) {
-  main { grid-template-columns: minmax(0, 1fr) }
+  .workspace { grid-template-columns: minmax(0, 1fr) }
 }

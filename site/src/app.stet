@@ -1,10 +1,13 @@
 import icons { Icon }
 import widgets/shortcuts { Command }
+import widgets/tabs
 import widgets/tooltips
 import ./draft
 import ./map/editor { Editor }
 import ./panels/barricades { Barricades }
 import ./panels/meter { Meter }
+import ./panels/signatures { Signatures }
+import ./sections { Section }
 
 type Shortcut = undo | redo | cancel_drag
 
@@ -27,14 +30,21 @@ view Page() {
 
   <div class="page" on.keydown={if @listener.press(event, commands) is some(id) { run(id) }}>
     <Masthead/>
-    <main>
-      <Editor/>
-      <div class="stack">
-        <Meter/>
-        <Barricades/>
-      </div>
-    </main>
+    <main><tabs.Panel id="sections"><Workspace/></tabs.Panel></main>
     <tooltips.Tooltips/>
+  </div>
+}
+
+view Workspace() {
+  <div class="workspace">
+    <Editor/>
+    <div class="stack">
+      <Meter/>
+      match sections.current {
+        :barricades => <Barricades/>
+        :signatures => <Signatures/>
+      }
+    </div>
   </div>
 }
 
@@ -44,6 +54,16 @@ view Masthead() {
       <h1>"Block Party Permit"</h1>
       <p>"Larkfield Town Council"</p>
     </hgroup>
+    <tabs.Tabs
+      id="sections"
+      class="sections"
+      aria-label="Parts of the form"
+      items={Section.all}
+      selected={sections.current}
+      on.select={sections.open(value)}
+    >
+      view label(section) { {section.title} }
+    </tabs.Tabs>
     <div class="tools">
       <button
         class="ghost icon"

@@ -41,6 +41,7 @@ pub live gaps = @closed.gaps(town, @barricades)
 pub live diversions = detours.find(town, @barricades, @closed.access)
 pub live traps = detours.trap_entrances(town, @barricades, @closed.access)
 pub live tally = consent.count(town, @petition)
+pub live entries = consent.explain(town, @petition.signatures, @tally.affected)
 
 pub live is_dragging = @drag is not none
 pub live can_undo = @history.can_undo()
@@ -94,3 +95,7 @@ pub fn drop() {
   held = copy (@drag else return)
   move(held.from, held.to)
 }
+
+pub fn sign(name: Str, address: Str) { change(it => it.sign(name, address)) }
+pub fn correct(id: Int, name: Str, address: Str) { change(it => it.correct(id, name, address)) }
+pub fn strike(id: Int) { change(it => it.strike(id)) }

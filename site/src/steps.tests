@@ -1,5 +1,5 @@
 // Steps that many of the page's tests take.
-import test_tabs { BrowserTab, css }
+import test_tabs { BrowserTab, css, role }
 
 pub fn spot(place: Str) -> Text { css(".spot[data-place='{place}']") }
 pub fn barricade(number: Int) -> Text { css(".handle[data-number='{number}']") }
@@ -18,3 +18,10 @@ pub fn close_middle_of_maple(tab: BrowserTab) {
 
 // How many households are affected, how many must agree, and how many have.
 pub fn figures(tab: BrowserTab) -> Text { tab.texts(css(".meter dd")).join(" ") }
+
+pub fn sign(tab: BrowserTab, name: Str, address: Str) {
+  tab.click(role(:tab, "Signatures"))
+  tab.type("Name", name)
+  tab.type("Address", address)
+  tab.press("enter")
+}

@@ -1,4 +1,5 @@
 // Counts whether enough of the affected households have agreed.
+import fields
 import ./access
 import ./addresses
 import ./geography { Address, Town }
@@ -79,6 +80,7 @@ pub table Verdict | label: Str {
 }
 
 pub data Entry { signature: Signature, household: Address?, verdict: Verdict }
+pub Entry is fields.Fields
 
 // The first signature from a household is the one that's said to count.
 pub fn explain(town: Town, signatures: [Signature], affected: Set<Address>) -> List<Entry> {

@@ -1,0 +1,113 @@
+// Takes signatures, and shows what became of each.
+import icons { Icon }
+import locale
+import extra/data_table
+import widgets/dialog { Dialog }
+import ../draft
+import ../rules/addresses
+import ../rules/consent { Entry, Verdict }
+import ../rules/larkfield { town }
+import ../rules/petitions { Signature }
+import ./signature_form { SignatureForm }
+
+pub view Signatures() {
+  fn add(name: Str, address: Str) {
+    draft.sign(name, address)
+    Window.focus("new-name")
+  }
+
+  <section class="stack" tabindex="-1">
+    <h2>"Who has signed?"</h2>
+    <p class="muted">
+      "Copy each line of your petition as it was written. A household counts once, and only while the barricades affect it."
+    </p>
+    <SignatureForm name_id="new-name" on.save={add(value.0, value.1)}>
+      <button class="primary">"Add signature"</button>
+    </SignatureForm>
+    if draft.entries.is_empty() {
+      <p class="empty">"Nobody has signed yet."</p>
+    } else {
+      <Entries/>
+    }
+  </section>
+}
+
+view Entries() {
+  var correcting: Signature? = none
+
+  live columns = [
+    data_table.column("signature.name", "Signature", cell_class: "wrap", also_shows: [
+      "signature.address",
+    ]),
+    data_table.column("verdict", "Result"),
+    data_table.actions_column("Actions", width: 88),
+  ]
+
+  // The newest comes first, so that its result is in sight of the form.
+  live table = data_table.table(draft.entries.reversed(), it => "{it.signature.id}", @columns)
+
+  <data_table.Search table={@table} label="Find a name or an address"/>
+  <data_table.Table table={@table} label="Signatures" cards={false}>
+    view cell(entry, field) {
+      match field {
+        "verdict" => <span class="badge {tone(entry.verdict)}">{entry.verdict.label}</span>
+        "actions" => <Actions
+          signature={entry.signature}
+          on.correct={@correcting = entry.signature}
+        />
+        else => <div class="signer">{entry.signature.name}<small>{reading(entry)}</small></div>
+      }
+    }
+  </data_table.Table>
+  if draft.entries.size > 10 { <data_table.Footer table={@table}/> }
+  if @correcting is some(signature) {
+    <Correction signature={signature} on.close={@correcting = none}/>
+  }
+}
+
+table tone(verdict: Verdict) -> Literal {
+  :counts                          => "success"
+  :same_household or :not_affected => "neutral"
+  :ambiguous                       => "warning"
+  :unknown                         => "danger"
+}
+
+// The address as it was written, and what it was taken to mean.
+fn reading(entry: Entry) -> Text {
+  written = entry.signature.address
+  meanings = addresses.candidates(town, written).map(it => it.text())
+  if meanings.is_empty() or meanings == [written] { return written }
+  "“{written}” → {locale.list(meanings, list_type: :disjunction)}"
+}
+
+view Actions(signature: Signature, on.correct) {
+  <button class="ghost icon small" aria-label="Correct {signature.name}" on.click={on.correct()}>
+    <Icon name={icons.pencil}/>
+  </button>
+  <button
+    class="ghost icon small"
+    aria-label="Remove {signature.name}"
+    on.click={draft.strike(signature.id)}
+  >
+    <Icon name={icons.x}/>
+  </button>
+}
+
+view Correction(signature: Signature, on.close) {
+  fn save(name: Str, address: Str) {
+    draft.correct(signature.id, name, address)
+    on.close()
+  }
+
+  <Dialog aria-label="Correct a signature" on.close={on.close()}>
+    <h2>"Correct a signature"</h2>
+    <SignatureForm
+      initial_name={signature.name}
+      initial_address={signature.address}
+      on.save={save(value.0, value.1)}
+    >
+      <button class="primary">"Save"</button>
+      <button type="button" on.click={on.close()}>"Cancel"</button>
+    </SignatureForm>
+  </Dialog>
+}

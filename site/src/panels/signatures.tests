@@ -1,0 +1,59 @@
+import test_tabs { css, open_tab, role }
+import ../steps { close_wren_court, figures, sign }
+
+with test_tabs
+
+test "each signature says whether it counts, and why not" {
+  tab = open_tab("/")
+  close_wren_court(tab)
+  sign(tab, "Ada", "1 Wren Court")
+  sign(tab, "Ben", "1 wren ct.")
+  sign(tab, "Cy", "14 Maple Street")
+  sign(tab, "Di", "3 Maple")
+  sign(tab, "Ed", "9 Wren")
+  expect figures(tab) == "5 4 1" and tab.count(css(".squares .agreed")) == 1
+  expect tab.texts(css("td .badge"))
+    == ["No such address", "Which home?", "Not affected", "Same household", "Counts"]
+  expect tab.is_visible("“3 Maple” → 3 Maple Street or 3 Maple Court")
+}
+
+test "a signature stops counting when the barricade moves past its home" {
+  tab = open_tab("/")
+  close_wren_court(tab)
+  for number in 1..=4 { sign(tab, "Neighbor {number}", "{number} Wren") }
+  expect figures(tab) == "5 4 4" and tab.is_visible("Enough households have agreed.")
+  tab.click("Barricades")
+  tab.type("Place of barricade 1", "50 m north of Maple Street")
+  expect figures(tab) == "3 3 2" and tab.is_visible("1 more household has to agree.")
+}
+
+test "a household still counts when one of its two signatures is removed" {
+  tab = open_tab("/")
+  close_wren_court(tab)
+  sign(tab, "Ada", "1 Wren")
+  sign(tab, "Ben", "1 Wren")
+  tab.click("Remove Ada")
+  expect figures(tab) == "5 4 1" and tab.texts(css("td .badge")) == ["Counts"]
+}
+
+test "a misspelled address counts once it's corrected" {
+  tab = open_tab("/")
+  close_wren_court(tab)
+  sign(tab, "Ada", "1 Wern Court")
+  for button in ["Cancel", "Save"] {
+    expect figures(tab) == "5 4 0"
+    tab.click("Correct Ada")
+    tab.type(css("dialog [role=combobox]"), "1 wr")
+    tab.click(role(:option, "1 Wren Court"))
+    tab.click(button)
+  }
+
+  expect figures(tab) == "5 4 1" and tab.texts(css(".signer small")) == ["1 Wren Court"]
+}
+
+test "half a signature is refused, and what was typed stays" {
+  tab = open_tab("/")
+  sign(tab, "Ada", " ")
+  expect tab.is_visible("A signature needs both a name and an address.")
+  expect tab.value("Name") == "Ada" and tab.is_visible("Nobody has signed yet.")
+}
