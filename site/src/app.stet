@@ -1,6 +1,7 @@
 import icons { Icon }
 import widgets/shortcuts { Command }
 import widgets/tabs
+import widgets/toasts
 import widgets/tooltips
 import ./draft
 import ./map/editor { Editor }
@@ -31,6 +32,7 @@ view Page() {
   <div class="page" on.keydown={if @listener.press(event, commands) is some(id) { run(id) }}>
     <Masthead/>
     <main><tabs.Panel id="sections"><Workspace/></tabs.Panel></main>
+    <toasts.ToastList/>
     <tooltips.Tooltips/>
   </div>
 }

@@ -8,6 +8,7 @@ import ./rules/detours
 import ./rules/grid { Step }
 import ./rules/larkfield { town }
 import ./rules/petitions { Petition }
+import ./rules/sheet
 
 // Another tab's change clears the history, since Undo would otherwise erase it.
 live saved = storage.slot(
@@ -99,3 +100,7 @@ pub fn drop() {
 pub fn sign(name: Str, address: Str) { change(it => it.sign(name, address)) }
 pub fn correct(id: Int, name: Str, address: Str) { change(it => it.correct(id, name, address)) }
 pub fn strike(id: Int) { change(it => it.strike(id)) }
+
+pub fn sign_all(lines: [sheet.Line]) {
+  change(it => for line in lines { it.sign(line.name, line.address) })
+}

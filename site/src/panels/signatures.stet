@@ -8,9 +8,12 @@ import ../rules/addresses
 import ../rules/consent { Entry, Verdict }
 import ../rules/larkfield { town }
 import ../rules/petitions { Signature }
+import ./paste { PasteDialog }
 import ./signature_form { SignatureForm }
 
 pub view Signatures() {
+  var is_pasting = false
+
   fn add(name: Str, address: Str) {
     draft.sign(name, address)
     Window.focus("new-name")
@@ -23,7 +26,9 @@ pub view Signatures() {
     </p>
     <SignatureForm name_id="new-name" on.save={add(value.0, value.1)}>
       <button class="primary">"Add signature"</button>
+      <button type="button" on.click={@is_pasting = true}>"Paste a list"</button>
     </SignatureForm>
+    if @is_pasting { <PasteDialog on.close={@is_pasting = false}/> }
     if draft.entries.is_empty() {
       <p class="empty">"Nobody has signed yet."</p>
     } else {

@@ -57,3 +57,18 @@ test "half a signature is refused, and what was typed stays" {
   expect tab.is_visible("A signature needs both a name and an address.")
   expect tab.value("Name") == "Ada" and tab.is_visible("Nobody has signed yet.")
 }
+
+test "a pasted list is added whole or not at all, and is one step to undo" {
+  tab = open_tab("/")
+  close_wren_court(tab)
+  tab.click("Signatures")
+  tab.click("Paste a list")
+  tab.type(css("textarea"), "Ada, 1 Wren\nBen")
+  tab.click("Add them all")
+  expect tab.is_visible("Line 2 needs a name, a comma and an address.")
+  tab.type(css("textarea"), "Ada, 1 Wren\nBen, 2 Wren")
+  tab.click("Add them all")
+  expect figures(tab) == "5 4 2" and tab.count(css(".signer")) == 2
+  tab.click("Undo")
+  expect figures(tab) == "5 4 0"
+}
