@@ -25,3 +25,12 @@ h3 { font-size: 1.05rem }
 
 /* Fields that stand side by side. */
 .pair { display: grid; grid-auto-flow: column; grid-auto-columns: minmax(0, 1fr); align-items: start; gap: .75rem }
+
+.impact-label {
+  padding: .1rem .5rem;
+  border-radius: 1rem;
+  background: var(--impact);
+  color: var(--ink);
+  font-weight: 600;
+  white-space: nowrap;
+}

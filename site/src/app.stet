@@ -6,6 +6,8 @@ import widgets/tooltips
 import ./draft
 import ./map/editor { Editor }
 import ./panels/barricades { Barricades }
+import ./panels/doors { Doors }
+import ./panels/doorstep { Doorstep }
 import ./panels/meter { Meter }
 import ./panels/signatures { Signatures }
 import ./sections { Section }
@@ -32,6 +34,7 @@ view Page() {
   <div class="page" on.keydown={if @listener.press(event, commands) is some(id) { run(id) }}>
     <Masthead/>
     <main><tabs.Panel id="sections"><Workspace/></tabs.Panel></main>
+    <Doorstep/>
     <toasts.ToastList/>
     <tooltips.Tooltips/>
   </div>
@@ -45,6 +48,7 @@ view Workspace() {
       match sections.current {
         :barricades => <Barricades/>
         :signatures => <Signatures/>
+        :doors => <Doors/>
       }
     </div>
   </div>

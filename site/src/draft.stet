@@ -5,9 +5,10 @@ import extra/undo { History }
 import ./rules/closure
 import ./rules/consent
 import ./rules/detours
+import ./rules/geography { Address }
 import ./rules/grid { Step }
 import ./rules/larkfield { town }
-import ./rules/petitions { Petition }
+import ./rules/petitions { Petition, Visit }
 import ./rules/sheet
 
 // Another tab's change clears the history, since Undo would otherwise erase it.
@@ -104,3 +105,8 @@ pub fn strike(id: Int) { change(it => it.strike(id)) }
 pub fn sign_all(lines: [sheet.Line]) {
   change(it => for line in lines { it.sign(line.name, line.address) })
 }
+
+pub fn note(address: Address, visit: Visit?) { change(it => it.note(address, visit)) }
+
+pub fn standing(address: Address) -> consent.Standing { @tally.standing(@petition.visits, address) }
+pub fn impact_on(address: Address) -> closure.Impact { @closed.impact_at(town.curb_of(address)) }

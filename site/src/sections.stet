@@ -2,6 +2,7 @@
 pub table Section | title: Str {
   barricades      | "Barricades"
   signatures      | "Signatures"
+  doors           | "Doors"
 }
 
 pub var current = Section.barricades

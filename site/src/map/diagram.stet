@@ -1,5 +1,6 @@
 // The street diagram, with all that follows from the barricades drawn on it.
 import ../draft
+import ../panels/doorstep
 import ../rules/larkfield { town }
 import ./houses { Driveways, House }
 import ./overlays
@@ -22,7 +23,12 @@ pub view Diagram(children: view()) {
     for i, detour in draft.diversions key i { <overlays.DetourTrail detour={detour}/> }
     <scenery.Markings/>
     for home in town.homes key home.address.text() {
-      <House home={home} impact={draft.closed.impact_at(home.curb)}/>
+      <House
+        home={home}
+        impact={draft.closed.impact_at(home.curb)}
+        standing={draft.standing(home.address)}
+        on.click={doorstep.knock(home.address)}
+      />
     }
     for i, lane in draft.traps key i { <overlays.NoEntrySign lane={lane}/> }
     for i, spot in draft.barricades key i { <overlays.Barricade spot={spot} number={i + 1}/> }

@@ -6,3 +6,11 @@ text { fill: var(--ink); font-size: 14px; font-weight: 700; text-anchor: middle 
 
 [data-impact="unaffected"] .walls { stroke: #aab596 }
 [data-impact="unaffected"] text { fill: #69705c; font-weight: 400 }
+
+.answer { fill: var(--asphalt); stroke: #fff; stroke-width: 1.2 }
+.answer path { fill: none; stroke-width: 2; stroke-linecap: round; stroke-linejoin: round }
+.agreed { fill: var(--agreed) }
+.refused { fill: var(--refused) }
+
+.house { cursor: pointer }
+.house:hover .walls { stroke: var(--ink); stroke-width: 2.6 }

@@ -1,4 +1,5 @@
 import ../rules/closure { Impact }
+import ../rules/consent { Standing }
 import ../rules/geography { Home }
 import ./plot
 
@@ -21,14 +22,16 @@ table middle(unit: Str) -> Int {
   else => 0
 }
 
-pub view House(home: Home, impact: Impact) {
+pub view House(home: Home, impact: Impact, standing: Standing, ...g) {
   address = home.address
 
   <g
     class="house"
     data-address={address.text()}
     data-impact={impact.name}
+    data-tip="{address.text()}: {impact.label}. {standing.label}."
     transform="translate({plot.x(home.lot)} {plot.y(home.lot)})"
+    ...
   >
     <path class="walls" d={outline(address.unit)}/>
     if address.unit.is_empty() {
@@ -37,5 +40,22 @@ pub view House(home: Home, impact: Impact) {
       <text class="half" x={middle(address.unit)} y="1">"{address.number}"</text>
       <text class="half" x={middle(address.unit)} y="12">{address.unit}</text>
     }
+    if symbol(standing) is some(shape) {
+      <g
+        class="answer {standing.name}"
+        transform="translate({if address.unit == "A" { -14 } else { 14 }} -15)"
+      >
+        <circle r="7.5"/>
+        <path d={shape}/>
+      </g>
+    }
   </g>
+}
+
+// A tick, a cross or the hands of a clock.
+table symbol(standing: Standing) -> Str? {
+  :agreed                   => "M-3.5 0-1 2.5 3.5-2.5"
+  :refused                  => "M-2.5-2.5l5 5m0-5-5 5"
+  :not_home                 => "M0-4V0L3 2"
+  :not_asked or :not_needed => none
 }

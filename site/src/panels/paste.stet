@@ -24,7 +24,12 @@ pub view PasteDialog(on.close) {
     <form on.submit={add()}>
       <label>
         "A name and an address on each line"
-        <textarea placeholder="Ada Okafor, 14 Maple St" style.min-height="9rem" value={edit @text} on.input={@bad_line = none}></textarea>
+        <textarea
+          placeholder="Ada Okafor, 14 Maple St"
+          style.min-height="9rem"
+          value={edit @text}
+          on.input={@bad_line = none}
+        ></textarea>
       </label>
       if @bad_line is some(number) {
         <p class="danger" role="alert">"Line {number} needs a name, a comma and an address."</p>

@@ -3,7 +3,7 @@ import fields
 import ./access
 import ./addresses
 import ./geography { Address, Town }
-import ./petitions { Petition, Signature }
+import ./petitions { Petition, Signature, Visit }
 
 pub const percent_required = 75
 
@@ -99,4 +99,28 @@ pub fn explain(town: Town, signatures: [Signature], affected: Set<Address>) -> L
 
     Entry { signature, household, verdict }
   })
+}
+
+// Where one household stands.
+pub table Standing | label: Str {
+  not_needed       | "Its consent isn't needed"
+  agreed           | "Agreed"
+  refused          | "Said no"
+  not_home         | "Nobody was home"
+  not_asked        | "Not asked yet"
+}
+
+pub fn Tally.standing(self, visits: Map<Address, Visit>, address: Address) -> Standing {
+  if not @affected.has(address) { return :not_needed }
+  if @agreed.has(address) { return :agreed }
+
+  match visits.get(address) {
+    some(:refused) => :refused
+    some(:not_home) => :not_home
+    none => :not_asked
+  }
+}
+
+pub fn signers(entries: [Entry], address: Address) -> List<Text> {
+  entries.filter_map(entry => if entry.household == address { entry.signature.name } else { none })
 }

@@ -25,6 +25,11 @@ pub fn Street.has(self, step: Step) -> Bool { @points.has(step.from) and @points
 // Cars come from the rest of the world, and go back to it, at the gateways.
 pub data Town { streets: List<Street>, gateways: List<Point>, homes: List<Home> }
 
+pub fn Town.curb_of(self, address: Address) -> Point {
+  @homes.first_where(home => home.address == address)?.curb
+    else panic("addresses come from the town's own homes")
+}
+
 pub fn Town.streets_at(self, point: Point) -> List<Text> {
   @streets.filter_map(street => if street.points.has(point) { street.name } else { none })
 }
@@ -40,4 +45,11 @@ pub fn Town.street_of(self, step: Step) -> read Street {
 // The steps that a barricade may stand across.
 pub fn Town.barricade_spots(self) -> List<Step> {
   @streets.filter(street => street.traffic != :main_road).flat_map(street => street.steps())
+}
+
+// Keeps the order of the streets, and of the addresses on each.
+pub fn by_street(addresses: [Address]) -> Map<Text, List<Address>> {
+  var groups = Map<Text, List<Address>>()
+  for address in addresses { groups.get_or_insert(address.street, []).push(address) }
+  groups
 }

@@ -1,0 +1,58 @@
+import test_tabs { BrowserTab, css, open_tab, role }
+import ../steps { close_middle_of_maple, close_wren_court, figures, house }
+
+with test_tabs
+
+fn doors(tab: BrowserTab) -> Text { tab.texts(css(".to-ask h3, .to-ask .door")).join(" ") }
+
+fn answer(tab: BrowserTab, address: Str, button: Str) {
+  tab.click(role(:button, address))
+  tab.click(button)
+}
+
+test "every affected door that hasn't signed is listed under its street" {
+  tab = open_tab("/")
+  close_middle_of_maple(tab)
+  steps.sign(tab, "Ada", "11b maple")
+  tab.click("Doors")
+  expect doors(tab)
+    == "Maple Street 11A 12 13 14 15 16 17 18A 18B 19 20 Wren Court 1 2 3 4 5 "
+      + "Mill Lane 1 2 3 4 5 6 Tanner Row 1 2 3 4 6 Maple Court 1 2 3 4 5 6 7"
+  expect tab.has_text(css("main"), "You need 26 of the 34 left.")
+}
+
+test "a yes or a no takes a door off the list, and each answer is marked on the map" {
+  tab = open_tab("/")
+  close_wren_court(tab)
+  tab.click("Doors")
+  tab.click(house("1 Wren Court"))
+  expect tab.is_disabled("Sign")
+  tab.type("Who's signing?", "Ada")
+  tab.click("Sign")
+  answer(tab, "2 Wren Court", "They said no")
+  answer(tab, "3 Wren Court", "Nobody's home")
+  expect doors(tab) == "Wren Court 3 4 5" and figures(tab) == "5 4 1"
+  expect tab.count(css(".answer")) == 3 and tab.count(css(".squares .refused")) == 1
+  for i, mark in ["agreed", "refused", "not_home"] {
+    expect tab.count(css("[data-address='{i + 1} Wren Court'] .{mark}")) == 1
+  }
+}
+
+test "the page says when consent is out of reach, until someone is asked again" {
+  tab = open_tab("/")
+  close_wren_court(tab)
+  tab.click("Doors")
+  answer(tab, "1 Wren Court", "They said no")
+  answer(tab, "2 Wren Court", "They said no")
+  expect tab.is_visible("Even if all of these signed, you'd be 1 short.")
+  expect tab.is_visible("Too many households have said no. Try moving the barricades.")
+  answer(tab, "2 Wren Court", "Ask again")
+  expect doors(tab) == "Wren Court 2 3 4 5" and tab.is_visible("4 more households have to agree.")
+}
+
+test "a home that isn't affected isn't asked to sign" {
+  tab = open_tab("/")
+  close_wren_court(tab)
+  tab.click(house("14 Maple Street"))
+  expect tab.is_visible("Its consent isn't needed.") and not tab.is_visible("Sign")
+}

@@ -1,0 +1,68 @@
+// The dialog for one household, which opens from the map or from the list of doors.
+import locale
+import unicode
+import widgets/dialog { Dialog }
+import ../draft
+import ../rules/consent
+import ../rules/geography { Address }
+import ../rules/petitions { Visit }
+
+var visited: Address? = none
+
+pub fn knock(address: Address) { @visited = address }
+
+fn leave() { @visited = none }
+
+pub view Doorstep() {
+  address = @visited else return
+  impact = draft.impact_on(address)
+  signers = consent.signers(draft.entries, address)
+  standing = draft.standing(address)
+
+  <Dialog aria-label={address.text()} on.close={leave()}>
+    <div class="stack">
+      <h2>{address.text()}</h2>
+      <p>
+        <span class="impact-label" data-impact={impact.name}>{impact.label}</span>
+        " {impact.explanation}"
+      </p>
+      <p class="standing">
+        <strong>"{standing.label}."</strong>
+        if not signers.is_empty() { " Signed by {locale.list(signers)}." }
+      </p>
+      if standing != :not_needed { <SignHere address={address}/> }
+      <div class="row">
+        if standing is :not_asked | :not_home | :refused { <Outcomes address={address}/> }
+        <button class="ghost end" on.click={leave()}>"Close"</button>
+      </div>
+    </div>
+  </Dialog>
+}
+
+view SignHere(address: Address) {
+  var name = ""
+
+  fn sign() {
+    draft.sign(@name, address.text())
+    leave()
+  }
+
+  <form class="sign-here" on.submit={sign()}>
+    <label>"Who's signing?" <input autocomplete="off" value={edit @name}/></label>
+    <button class="primary" disabled={unicode.trim(@name).is_empty()}>"Sign"</button>
+  </form>
+}
+
+view Outcomes(address: Address) {
+  fn note(visit: Visit?) {
+    draft.note(address, visit)
+    leave()
+  }
+
+  <button on.click={note(:not_home)}>"Nobody's home"</button>
+  if draft.standing(address) == :refused {
+    <button on.click={note(none)}>"Ask again"</button>
+  } else {
+    <button on.click={note(:refused)}>"They said no"</button>
+  }
+}
