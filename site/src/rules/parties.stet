@@ -1,0 +1,73 @@
+// The party's hours and cleanup duties, and the council's conditions for them.
+import json { Json }
+import time { Date, TimeOfDay }
+import unicode
+
+pub const least_notice_days = 14
+pub const most_notice_days = 365
+pub const earliest_hour = 8
+pub const latest_hour = 22
+
+pub data Duty { job: Text, volunteer: Text = "" }
+
+// These come first in every party's list, and the organizer may add more.
+pub const council_duties: List<Duty> = [
+  Duty { job: "Collect trash and recycling" },
+  Duty { job: "Sweep the street" },
+  Duty { job: "Take down barricades and signs" },
+]
+
+pub data Party {
+  title: Text = "",
+  organizer: Text = "",
+  contact: Text = "",
+  date: Date? = none,
+  closes: TimeOfDay? = none,
+  reopens: TimeOfDay? = none,
+  duties: List<Duty> = council_duties,
+}
+
+pub Party is Json
+
+pub fn is_filled(text: Str) -> Bool { not unicode.trim(text).is_empty() }
+
+pub fn Party.has_organizer(self) -> Bool { is_filled(@organizer) and is_filled(@contact) }
+
+pub fn Party.is_staffed(self) -> Bool {
+  @duties.size >= council_duties.size
+    and @duties.all(duty => is_filled(duty.job) and is_filled(duty.volunteer))
+}
+
+pub type DateProblem = missing | too_soon | too_far_off
+
+pub fn Party.date_problem(self, today: Date) -> DateProblem? {
+  claim (result is none)
+    == (@date is some(day) and 14 <= day.day_number() - today.day_number() <= 365)
+
+  notice = (@date else return :missing).day_number() - today.day_number()
+  if notice < least_notice_days { return :too_soon }
+  if notice > most_notice_days { return :too_far_off }
+  none
+}
+
+pub type HoursProblem = missing | backward | in_quiet_hours
+
+const ms_per_hour = 3_600_000
+
+pub fn Party.hours_problem(self) -> HoursProblem? {
+  claim (result is none)
+    == (@closes is some(start)
+      and @reopens is some(end)
+      and 8 * ms_per_hour
+        <= start.ms_since_midnight()
+        < end.ms_since_midnight()
+        <= 22 * ms_per_hour)
+
+  from = @closes?.ms_since_midnight() else return :missing
+  to = @reopens?.ms_since_midnight() else return :missing
+  if min(from, to) < earliest_hour * ms_per_hour or max(from, to) > latest_hour * ms_per_hour {
+    return :in_quiet_hours
+  }
+
+  if to <= from { :backward } else { none }
+}

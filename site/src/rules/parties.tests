@@ -1,0 +1,27 @@
+fn hours(closes: Str, reopens: Str) -> HoursProblem? {
+  Party { closes: TimeOfDay.parse(closes), reopens: TimeOfDay.parse(reopens) }.hours_problem()
+}
+
+test "a street may be closed from eight in the morning until ten at night" {
+  expect hours("08:00", "22:00") is none
+  expect hours("07:59", "12:00") == :in_quiet_hours and hours("12:00", "22:01") == :in_quiet_hours
+  expect hours("20:00", "01:00") == :in_quiet_hours
+  expect hours("15:00", "15:00") == :backward and hours("15:00", "") == :missing
+}
+
+fn notice(date: Str) -> DateProblem? {
+  Party { date: Date.parse(date) }.date_problem(Date { year: 2027, month: 5, day: 25 })
+}
+
+test "the council needs from two weeks' to a year's notice" {
+  expect notice("2027-06-08") is none and notice("2028-05-24") is none
+  expect notice("2027-06-07") == :too_soon and notice("0027-06-08") == :too_soon
+  expect notice("2028-05-25") == :too_far_off and notice("") == :missing
+}
+
+test "every duty needs a volunteer" {
+  var party = Party { duties: council_duties.map(duty => Duty { ..duty, volunteer: "Ada" }) }
+  expect party.is_staffed()
+  party.duties.push(Duty { job: "Return the tables", volunteer: "\u{a0}" })
+  expect not party.is_staffed() and not Party { duties: [] }.is_staffed()
+}

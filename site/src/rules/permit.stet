@@ -1,0 +1,44 @@
+// Decides whether an application is ready to go to the council.
+import time { Date }
+import ./access
+import ./closure
+import ./consent
+import ./geography { Address, Town }
+import ./parties { Party }
+import ./petitions { Petition }
+
+pub data Review {
+  closes_a_street: Bool,
+  has_consent: Bool,
+  has_organizer: Bool,
+  has_date: Bool,
+  has_hours: Bool,
+  is_staffed: Bool,
+}
+
+pub fn Review.has_details(self) -> Bool {
+  @has_organizer and @has_date and @has_hours and @is_staffed
+}
+
+pub fn Review.is_ready(self) -> Bool { @closes_a_street and @has_consent and @has_details() }
+
+pub fn review(town: Town, petition: Petition, party: Party, today: Date) -> Review {
+  // No street is closed without the agreement of three in four of the households that it affects.
+  spec tally = consent.count(town, petition)
+  claim if result.is_ready() { 4 * tally.agreed.size >= 3 * tally.affected.size }
+
+  // And no organizer who has that is told to get more.
+  claim if 4 * tally.agreed.size >= 3 * tally.affected.size { result.has_consent }
+  claim if result.is_ready() {
+    party.date_problem(today) is none and party.hours_problem() is none
+  }
+
+  Review {
+    closes_a_street: not closure.find(town, petition.barricades).stretches.is_empty(),
+    has_consent: consent.count(town, petition).is_met(),
+    has_organizer: party.has_organizer(),
+    has_date: party.date_problem(today) is none,
+    has_hours: party.hours_problem() is none,
+    is_staffed: party.is_staffed(),
+  }
+}
