@@ -3,6 +3,7 @@ import widgets/shortcuts { Command }
 import widgets/tabs
 import widgets/toasts
 import widgets/tooltips
+import ./details { Details }
 import ./draft
 import ./map/editor { Editor }
 import ./panels/barricades { Barricades }
@@ -49,6 +50,7 @@ view Workspace() {
         :barricades => <Barricades/>
         :signatures => <Signatures/>
         :doors => <Doors/>
+        :party => <Details/>
       }
     </div>
   </div>

@@ -3,6 +3,7 @@ pub table Section | title: Str {
   barricades      | "Barricades"
   signatures      | "Signatures"
   doors           | "Doors"
+  party | "Party"
 }
 
 pub var current = Section.barricades

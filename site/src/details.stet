@@ -1,0 +1,35 @@
+// The party's details, which are kept in the browser as they're typed.
+import locale
+import storage
+import time
+import ./draft
+import ./panels/party_form { PartyForm }
+import ./rules/larkfield { town }
+import ./rules/parties { Party }
+import ./rules/permit
+
+live saved = storage.slot("party", Party {}, on.outside_change: take_saved())
+
+pub var party: Party = @saved.value
+pub var today = local_date()
+pub live review = permit.review(town, draft.petition, @party, @today)
+
+fn take_saved() { @party = @saved.value }
+
+task save {
+  restart on @party
+
+  if @party != @saved.value { @saved.set(@party) }
+}
+
+// The notice period can run out while the page is left open.
+task follow_the_calendar {
+  loop {
+    await sleep(1m)
+    @today = local_date()
+  }
+}
+
+fn local_date() -> time.Date { locale.local_date(Clock.now()) else time.date(Clock.now()) }
+
+pub view Details() { <PartyForm party={edit @party} today={@today}/> }

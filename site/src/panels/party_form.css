@@ -1,0 +1,13 @@
+section { --gap: .75rem }
+input { width: 100%; min-width: 0 }
+
+.when { display: flex; flex-wrap: wrap; gap: .75rem }
+.when label { flex: 1 1 7.5rem }
+.when label:first-child { flex-basis: 9rem }
+
+.conditions:empty { display: none }
+.conditions p { margin: 0; font-size: .8125rem }
+
+.duties { display: grid; gap: .5rem }
+.duty { display: grid; grid-template-columns: 5fr 4fr; align-items: center; gap: .75rem; font-weight: 400 }
+.duty div { display: flex; align-items: center; gap: .25rem }

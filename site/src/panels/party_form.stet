@@ -1,0 +1,72 @@
+import icons { Icon }
+import locale
+import time { Date, TimeOfDay }
+import ../rules/parties { DateProblem, Duty, HoursProblem, Party }
+
+pub view PartyForm(edit party: Party, today: Date) {
+  <section class="stack" tabindex="-1">
+    <h2>"About the party"</h2>
+    <label>"What's it called?" <input placeholder="Block party" value={edit @party.title}/></label>
+    <div class="pair">
+      <label>"Organizer" <input autocomplete="name" value={edit @party.organizer}/></label>
+      <label>"Phone or email" <input value={edit @party.contact}/></label>
+    </div>
+    <div class="when">
+      <label>"Date" <input type="date" value={edit @party.date}/></label>
+      <label>"Street closes" <input type="time" value={edit @party.closes}/></label>
+      <label>"Street reopens" <input type="time" value={edit @party.reopens}/></label>
+    </div>
+    <div class="conditions" role="status">
+      if @party.date_problem(today) is some(problem) {
+        <p class={if problem == :missing { "muted" } else { "danger" }}>{date_advice(problem, today)}</p>
+      }
+      if @party.hours_problem() is some(problem) {
+        <p class={if problem == :missing { "muted" } else { "danger" }}>{hours_advice(problem)}</p>
+      }
+    </div>
+    <Duties duties={edit @party.duties}/>
+  </section>
+}
+
+pub fn date_advice(problem: DateProblem, today: Date) -> Text {
+  match problem {
+    :missing | :too_soon => "The council needs {parties.least_notice_days} days' notice, so choose {day_after(today, parties.least_notice_days)} or later."
+    :too_far_off => "The council's calendar only runs to {day_after(today, parties.most_notice_days)}."
+  }
+}
+
+fn day_after(today: Date, days: Int) -> Text { locale.date(today.plus_days(days) else panic("today is before the year 9999")) }
+
+pub fn hours_advice(problem: HoursProblem) -> Text {
+  match problem {
+    :missing | :in_quiet_hours => "Choose hours from {o_clock(parties.earliest_hour)} to {o_clock(parties.latest_hour)}, cleanup included."
+    :backward => "The street has to reopen after it closes."
+  }
+}
+
+fn o_clock(hour: time.Hour) -> Text { locale.time(TimeOfDay { hour, minute: 0, second: 0, ms: 0 }) }
+
+view Duties(edit duties: List<Duty>) {
+  fn add() {
+    @duties.push(Duty { job: "" })
+    Window.focus("duty-{@duties.size}")
+  }
+
+  <h3>"Who's cleaning up?"</h3>
+  <div class="duties">
+    for i, duty in @duties key i {
+      if i < parties.council_duties.size {
+        <label class="duty">{duty.job} <input placeholder="Volunteer" value={edit @duties[i].volunteer}/></label>
+      } else {
+        <div class="duty">
+          <div>
+            <button class="ghost icon small" aria-label="Remove duty {i + 1}" on.click={_ = @duties.remove(i)}><Icon name={icons.x}/></button>
+            <input id="duty-{i + 1}" aria-label="Duty {i + 1}" placeholder="What needs doing" value={edit @duties[i].job}/>
+          </div>
+          <input aria-label="Volunteer for duty {i + 1}" placeholder="Volunteer" value={edit @duties[i].volunteer}/>
+        </div>
+      }
+    }
+  </div>
+  <div class="row"><button on.click={add()}><Icon name={icons.plus}/>"Add a duty"</button></div>
+}
