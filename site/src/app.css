@@ -22,3 +22,7 @@ hgroup p { margin: 0; color: var(--muted-foreground); font-size: .8125rem }
 @media (width < 60rem) {
   .workspace { grid-template-columns: minmax(0, 1fr) }
 }
+
+@media print {
+  header { display: none }
+}

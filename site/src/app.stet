@@ -3,6 +3,7 @@ import widgets/shortcuts { Command }
 import widgets/tabs
 import widgets/toasts
 import widgets/tooltips
+import ./application/application { Application }
 import ./details { Details }
 import ./draft
 import ./map/editor { Editor }
@@ -34,14 +35,19 @@ view Page() {
 
   <div class="page" on.keydown={if @listener.press(event, commands) is some(id) { run(id) }}>
     <Masthead/>
-    <main><tabs.Panel id="sections"><Workspace/></tabs.Panel></main>
+    <main><tabs.Panel id="sections"><OpenSection/></tabs.Panel></main>
     <Doorstep/>
     <toasts.ToastList/>
     <tooltips.Tooltips/>
   </div>
 }
 
-view Workspace() {
+view OpenSection() {
+  if sections.current == :application {
+    <Application/>
+    return
+  }
+
   <div class="workspace">
     <Editor/>
     <div class="stack">
@@ -51,6 +57,7 @@ view Workspace() {
         :signatures => <Signatures/>
         :doors => <Doors/>
         :party => <Details/>
+        :application => {}
       }
     </div>
   </div>

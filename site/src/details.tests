@@ -1,8 +1,7 @@
 import test_tabs { css, open_tab }
+import ./steps { days_from_now }
 
 with test_tabs
-
-fn days_from_now(days: Int) -> Text { "{time.date(Clock.now() + 24h * days)}" }
 
 test "hours that the council won't allow are explained" {
   tab = open_tab("/")

@@ -3,7 +3,8 @@ pub table Section | title: Str {
   barricades      | "Barricades"
   signatures      | "Signatures"
   doors           | "Doors"
-  party | "Party"
+  party           | "Party"
+  application     | "Application"
 }
 
 pub var current = Section.barricades

@@ -1,5 +1,6 @@
 // Steps that many of the page's tests take.
 import test_tabs { BrowserTab, css, role }
+import time
 
 pub fn spot(place: Str) -> Text { css(".spot[data-place='{place}']") }
 pub fn barricade(number: Int) -> Text { css(".handle[data-number='{number}']") }
@@ -25,3 +26,5 @@ pub fn sign(tab: BrowserTab, name: Str, address: Str) {
   tab.type("Address", address)
   tab.press("enter")
 }
+
+pub fn days_from_now(days: Int) -> Text { "{time.date(Clock.now() + 24h * days)}" }

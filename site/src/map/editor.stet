@@ -58,7 +58,7 @@ view Spot(spot: Step) {
   <g
     class="spot"
     class.gap={draft.gaps.has(spot)}
-    data-place="{town.street_of(spot).name}, {wording.position(town, spot)}"
+    data-place={wording.place(town, spot)}
     transform={plot.onto(spot)}
     on.click={draft.put_up(spot)}
   >

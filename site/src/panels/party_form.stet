@@ -18,10 +18,14 @@ pub view PartyForm(edit party: Party, today: Date) {
     </div>
     <div class="conditions" role="status">
       if @party.date_problem(today) is some(problem) {
-        <p class={if problem == :missing { "muted" } else { "danger" }}>{date_advice(problem, today)}</p>
+        <p class={if problem == :missing { "muted" } else { "danger" }}>
+          {date_advice(problem, today)}
+        </p>
       }
       if @party.hours_problem() is some(problem) {
-        <p class={if problem == :missing { "muted" } else { "danger" }}>{hours_advice(problem)}</p>
+        <p class={if problem == :missing { "muted" } else { "danger" }}>
+          {hours_advice(problem)}
+        </p>
       }
     </div>
     <Duties duties={edit @party.duties}/>
@@ -31,11 +35,14 @@ pub view PartyForm(edit party: Party, today: Date) {
 pub fn date_advice(problem: DateProblem, today: Date) -> Text {
   match problem {
     :missing | :too_soon => "The council needs {parties.least_notice_days} days' notice, so choose {day_after(today, parties.least_notice_days)} or later."
-    :too_far_off => "The council's calendar only runs to {day_after(today, parties.most_notice_days)}."
+    :too_far_off =>
+      "The council's calendar only runs to {day_after(today, parties.most_notice_days)}."
   }
 }
 
-fn day_after(today: Date, days: Int) -> Text { locale.date(today.plus_days(days) else panic("today is before the year 9999")) }
+fn day_after(today: Date, days: Int) -> Text {
+  locale.date(today.plus_days(days) else panic("today is before the year 9999"))
+}
 
 pub fn hours_advice(problem: HoursProblem) -> Text {
   match problem {
@@ -56,14 +63,31 @@ view Duties(edit duties: List<Duty>) {
   <div class="duties">
     for i, duty in @duties key i {
       if i < parties.council_duties.size {
-        <label class="duty">{duty.job} <input placeholder="Volunteer" value={edit @duties[i].volunteer}/></label>
+        <label class="duty">
+          {duty.job} <input placeholder="Volunteer" value={edit @duties[i].volunteer}/>
+        </label>
       } else {
         <div class="duty">
           <div>
-            <button class="ghost icon small" aria-label="Remove duty {i + 1}" on.click={_ = @duties.remove(i)}><Icon name={icons.x}/></button>
-            <input id="duty-{i + 1}" aria-label="Duty {i + 1}" placeholder="What needs doing" value={edit @duties[i].job}/>
+            <button
+              class="ghost icon small"
+              aria-label="Remove duty {i + 1}"
+              on.click={_ = @duties.remove(i)}
+            >
+              <Icon name={icons.x}/>
+            </button>
+            <input
+              id="duty-{i + 1}"
+              aria-label="Duty {i + 1}"
+              placeholder="What needs doing"
+              value={edit @duties[i].job}
+            />
           </div>
-          <input aria-label="Volunteer for duty {i + 1}" placeholder="Volunteer" value={edit @duties[i].volunteer}/>
+          <input
+            aria-label="Volunteer for duty {i + 1}"
+            placeholder="Volunteer"
+            value={edit @duties[i].volunteer}
+          />
         </div>
       }
     }

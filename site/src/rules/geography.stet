@@ -1,10 +1,11 @@
 // A neighborhood's streets and homes.
+import fields
 import json { Json }
 import ./grid { Point, Step }
 
 // An address stands for one household. The two halves of a duplex are units A and B.
 pub data Address { street: Text, number: Int, unit: Text = "" }
-pub Address is Json
+pub Address is Json, fields.Fields
 
 pub fn Address.door(self) -> Text { "{@number}{@unit}" }
 pub fn Address.text(self) -> Text { "{@door()} {@street}" }

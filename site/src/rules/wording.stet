@@ -4,6 +4,10 @@ import ./detours { Detour }
 import ./geography { Town }
 import ./grid { Heading, Point, Step, meters_per_step }
 
+pub fn place(town: Town, spot: Step) -> Text {
+  "{town.street_of(spot).name}, {position(town, spot)}"
+}
+
 // Says where a spot is on its street, as in "30 m east of Birch Street".
 pub fn position(town: Town, spot: Step) -> Text {
   street = town.street_of(spot)
@@ -42,6 +46,11 @@ pub fn extent(town: Town, stretch: Stretch) -> Text {
 
 fn boundary(town: Town, street: Str, barricade: Step?, end: Point) -> Text {
   if barricade is some(spot) { position(town, spot) } else { landmark(town, street, end) }
+}
+
+pub fn trap_warning(town: Town, entrance: Step) -> Text {
+  street = town.street_of(entrance).name
+  "Post “No entry” on {street}, {entrance.heading().name} of {landmark(town, street, entrance.from)}. Drivers who turn in there have no way out."
 }
 
 pub fn detour_title(detour: Detour) -> Text {

@@ -1,0 +1,65 @@
+// The application, beside a list of what it still lacks.
+import icons { Icon }
+import ../details
+import ../draft
+import ../panels/meter
+import ../panels/party_form
+import ../sections { Section }
+import ./paper { Paper }
+
+pub view Application() {
+  <div class="application"><Checklist/><Paper/></div>
+}
+
+view Checklist() {
+  (review, party, today) = (details.review, details.party, details.today)
+
+  <aside class="card stack">
+    <h2>
+      if review.is_ready() { "Ready for the council" } else { "Before you file" }
+    </h2>
+    <ul>
+      <Check title="A street is closed" is_done={review.closes_a_street} section={:barricades}>
+        "Barricade every way in and out."
+      </Check>
+      <Check
+        title="Neighbors agree"
+        is_done={review.closes_a_street and review.has_consent}
+        section={:doors}
+      >
+        if review.closes_a_street { {meter.summary(draft.tally)} } else { "Close a street first." }
+      </Check>
+      <Check title="Someone's in charge" is_done={review.has_organizer} section={:party}>
+        "Give a name, and a phone or email."
+      </Check>
+      <Check title="The date is allowed" is_done={review.has_date} section={:party}>
+        if party.date_problem(today) is some(problem) { {party_form.date_advice(problem, today)} }
+      </Check>
+      <Check title="The hours are allowed" is_done={review.has_hours} section={:party}>
+        if party.hours_problem() is some(problem) { {party_form.hours_advice(problem)} }
+      </Check>
+      <Check title="Cleanup is covered" is_done={review.is_staffed} section={:party}>
+        "Every duty needs a description and a volunteer."
+      </Check>
+    </ul>
+    <button class.primary={review.is_ready()} on.click={Window.print()}>
+      <Icon name={icons.printer}/>
+      if review.is_ready() { "Print the application" } else { "Print a draft" }
+    </button>
+  </aside>
+}
+
+// The children say what to do, and the section is where to do it.
+view Check(title: Str, is_done: Bool, section: Section, children: view()) {
+  if is_done {
+    <li class="done"><Icon name={icons.circle_check}/>{title}</li>
+  } else {
+    <li class="to-do">
+      <Icon name={icons.circle_dashed}/>
+      <div>
+        <button class="link" on.click={sections.open(section)}>{title}</button>
+        <small>children()</small>
+      </div>
+    </li>
+  }
+}

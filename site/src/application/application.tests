@@ -1,0 +1,76 @@
+import test_tabs { BrowserTab, css, open_tab, role }
+import ../steps { close_middle_of_maple, close_wren_court, days_from_now }
+
+with test_tabs
+
+// A test's clock starts on March 1, 2027.
+fn fill_in_the_party(tab: BrowserTab) {
+  tab.click("Party")
+  tab.type("Organizer", "Ada")
+  tab.type("Phone or email", "555-0142")
+  tab.type("Date", days_from_now(30))
+  tab.type("Street closes", "14:00")
+  tab.type("Street reopens", "20:30")
+  tab.type("Collect trash and recycling", "Ben")
+  tab.type("Sweep the street", "Cy")
+  tab.type("Take down barricades and signs", "Di")
+}
+
+test "an empty application is a draft, and leads to what it lacks" {
+  tab = open_tab("/")
+  tab.click("Application")
+  expect tab.texts(css(".stamp")) == ["Draft"] and tab.count(css(".to-do")) == 6
+  tab.click("Cleanup is covered")
+  expect tab.is_visible("Who's cleaning up?")
+}
+
+test "a finished application has what was entered, and is a draft again when the closure grows" {
+  set_time_limit(120s)
+  tab = open_tab("/")
+  close_wren_court(tab)
+  tab.click("Signatures")
+  tab.click("Paste a list")
+  tab.type(
+    css("textarea"),
+    "Ada, 1 Wren\nAl, 1 Wren\nBen, 2 Wren\nCy, 3 Wren\nDi, 5 Wren\nEd, 1 Birch",
+  )
+  tab.click("Add them all")
+  fill_in_the_party(tab)
+  tab.click("Application")
+
+  expect tab.texts(css(".stamp")) == ["Ready to file"] and tab.count(css(".to-do")) == 0
+  expect tab.texts(css(".facts dd")) == ["Ada", "555-0142", "March 31, 2027", "2:00 PM to 8:30 PM"]
+  expect tab.texts(css(".duties dd")) == ["Ben", "Cy", "Di"]
+  expect tab.is_visible(
+    "Agreed by 4 of 5 affected households. The council requires 75%, which is 4."
+  )
+  expect tab.texts(css("td:last-child"))
+    == ["Signed by Ada and Al", "Signed by Ben", "Signed by Cy", "Not asked yet", "Signed by Di"]
+  expect tab.is_visible("No through traffic has to be sent round.")
+
+  tab.click("Barricades")
+  tab.click(steps.spot("Mill Lane, 10 m north of Maple Street"))
+  tab.click("Application")
+  expect tab.texts(css(".stamp")) == ["Draft"]
+  expect tab.texts(css(".to-do small")) == ["5 more households have to agree."]
+}
+
+test "the application gives each barricade, the detours and every affected household" {
+  tab = open_tab("/")
+  close_middle_of_maple(tab)
+  tab.click("Application")
+  expect tab.texts(css(".closure p, .closure li")) == [
+    "Maple Street, from 30 m west of Wren Court to 30 m east of Mill Lane.",
+    "Maple Street, 30 m west of Wren Court",
+    "Maple Street, 30 m east of Mill Lane",
+    "Mill Lane, 10 m north of Maple Street",
+    "Tanner Row, 10 m south of Maple Street",
+  ]
+  expect tab.texts(css(".detours h4, .detours p")) == [
+    "Maple Street, eastbound (480 m)",
+    "Maple Street, westbound (480 m)",
+    "Post “No entry” on Mill Lane, south of Orchard Avenue. Drivers who turn in there have no way out.",
+  ]
+  effects = tab.texts(css("td:nth-child(2)"))
+  expect effects.size == 35 and effects.count(effect => effect == "No way out") == 6
+}
