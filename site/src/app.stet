@@ -1,4 +1,6 @@
 import icons { Icon }
+import widgets/dialog
+import widgets/menus
 import widgets/shortcuts { Command }
 import widgets/tabs
 import widgets/toasts
@@ -12,6 +14,7 @@ import ./panels/doors { Doors }
 import ./panels/doorstep { Doorstep }
 import ./panels/meter { Meter }
 import ./panels/signatures { Signatures }
+import ./reset
 import ./sections { Section }
 
 type Shortcut = undo | redo | cancel_drag
@@ -37,6 +40,7 @@ view Page() {
     <Masthead/>
     <main><tabs.Panel id="sections"><OpenSection/></tabs.Panel></main>
     <Doorstep/>
+    <dialog.ConfirmDialog/>
     <toasts.ToastList/>
     <tooltips.Tooltips/>
   </div>
@@ -98,6 +102,11 @@ view Masthead() {
       >
         <Icon name={icons.redo_2}/>
       </button>
+      <menus.Menu class="ghost icon" aria-label="More">
+        view label() { <Icon name={icons.ellipsis}/> }
+        <menus.MenuItem on.click={reset.show_example()}>"Show an example"</menus.MenuItem>
+        <menus.MenuItem on.click={reset.start_over()}>"Start over"</menus.MenuItem>
+      </menus.Menu>
     </div>
   </header>
 }

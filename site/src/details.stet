@@ -14,6 +14,8 @@ pub var party: Party = @saved.value
 pub var today = local_date()
 pub live review = permit.review(town, draft.petition, @party, @today)
 
+pub fn start_from(fresh: Party) { @party = fresh }
+
 fn take_saved() { @party = @saved.value }
 
 task save {

@@ -110,3 +110,9 @@ pub fn note(address: Address, visit: Visit?) { change(it => it.note(address, vis
 
 pub fn standing(address: Address) -> consent.Standing { @tally.standing(@petition.visits, address) }
 pub fn impact_on(address: Address) -> closure.Impact { @closed.impact_at(town.curb_of(address)) }
+
+pub fn start_from(fresh: Petition) {
+  @drag = none
+  @saved.set(fresh)
+  @history.clear()
+}

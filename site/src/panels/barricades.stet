@@ -3,6 +3,7 @@ import icons { Icon }
 import locale
 import widgets/menus
 import ../draft
+import ../reset
 import ../rules/geography { Street }
 import ../rules/grid { Step }
 import ../rules/larkfield { town }
@@ -21,7 +22,10 @@ pub view Barricades() {
         for i, spot in draft.barricades key i { <BarricadeRow spot={spot} number={i + 1}/> }
       </ol>
     }
-    <div class="row"><AddMenu/></div>
+    <div class="row">
+      <AddMenu/>
+      if not reset.has_work { <button class="primary" on.click={reset.show_example()}>"Try an example"</button> }
+    </div>
   </section>
 }
 

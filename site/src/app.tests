@@ -1,0 +1,36 @@
+import test_tabs { css, open_tab }
+import ./steps { figures }
+
+with test_tabs
+
+test "the example is ready once two addresses are corrected and one more door signs" {
+  set_time_limit(120s)
+  tab = open_tab("/")
+  tab.click("Try an example")
+  expect figures(tab) == "35 27 24"
+  steps.sign(tab, "Uma", "4 Wren")
+  for (name, address) in [("Milo Novak", "3 Maple Ct"), ("Zoë Laurent", "6 Mill Lane")] {
+    tab.click("Correct {name}")
+    tab.type(css("dialog [role=combobox]"), address)
+    tab.press("enter")
+  }
+
+  expect figures(tab) == "35 27 27"
+  tab.click("Application")
+  expect tab.texts(css(".stamp")) == ["Ready to file"]
+}
+
+test "starting over asks first, and then erases everything" {
+  tab = open_tab("/")
+  tab.click("Try an example")
+  for button in ["Cancel", "Erase"] {
+    expect figures(tab) == "35 27 24"
+    tab.click("More")
+    tab.click("Start over")
+    tab.click(button)
+  }
+
+  tab.reload()
+  tab.click("Party")
+  expect figures(tab) == "0 0 0" and tab.value("Organizer") == ""
+}
