@@ -20,8 +20,10 @@
 [data-impact="no_way_out"] { --impact: #c7a9ff }
 [data-impact="unaffected"] { --impact: #fffdf6 }
 
-h2 { font-size: 1.3rem }
+h2 { font-family: var(--font-heading); font-size: 1.45rem }
 h3 { font-size: 1.05rem }
+
+section.stack { --gap: .75rem }
 
 /* Fields that stand side by side. */
 .pair { display: grid; grid-auto-flow: column; grid-auto-columns: minmax(0, 1fr); align-items: start; gap: .75rem }

@@ -36,7 +36,11 @@ fn run(shortcut: Shortcut) {
 view Page() {
   var listener = shortcuts.Listener()
 
-  <div class="page" on.keydown={if @listener.press(event, commands) is some(id) { run(id) }}>
+  <div
+    id="top"
+    class="page"
+    on.keydown={if @listener.press(event, commands) is some(id) { run(id) }}
+  >
     <Masthead/>
     <main><tabs.Panel id="sections"><OpenSection/></tabs.Panel></main>
     <Doorstep/>
@@ -54,7 +58,7 @@ view OpenSection() {
 
   <div class="workspace">
     <Editor/>
-    <div class="stack">
+    <div class="stack" class.before-map={sections.current != :barricades}>
       <Meter/>
       match sections.current {
         :barricades => <Barricades/>
@@ -62,6 +66,11 @@ view OpenSection() {
         :doors => <Doors/>
         :party => <Details/>
         :application => {}
+      }
+      if reset.has_work and sections.next is some(next) {
+        <button class="ghost next" on.click={sections.go_to(next)}>
+          "Next: {next.title}"<Icon name={icons.arrow_right}/>
+        </button>
       }
     </div>
   </div>

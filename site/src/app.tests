@@ -34,3 +34,26 @@ test "starting over asks first, and then erases everything" {
   tab.click("Party")
   expect figures(tab) == "0 0 0" and tab.value("Organizer") == ""
 }
+
+test "Next leads through every part of the form, and each fits a phone" {
+  tab = open_tab("/")
+  tab.resize(360, 740)
+  tab.click("Try an example")
+  for title in ["Signatures", "Doors", "Party", "Application"] {
+    expect not tab.overflows_horizontally(css("html"))
+    tab.click("Next: {title}")
+    expect tab.texts(css("[role=tab][aria-selected=true]")) == [title]
+    expect tab.bounding_box(css("h1")).y > 0.0
+  }
+
+  expect not tab.overflows_horizontally(css("html"))
+}
+
+test "only the application is printed" {
+  tab = open_tab("/")
+  tab.click("Application")
+  expect tab.is_visible("Before you file") and tab.is_visible("Block Party Permit")
+  tab.set_printing(true)
+  expect not tab.is_visible("Before you file") and not tab.is_visible("Block Party Permit")
+  expect tab.is_visible(css(".stamp"))
+}

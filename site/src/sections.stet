@@ -8,5 +8,12 @@ pub table Section | title: Str {
 }
 
 pub var current = Section.barricades
+pub live next: Section? = Section.all.get(Int(@current) + 1)
 
 pub fn open(section: Section) { @current = section }
+
+// Opens a section from a button that may be far down the page.
+pub fn go_to(section: Section) {
+  open(section)
+  Window.scroll_to("top")
+}

@@ -57,7 +57,7 @@ view Check(title: Str, is_done: Bool, section: Section, children: view()) {
     <li class="to-do">
       <Icon name={icons.circle_dashed}/>
       <div>
-        <button class="link" on.click={sections.open(section)}>{title}</button>
+        <button class="link" on.click={sections.go_to(section)}>{title}</button>
         <small>children()</small>
       </div>
     </li>

@@ -1,4 +1,4 @@
-.paper { background: #fff; color: #22202a; overflow-wrap: anywhere }
+.paper { --background: #fff; background: #fff; color: #22202a; overflow-wrap: anywhere }
 
 @media screen {
   .paper { padding: clamp(1rem, 4vw, 3rem); border-radius: 4px; box-shadow: 0 1px 3px #0003, 0 12px 32px #0001 }

@@ -28,6 +28,11 @@
 
 .held { cursor: grabbing }
 
+/* On a small map, the zoom buttons get a strip of their own so that they hide no street. */
+@container (width < 44rem) {
+  .layers { margin-bottom: 3rem }
+}
+
 /* The map stays in view beside a long list. */
 @media (width >= 60rem) and (height >= 34rem) {
   .editor { position: sticky; top: 1rem }

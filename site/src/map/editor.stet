@@ -1,4 +1,5 @@
-// The diagram, with an invisible layer over it that hears the pointer.
+// The diagram, with an invisible layer over it that hears the pointer. The panels offer the
+// same moves to a keyboard or a screen reader.
 import extra/zoomable { Zoomable }
 import ../draft
 import ../rules/grid { Step }
@@ -35,6 +36,7 @@ pub view Editor() {
         for i, spot in draft.barricades key i {
           <div
             class="handle"
+            role="presentation"
             class.held={draft.is_dragging}
             data-number={i + 1}
             style.left="{percent(plot.middle_x(spot), plot.width)}%"
@@ -57,6 +59,7 @@ fn percent(part: Int, whole: Int) -> F64 { 100.0 * F64(part) / F64(whole) }
 view Spot(spot: Step) {
   <g
     class="spot"
+    role="presentation"
     class.gap={draft.gaps.has(spot)}
     data-place={wording.place(town, spot)}
     transform={plot.onto(spot)}

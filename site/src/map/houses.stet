@@ -27,6 +27,7 @@ pub view House(home: Home, impact: Impact, standing: Standing, ...g) {
 
   <g
     class="house"
+    role="presentation"
     data-address={address.text()}
     data-impact={impact.name}
     data-tip="{address.text()}: {impact.label}. {standing.label}."

@@ -17,7 +17,16 @@ pub view Legend() {
     }
     <li><RoadMark class="one-way" d="M4 10H15M11 6l4 4-4 4"/>"One way"</li>
     <li><RoadMark class="chevrons" d="M4 6l5 4-5 4M11 6l5 4-5 4"/>"Detour"</li>
+    <li><Disc class="no-entry" d="M5 10H15"/>"No entry"</li>
+    <li><Disc class="agreed" d="M6 10l3 3 5-6"/>"Agreed"</li>
   </ul>
+}
+
+view Disc(d: Str, ...svg) {
+  <svg class="disc" viewBox="0 0 20 20" aria-hidden="true" ...>
+    <circle cx="10" cy="10" r="9"/>
+    <path d={d}/>
+  </svg>
 }
 
 view RoadMark(...path) {

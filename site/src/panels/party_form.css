@@ -1,4 +1,4 @@
-section { --gap: .75rem }
+h3 { margin-top: .5rem }
 input { width: 100%; min-width: 0 }
 
 .when { display: flex; flex-wrap: wrap; gap: .75rem }
@@ -10,4 +10,5 @@ input { width: 100%; min-width: 0 }
 
 .duties { display: grid; gap: .5rem }
 .duty { display: grid; grid-template-columns: 5fr 4fr; align-items: center; gap: .75rem; font-weight: 400 }
+.duty > input { grid-area: 1 / 2; margin: 0 }
 .duty div { display: flex; align-items: center; gap: .25rem }

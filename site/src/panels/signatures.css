@@ -1,0 +1,2 @@
+.signer { overflow-wrap: anywhere }
+.signer small { display: block; color: var(--muted-foreground) }
