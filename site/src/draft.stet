@@ -16,7 +16,7 @@ live saved = storage.slot(
   "petition",
   Petition {},
   from_text: read_petition,
-  on.outside_change: @history.clear(),
+  on.outside_change: forget_moves(),
 )
 
 var history = History<Petition>.new()
@@ -112,7 +112,11 @@ pub fn standing(address: Address) -> consent.Standing { @tally.standing(@petitio
 pub fn impact_on(address: Address) -> closure.Impact { @closed.impact_at(town.curb_of(address)) }
 
 pub fn start_from(fresh: Petition) {
-  @drag = none
   @saved.set(fresh)
+  forget_moves()
+}
+
+fn forget_moves() {
+  @drag = none
   @history.clear()
 }

@@ -1,4 +1,6 @@
 // The parts of the form, and which of them is open.
+import ./draft
+
 pub table Section | title: Str {
   barricades      | "Barricades"
   signatures      | "Signatures"
@@ -10,7 +12,10 @@ pub table Section | title: Str {
 pub var current = Section.barricades
 pub live next: Section? = Section.all.get(Int(@current) + 1)
 
-pub fn open(section: Section) { @current = section }
+pub fn open(section: Section) {
+  draft.cancel_drag()
+  @current = section
+}
 
 // Opens a section from a button that may be far down the page.
 pub fn go_to(section: Section) {

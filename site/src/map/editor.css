@@ -8,6 +8,7 @@
 
 .layers { position: relative; width: 100cqw }
 .reach { fill: transparent }
+.main-road { fill: none; stroke: transparent; stroke-width: 36; cursor: not-allowed }
 .spot { cursor: pointer }
 .preview { fill: #f2621a; stroke: #fff; stroke-width: 2; opacity: 0 }
 .gap .preview { fill-opacity: .45; stroke: var(--ink); stroke-dasharray: 4 3; opacity: 1 }

@@ -1,6 +1,7 @@
 // The diagram, with an invisible layer over it that hears the pointer. The panels offer the
 // same moves to a keyboard or a screen reader.
 import extra/zoomable { Zoomable }
+import widgets/toasts
 import ../draft
 import ../rules/grid { Step }
 import ../rules/larkfield { town }
@@ -10,26 +11,37 @@ import ./legend { Legend }
 import ./plot
 
 pub view Editor() {
+  // The pointer that picked up the barricade. Any other finger is ignored.
+  var holder: Int? = none
+
   // A drag ends with a click too, which mustn't take the barricade down.
-  var was_dragged = false
+  var is_tap = false
 
   fn grab(spot: Step, pointer: PointerEvent) {
-    if pointer.button != 0 { return }
-
     // The frame would otherwise pan the map along with the barricade.
     pointer.stop_propagation()
-    @was_dragged = false
-    draft.pick_up(spot)
+    @is_tap = pointer.button == 0 and not draft.is_dragging
+    if @is_tap {
+      @holder = pointer.id
+      draft.pick_up(spot)
+    }
   }
 
+  fn is_holding(pointer: PointerEvent) -> Bool { draft.is_dragging and @holder == pointer.id }
+
   fn follow(pointer: PointerEvent) {
-    if draft.is_dragging and draft.drag_to(plot.nearest_spot(pointer)) { @was_dragged = true }
+    if is_holding(pointer) and draft.drag_to(plot.nearest_spot(pointer)) { @is_tap = false }
+  }
+
+  fn release(pointer: PointerEvent) {
+    if is_holding(pointer) { draft.drop() } else { @is_tap = false }
   }
 
   <section class="editor" aria-label="Map">
     <Zoomable label="Larkfield" most={4.0}>
       <div class="layers" on.pointermove={follow(event)}>
         <Diagram>
+          <MainRoads/>
           for i, spot in larkfield.spots key i { <Spot spot={spot}/> }
         </Diagram>
         // These are HTML, since a finger on an SVG shape scrolls the page whatever its style says.
@@ -43,9 +55,9 @@ pub view Editor() {
             style.top="{percent(plot.middle_y(spot), plot.height)}%"
             on.pointerdown={grab(spot, event)}
             on.pointermove={}
-            on.pointerup={draft.drop()}
+            on.pointerup={release(event)}
             on.pointercancel={draft.cancel_drag()}
-            on.click={if not @was_dragged { draft.take_down(spot) }}
+            on.click={if @is_tap { draft.take_down(spot) }}
           ></div>
         }
       </div>
@@ -55,6 +67,19 @@ pub view Editor() {
 }
 
 fn percent(part: Int, whole: Int) -> F64 { 100.0 * F64(part) / F64(whole) }
+
+view MainRoads() {
+  for street in town.streets key street.name {
+    if street.traffic != :main_road { continue }
+    <polyline
+      class="main-road"
+      role="presentation"
+      data-name={street.name}
+      points={plot.line(street.points)}
+      on.click={toasts.show("{street.name} has to stay open for the buses.")}
+    />
+  }
+}
 
 view Spot(spot: Step) {
   <g

@@ -25,7 +25,7 @@ test "the diagram draws the closure, its detours and the sign at the trap" {
   close_middle_of_maple(tab)
   expect tab.attribute(css(".party"), "points")
     == "392,368 416,368 464,368 512,368 560,368 608,368 656,368 704,368 728,368"
-  expect tab.attribute(css(".no-entry"), "transform") == "translate(656 104)"
+  expect tab.attribute(css(".diagram .no-entry"), "transform") == "translate(656 104)"
   expect tab.count(css(".detour")) == 2 and tab.count(css(".detour path")) == 2 * (6 + 12 + 6)
 }
 
@@ -114,4 +114,27 @@ test "work goes on when the browser has no room to save it" {
   tab.set_storage_full(true)
   close_middle_of_maple(tab)
   expect homes_inside(tab) == 12
+}
+
+test "a press that Escape has canceled doesn't take the barricade down" {
+  tab = open_tab("/")
+  close_wren_court(tab)
+  tab.hover(barricade(1))
+  tab.pointer_down()
+  tab.press("escape")
+  tab.pointer_up()
+  expect homes_inside(tab) == 5
+}
+
+test "a barricade that's dropped on another takes neither down" {
+  tab = open_tab("/")
+  close_middle_of_maple(tab)
+  tab.drag(barricade(1), barricade(2))
+  expect tab.count(css(".barricade")) == 4
+}
+
+test "a tap on a main road says why nothing happens" {
+  tab = open_tab("/")
+  tab.fire_event(css(".main-road[data-name='Harbor Road']"), "click")
+  expect tab.is_visible("Harbor Road has to stay open for the buses.")
 }
