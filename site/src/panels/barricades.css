@@ -3,7 +3,7 @@
 
 li { gap: .6rem; padding-block: .45rem }
 li > div { flex: 1 }
-select { width: min(14.5rem, 52%); font-size: .8125rem }
+select { width: min(15rem, 58%); font-size: .8125rem }
 
 .ordinal {
   display: grid;

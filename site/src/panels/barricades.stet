@@ -8,6 +8,7 @@ import ../rules/geography { Street }
 import ../rules/grid { Step }
 import ../rules/larkfield { town }
 import ../rules/wording
+import ./welcome { Welcome }
 
 pub view Barricades() {
   <section class="stack" tabindex="-1">
@@ -22,11 +23,9 @@ pub view Barricades() {
         for i, spot in draft.barricades key i { <BarricadeRow spot={spot} number={i + 1}/> }
       </ol>
     }
-    <div class="row">
-      <AddMenu/>
-      if not reset.has_work { <button class="primary" on.click={reset.show_example()}>"Try an example"</button> }
-    </div>
+    <div class="row"><AddMenu/></div>
   </section>
+  if not reset.has_work { <Welcome/> }
 }
 
 view Findings() {
