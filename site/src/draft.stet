@@ -1,6 +1,7 @@
 // The petition that's being worked on, and all that follows from it. It's kept in the browser.
 import json
 import storage
+import widgets/toasts
 import extra/undo { History }
 import ./rules/closure
 import ./rules/consent
@@ -65,12 +66,18 @@ fn change(make_change: pure fn(edit Petition)) {
 
 pub fn step_back() {
   var version = latest()
-  if @history.undo(edit version) { @saved.set(version) }
+  if @history.undo(edit version) { restore(version, "Undid") }
 }
 
 pub fn step_forward() {
   var version = latest()
-  if @history.redo(edit version) { @saved.set(version) }
+  if @history.redo(edit version) { restore(version, "Redid") }
+}
+
+// The signatures may be out of sight, and none should go without the organizer knowing.
+fn restore(version: Petition, verb: Str) {
+  if version.signatures != @saved.value.signatures { toasts.show("{verb} a change to the signatures.") }
+  @saved.set(version)
 }
 
 pub fn put_up(spot: Step) { change(it => it.put_up(spot)) }

@@ -71,4 +71,5 @@ test "a pasted list is added whole or not at all, and is one step to undo" {
   expect figures(tab) == "5 4 2" and tab.count(css(".signer")) == 2
   tab.click("Undo")
   expect figures(tab) == "5 4 0"
+  expect tab.is_visible("Undid a change to the signatures.")
 }
