@@ -57,3 +57,21 @@ test "only the application is printed" {
   expect not tab.is_visible("Before you file") and not tab.is_visible("Block Party Permit")
   expect tab.is_visible(css(".stamp"))
 }
+
+test "dragging one of the example's barricades recalculates consent before it's dropped" {
+  tab = open_tab("/")
+  tab.click("Try an example")
+  tab.hover(steps.barricade(1))
+  tab.pointer_down()
+
+  // That frees 11A, 11B, 12 and 14 Maple Street and all of Wren Court, where only 4 hadn't signed.
+  tab.hover(steps.spot("Maple Street, 10 m east of Wren Court"))
+  expect figures(tab) == "26 20 16"
+}
+
+test "nothing panics under random use" {
+  set_time_limit(120s)
+  tab = open_tab("/")
+  tab.click("Try an example")
+  tab.run_random_steps(60)
+}

@@ -58,3 +58,15 @@ test "a home has an impact just when it's affected" (chosen: List<SpotNumber>) {
     expect (closure.impact_at(home.curb) != :unaffected) == affected.has(home.address)
   }
 }
+
+test "filling the gaps between two barricades on a street always closes it" {
+  for street in larkfield.town.streets.filter(it => it.traffic != :main_road) {
+    spots = street.steps()
+    for i, first in spots {
+      for last in spots[i + 1..] {
+        closure = find(larkfield.town, [first, last] + gaps_left_by([first, last]))
+        expect closure.has(first.to) and closure.has(last.from)
+      }
+    }
+  }
+}
