@@ -1,8 +1,8 @@
 // The petition that's being worked on, and all that follows from it. It's kept in the browser.
 import json
 import storage
-import widgets/toasts
 import extra/undo { History }
+import widgets/toasts
 import ./rules/closure
 import ./rules/consent
 import ./rules/detours
@@ -13,12 +13,8 @@ import ./rules/petitions { Petition, Visit }
 import ./rules/sheet
 
 // Another tab's change clears the history, since Undo would otherwise erase it.
-live saved = storage.slot(
-  "petition",
-  Petition {},
-  from_text: read_petition,
-  on.outside_change: forget_moves(),
-)
+live saved =
+  storage.slot("petition", Petition {}, from_text: read_petition, on.outside_change: forget_moves())
 
 var history = History<Petition>.new()
 
@@ -76,7 +72,10 @@ pub fn step_forward() {
 
 // The signatures may be out of sight, and none should go without the organizer knowing.
 fn restore(version: Petition, verb: Str) {
-  if version.signatures != @saved.value.signatures { toasts.show("{verb} a change to the signatures.") }
+  if version.signatures != @saved.value.signatures {
+    toasts.show("{verb} a change to the signatures.")
+  }
+
   @saved.set(version)
 }
 

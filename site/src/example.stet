@@ -60,7 +60,9 @@ fn gather() -> Petition {
 // The party is on a Saturday, about a month from now.
 pub fn party(today: Date) -> Party {
   var duties = parties.council_duties + [Duty { job: "Wash off the chalk" }]
-  for i, name in ["Priya Raman", "Walt Brennan", "Emeka Okafor", "June Park"] { duties[i].volunteer = name }
+  for i, name in ["Priya Raman", "Walt Brennan", "Emeka Okafor", "June Park"] {
+    duties[i].volunteer = name
+  }
 
   Party {
     title: "Maple Street Potluck",

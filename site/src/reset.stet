@@ -23,7 +23,15 @@ pub action start_over() {
 
 fn replace_with(take petition: Petition, take party: Party, question: Literal) {
   warning = "This erases your barricades, signatures and party details, and can't be undone."
-  if @has_work and not await dialog.confirm(question, detail: warning, accept: "Erase", is_destructive: true) { return }
+  if @has_work
+      and not await dialog.confirm(
+        question,
+        detail: warning,
+        accept: "Erase",
+        is_destructive: true,
+      ) {
+    return
+  }
 
   draft.start_from(petition)
   details.start_from(party)
