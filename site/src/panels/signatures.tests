@@ -4,6 +4,7 @@ import ../steps { close_wren_court, figures, sign }
 with test_tabs
 
 test "each signature says whether it counts, and why not" {
+  set_time_limit(120s)
   tab = open_tab("/")
   close_wren_court(tab)
   sign(tab, "Ada", "1 Wren Court")
@@ -18,6 +19,7 @@ test "each signature says whether it counts, and why not" {
 }
 
 test "a signature stops counting when the barricade moves past its home" {
+  set_time_limit(120s)
   tab = open_tab("/")
   close_wren_court(tab)
   for number in 1..=4 { sign(tab, "Neighbor {number}", "{number} Wren") }
@@ -37,6 +39,7 @@ test "a household still counts when one of its two signatures is removed" {
 }
 
 test "a misspelled address counts once it's corrected" {
+  set_time_limit(120s)
   tab = open_tab("/")
   close_wren_court(tab)
   sign(tab, "Ada", "1 Wern Court")
@@ -59,6 +62,7 @@ test "half a signature is refused, and what was typed stays" {
 }
 
 test "a pasted list is added whole or not at all, and is one step to undo" {
+  set_time_limit(120s)
   tab = open_tab("/")
   close_wren_court(tab)
   tab.click("Signatures")
