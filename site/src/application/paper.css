@@ -14,6 +14,7 @@ li { margin-block: .1rem }
 
 .stamp {
   padding: .2rem .7rem;
+  margin-inline-end: .5rem;
   rotate: -5deg;
   border: 3px solid;
   border-radius: 6px;

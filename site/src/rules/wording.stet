@@ -72,6 +72,6 @@ pub fn directions(town: Town, detour: Detour) -> List<Text> {
     legs[legs.size - 1].meters += meters_per_step
   }
 
-  legs.map(leg => "Turn {leg.heading.name} on {leg.street} and follow it for {leg.meters} m")
+  legs.map(leg => "Follow {leg.street} {leg.heading.name} for {leg.meters} m")
     + ["Rejoin {detour.street}"]
 }

@@ -25,8 +25,8 @@ test "a detour is given street by street" {
   detour = detours.find(town, barricades, access.survey(town, barricades))[1]
   expect detour_title(detour) == "Maple Street, westbound (320 m)"
   expect directions(town, detour) == [
-    "Turn north on Orchard Avenue and follow it for 200 m",
-    "Turn south on Mill Lane and follow it for 120 m",
+    "Follow Orchard Avenue north for 200 m",
+    "Follow Mill Lane south for 120 m",
     "Rejoin Maple Street",
   ]
 }
