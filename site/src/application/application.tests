@@ -74,3 +74,20 @@ test "the application gives each barricade, the detours and every affected house
   effects = tab.texts(css("td:nth-child(2)"))
   expect effects.size == 35 and effects.count(effect => effect == "No way out") == 6
 }
+
+test "the checklist names just the detail that's missing" {
+  set_time_limit(120s)
+  (field, check) = each(
+    ("Organizer", "Someone's in charge"),
+    ("Date", "The date is allowed"),
+    ("Street reopens", "The hours are allowed"),
+    ("Sweep the street", "Cleanup is covered"),
+  )
+
+  tab = open_tab("/")
+  tab.click("Try an example")
+  tab.click("Party")
+  tab.type(field, "")
+  tab.click("Application")
+  expect tab.texts(css(".to-do button")) == ["Neighbors agree", check]
+}

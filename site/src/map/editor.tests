@@ -138,3 +138,13 @@ test "a tap on a main road says why nothing happens" {
   tab.fire_event(css(".main-road[data-name='Harbor Road']"), "click")
   expect tab.is_visible("Harbor Road has to stay open for the buses.")
 }
+
+test "arrows point the way that cars go, and barricades are numbered as they're listed" {
+  tab = open_tab("/")
+  tab.click("Try an example")
+  expect tab.texts(css(".barricade text")) == ["1", "2", "3", "4"]
+
+  // Mill Lane runs south, and the eastbound detour begins north up Birch Street.
+  expect tab.count(css(".arrow[transform='translate(656 104) rotate(90)']")) == 1
+  expect tab.count(css(".detour [transform='translate(272 344) rotate(-90)']")) == 1
+}

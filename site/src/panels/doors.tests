@@ -56,3 +56,13 @@ test "a home that isn't affected isn't asked to sign" {
   tab.click(house("14 Maple Street"))
   expect tab.is_visible("Its consent isn't needed.") and not tab.is_visible("Sign")
 }
+
+test "a door says why it's affected and who has signed there" {
+  tab = open_tab("/")
+  tab.click("Try an example")
+  tab.click(house("2 Mill Lane"))
+  expect tab.texts(css("dialog p")) == [
+    "No way out Cars can arrive, but one-way streets give them no way to leave.",
+    "Agreed. Signed by Rosa Klein.",
+  ]
+}
