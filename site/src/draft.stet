@@ -1,5 +1,4 @@
 // The petition that's being worked on, and all that follows from it. It's kept in the browser.
-import json
 import storage
 import extra/undo { History }
 import widgets/toasts
@@ -13,20 +12,13 @@ import ./rules/petitions { Petition, Visit }
 import ./rules/sheet
 
 // Another tab's change clears the history, since Undo would otherwise erase it.
-live saved =
-  storage.slot("petition", Petition {}, from_text: read_petition, on.outside_change: forget_moves())
+live saved = storage.slot("petition", Petition(), on.outside_change: forget_moves())
 
 var history = History<Petition>.new()
 
 // A barricade that's being dragged. The page follows it, but nothing is saved until it's dropped.
 data Drag { from: Step, to: Step }
 var drag: Drag? = none
-
-// A barricade that's off the streets could be neither drawn nor taken down.
-fn read_petition(text: Str) -> Petition? {
-  found = try json.try_decode<Petition>(text)
-  if found.barricades.all(spot => larkfield.spots.has(spot)) { found } else { none }
-}
 
 fn during(drag: Drag?, take petition: Petition) -> Petition {
   if drag is some(held) { petition.move(held.from, held.to) }

@@ -40,14 +40,12 @@ const signatures = """
 pub const petition = gather()
 
 fn gather() -> Petition {
-  var gathered = Petition {
-    barricades: [
-      Step { from: at(7, 7), to: at(8, 7) },
-      Step { from: at(14, 7), to: at(15, 7) },
-      Step { from: at(13, 6), to: at(13, 7) },
-      Step { from: at(10, 7), to: at(10, 8) },
-    ],
-  }
+  var gathered = Petition(barricades: [
+    Step { from: at(7, 7), to: at(8, 7) },
+    Step { from: at(14, 7), to: at(15, 7) },
+    Step { from: at(13, 6), to: at(13, 7) },
+    Step { from: at(10, 7), to: at(10, 8) },
+  ])
 
   lines = sheet.parse(signatures) catch _ { panic("every line above is complete") }
   for line in lines { gathered.sign(line.name, line.address) }

@@ -7,7 +7,7 @@ import ./rules/parties { Party }
 import ./rules/petitions { Petition }
 import ./sections
 
-pub live has_work = draft.petition != Petition {} or details.party != Party {}
+pub live has_work = draft.petition != Petition() or details.party != Party {}
 
 pub action show_example() {
   skip if running
@@ -18,7 +18,7 @@ pub action show_example() {
 pub action start_over() {
   skip if running
 
-  await replace_with(Petition {}, Party {}, "Start over?")
+  await replace_with(Petition(), Party {}, "Start over?")
 }
 
 fn replace_with(take petition: Petition, take party: Party, question: Literal) {

@@ -148,3 +148,20 @@ test "arrows point the way that cars go, and barricades are numbered as they're 
   expect tab.count(css(".arrow[transform='translate(656 104) rotate(90)']")) == 1
   expect tab.count(css(".detour [transform='translate(272 344) rotate(-90)']")) == 1
 }
+
+test "a saved petition that holds one barricade twice isn't loaded, and isn't erased either" {
+  mouth = `{"from":{"x":9,"y":7},"to":{"x":9,"y":6}}`
+  (once, twice) = ("\{\"barricades\":[{mouth}]}", "\{\"barricades\":[{mouth},{mouth}]}")
+  tab = open_tab("/")
+  tab.click("Application")
+  tab.store(:local, "petition", once)
+  expect tab.texts(css(".closure li")) == ["Wren Court, 10 m north of Maple Street"]
+
+  tab.store(:local, "petition", twice)
+  tab.reload()
+  tab.click("Application")
+  expect tab.count(css(".closure li")) == 0
+  tab.click("Barricades")
+  close_wren_court(tab)
+  expect tab.stored(:local, "petition.unread") == twice
+}

@@ -3,7 +3,7 @@ import ./helpers { SpotNumber, barricades_at, mouth_of_wren_court, wren }
 import ./larkfield { town }
 
 fn wren_court_signed_by(written: [Text]) -> Petition {
-  var petition = Petition { barricades: [mouth_of_wren_court] }
+  var petition = Petition(barricades: [mouth_of_wren_court])
   for address in written { petition.sign("Someone", address) }
   petition
 }
@@ -52,7 +52,7 @@ test "as many signatures are said to count as households have agreed" (
   chosen: List<SpotNumber>,
   signers: List<u8>,
 ) {
-  var petition = Petition { barricades: barricades_at(chosen) }
+  var petition = Petition(barricades: barricades_at(chosen))
   for i in signers {
     petition.sign("Someone", town.homes[i % town.homes.size].address.text())
   }

@@ -14,7 +14,7 @@ const complete = Party {
 }
 
 fn wren_court(signers: Int) -> Petition {
-  var petition = Petition { barricades: [mouth_of_wren_court] }
+  var petition = Petition(barricades: [mouth_of_wren_court])
   for number in 1..=signers { petition.sign("Someone", "{number} Wren") }
   petition
 }
@@ -25,7 +25,7 @@ test "an application is ready with its last signature" {
 }
 
 test "an application that closes nothing isn't ready, though it needs nobody's consent" {
-  expect not review(town, Petition { barricades: [east_of(7, 7)] }, complete, today).is_ready()
+  expect not review(town, Petition(barricades: [east_of(7, 7)]), complete, today).is_ready()
 }
 
 test "any missing detail holds an application back" {

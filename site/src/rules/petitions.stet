@@ -1,8 +1,9 @@
 // What the organizer has gathered: the barricades, the signatures and notes from the doorstep.
 // Nothing that follows from those is stored, so nothing can be out of date.
 import json { Json }
-import ./geography { Address }
+import ./geography { Address, Town }
 import ./grid { Step }
+import ./larkfield
 
 // The address is kept as it was written.
 pub data Signature { key id: Int, name: Text, address: Text }
@@ -10,25 +11,80 @@ pub data Signature { key id: Int, name: Text, address: Text }
 // How a knock ended, if it wasn't with a signature.
 pub type Visit = not_home | refused
 
-pub data Petition {
-  barricades: List<Step> = [],
-  signatures: List<Signature> = [],
-  visits: Map<Address, Visit> = Map(),
+pub type Petition {
+  pub readonly barricades: List<Step> = [],
+  pub readonly signatures: List<Signature> = [],
+  pub readonly visits: Map<Address, Visit> = Map(),
 }
+  // Every change has to keep these claims, and a saved petition that breaks one isn't opened.
+  claim every spot in @barricades { larkfield.spots.has(spot) }
+
+  // allow(slow-guard): a repeat turns up within as many barricades as Larkfield has spots.
+  claim every later in 0..@barricades.size {
+    every earlier in 0..later { @barricades[earlier] != @barricades[later] }
+  }
+
+  // No two signatures share an id, so correcting or striking one touches no other.
+  claim every i in 1..@signatures.size { @signatures[i - 1].id < @signatures[i].id }
 
 pub Petition is Json
 
-pub fn Petition.put_up(edit self, spot: Step) {
-  if not @barricades.has(spot) { @barricades.push(spot) }
+pub fn Petition.new(barricades: [Step] = []) -> Petition {
+  var petition = Petition {}
+  for spot in barricades { petition.put_up(spot) }
+  petition
 }
 
-pub fn Petition.take_down(edit self, spot: Step) { @barricades.retain(it => it != spot) }
+pub fn Petition.put_up(edit self, spot: Step) {
+  spec is_free = larkfield.spots.has(spot) and not old @barricades.has(spot)
+  claim @barricades == if is_free { old @barricades + [spot] } else { old @barricades }
+  claim identical(self, Petition { ..old self, barricades: @barricades })
+
+  if @has_room_at(spot) { @barricades.push(spot) }
+}
+
+pub fn Petition.take_down(edit self, spot: Step) {
+  claim @barricades == (old @barricades).filter(it => it != spot)
+  claim identical(self, Petition { ..old self, barricades: @barricades })
+
+  @barricades.retain(it => it != spot)
+}
 
 // A barricade keeps its number as it moves, and can't be moved onto another.
 pub fn Petition.move(edit self, from: Step, to: Step) {
-  if @barricades.find(from) is some(position) and not @barricades.has(to) {
-    @barricades[position] = to
+  spec is_free = larkfield.spots.has(to) and not old @barricades.has(to)
+  claim @barricades.size == old @barricades.size
+  claim every i, spot in old @barricades {
+    @barricades[i] == if spot == from and is_free { to } else { spot }
   }
+
+  claim identical(self, Petition { ..old self, barricades: @barricades })
+
+  if @barricades.find(from) is some(position) and @has_room_at(to) { @barricades[position] = to }
+}
+
+fn Petition.has_room_at(self, spot: Step) -> Bool {
+  larkfield.spots.has(spot) and not @barricades.has(spot)
+}
+
+// Whatever the organizer does, no barricade is on a main road or in the same place as another,
+// whichever way round it faces.
+pub proof fn barricades_are_well_placed(petition: Petition) {
+  claim every spot in petition.barricades { not is_on_main_road(larkfield.town, spot) }
+  claim every spot in petition.barricades { not petition.barricades.has(spot.reversed()) }
+
+  prove are_spots_sound
+}
+
+// The build works this out, since Larkfield's layout is too long for a proof to follow.
+const are_spots_sound: Bool = larkfield.spots.all(
+  spot => not is_on_main_road(larkfield.town, spot) and not larkfield.spots.has(spot.reversed())
+)
+
+fn is_on_main_road(town: Town, spot: Step) -> Bool {
+  town.streets.any(street => {
+    street.traffic == :main_road and street.points.has(spot.from) and street.points.has(spot.to)
+  })
 }
 
 pub fn Petition.sign(edit self, name: Str, address: Str) {
@@ -41,7 +97,13 @@ pub fn Petition.correct(edit self, id: Int, name: Str, address: Str) {
   @signatures[position] = Signature { id, name: name.trim(), address: address.trim() }
 }
 
-pub fn Petition.strike(edit self, id: Int) { @signatures.retain(it => it.id != id) }
+pub fn Petition.strike(edit self, id: Int) {
+  prove every later in 0..@signatures.size {
+    every earlier in 0..later { @signatures[earlier].id < @signatures[later].id }
+  }
+
+  @signatures.retain(it => it.id != id)
+}
 
 pub fn Petition.note(edit self, address: Address, visit: Visit?) {
   if visit is some(outcome) { @visits[address] = outcome } else { _ = @visits.swap_remove(address) }
