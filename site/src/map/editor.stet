@@ -56,7 +56,7 @@ pub view Editor() {
             on.pointerdown={grab(spot, event)}
             on.pointermove={}
             on.pointerup={release(event)}
-            on.pointercancel={draft.cancel_drag()}
+            on.pointercancel={if is_holding(event) { draft.cancel_drag() }}
             on.click={if @is_tap { draft.take_down(spot) }}
           ></div>
         }

@@ -93,6 +93,72 @@ test "a finger can place, drag and remove a barricade, and an interrupted drag c
   expect tab.count(css(".barricade")) == 0
 }
 
+fn places(tab: BrowserTab) -> List<Text> {
+  List.filled_by(tab.count(css(".barricade")), i => tab.value("Place of barricade {i + 1}"))
+}
+
+// The first finger holds Wren Court's barricade halfway up, and another stands on Birch Street.
+fn touch_screen_in_mid_drag() -> BrowserTab {
+  tab = open_blank_tab()
+  tab.add_touch_screen()
+  tab.visit("/")
+  tab.tap(steps.spot("Wren Court, 10 m north of Maple Street"))
+  tab.tap(steps.spot("Birch Street, 30 m south of Orchard Avenue"))
+  tab.finger_down(barricade(1), 10.0, 10.0)
+  tab.finger_move(steps.spot("Wren Court, 30 m north of Maple Street"), 10.0, 10.0)
+  tab
+}
+
+test "a second finger can't pick up, steer, drop or take down a barricade during a drag" {
+  set_time_limit(120s)
+  (touched, slides) = each((1, false), (1, true), (2, false), (2, true))
+  tab = touch_screen_in_mid_drag()
+  midway: List<Text> = ["30 m north of Maple Street", "30 m south of Orchard Avenue"]
+
+  tab.finger_down(barricade(touched), 15.0, 15.0, finger: 2)
+  if slides {
+    tab.finger_move(steps.spot("Birch Street, 10 m north of Maple Street"), 10.0, 10.0, finger: 2)
+  }
+
+  expect places(tab) == midway
+  tab.finger_up(finger: 2)
+  expect places(tab) == midway
+
+  tab.finger_move(steps.spot("Wren Court, 50 m north of Maple Street"), 10.0, 10.0)
+  tab.finger_up()
+  tab.reload()
+  expect places(tab) == ["50 m north of Maple Street", "30 m south of Orchard Avenue"]
+}
+
+test "a second finger on the street puts up no barricade, and doesn't end the drag" {
+  set_time_limit(120s)
+  slides = each(false, true)
+  tab = touch_screen_in_mid_drag()
+  tab.finger_down(steps.spot("Mill Lane, 50 m north of Maple Street"), 10.0, 10.0, finger: 2)
+  if slides {
+    tab.finger_move(steps.spot("Mill Lane, 10 m north of Maple Street"), 10.0, 10.0, finger: 2)
+  }
+
+  tab.finger_up(finger: 2)
+  expect places(tab) == ["30 m north of Maple Street", "30 m south of Orchard Avenue"]
+
+  tab.finger_move(steps.spot("Wren Court, 50 m north of Maple Street"), 10.0, 10.0)
+  tab.finger_up()
+  tab.reload()
+  expect places(tab) == ["50 m north of Maple Street", "30 m south of Orchard Avenue"]
+}
+
+test "a stray touch that's interrupted doesn't end the mouse's drag" {
+  tab = open_blank_tab()
+  tab.add_touch_screen()
+  tab.visit("/")
+  hold_near_dead_end(tab)
+  tab.finger_down(barricade(1), 10.0, 10.0)
+  tab.cancel_touch()
+  tab.pointer_up()
+  expect homes_inside(tab) == 3
+}
+
 test "a barricade can be dragged on a map that's zoomed in" {
   tab = open_tab("/")
   tab.click("Zoom in")
