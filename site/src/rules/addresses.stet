@@ -3,25 +3,78 @@
 import text_search
 import ./geography { Address, Town }
 
+// The parts of a written address. The unit is empty if none was given.
+data Parts { number: Int, unit: Text, street: Text }
+
+// What was written fits this household, and no other.
+pub spec fn is_meant(town: Town, written: Str, address: Address) -> Bool {
+  opaque
+  fits(written, address)
+    and homes_that_fit(town, written) == 1
+    and any home in town.homes { home.address == address }
+}
+
+pub spec fn homes_that_fit(town: Town, written: Str) -> Int {
+  town.homes.count(home => fits(written, home.address))
+}
+
+// It has the house's number, no unit but its own, and its street's name with or without the last
+// word.
+spec fn fits(written: Str, address: Address) -> Bool {
+  name = address.street.lower_ascii()
+  parts_of(written) is some(parts)
+    and parts.number == address.number
+    and (parts.unit == "" or parts.unit == address.unit)
+    and (parts.street == name or parts.street == name.cut_last(' ').0)
+}
+
 // Returns the household, if the address fits exactly one.
 pub fn household(town: Town, written: Str) -> Address? {
+  claim every address: Address { (result == address) == is_meant(town, written, address) }
+
+  // No signature is credited to the house next door, or to one of two that it might be from.
+  claim if result is some(address) { has_only_number(words_of(written), address.number) }
+  claim every home in town.homes {
+    if result is some(address) and fits(written, home.address) { home.address == address }
+  }
+
   [only] = candidates(town, written) else return none
   only
 }
 
 // Every household that the address could mean.
 pub fn candidates(town: Town, written: Str) -> List<Address> {
-  words = words_of(written)
-  [number] = words.filter_map(word => word.to_int()) else return []
-  letters = words.filter(word => word.to_int() is none)
-  unit = letters.filter(word => word.size == 1).join("").upper_ascii()
-  street = letters.filter(word => word.size > 1).map(word => spelled_out(word)).join(" ")
+  claim result.size == homes_that_fit(town, written)
+  claim every address: Address {
+    result.has(address)
+      == (fits(written, address) and any home in town.homes { home.address == address })
+  }
 
+  parts = parts_of(written) else return []
   town.homes.map(home => home.address).filter(address => {
-    address.number == number
-      and (unit.is_empty() or unit == address.unit)
-      and is_named(address.street, street)
+    address.number == parts.number
+      and (parts.unit.is_empty() or parts.unit == address.unit)
+      and is_named(address.street, parts.street)
   })
+}
+
+// Single letters are the unit, and the longer words are the street.
+fn parts_of(written: Str) -> Parts? {
+  claim if result is some(parts) { has_only_number(words_of(written), parts.number) }
+
+  words = words_of(written)
+  [number] = words.filter_map(word => word.to_int()) else return none
+  letters = words.filter(word => word.to_int() is none)
+  Parts {
+    number,
+    unit: letters.filter(word => word.size == 1).join("").upper_ascii(),
+    street: letters.filter(word => word.size > 1).map(word => spelled_out(word)).join(" "),
+  }
+}
+
+spec fn has_only_number(words: [Text], number: Int) -> Bool {
+  (any word in words { word.to_int() == number })
+    and every word in words { word.to_int() is none or word.to_int() == number }
 }
 
 // The addresses to offer while someone is typing one.

@@ -44,6 +44,110 @@ test "a near miss matches nothing" {
   expect candidates(town, written).is_empty()
 }
 
+// The last word of a street's name, and the ways to write it.
+table Kind | spellings: Str {
+  street   | "Street St Str"
+  court    | "Court Ct Crt"
+  lane     | "Lane Ln"
+  row      | "Row"
+  avenue   | "Avenue Av Ave"
+  road     | "Road Rd"
+}
+
+const first_words: List<Text> = [
+  "Maple", "Wren", "Mill", "Tanner", "Birch", "Chapel", "Orchard", "Station", "Harbor",
+]
+
+// Works from the parts that an address was built from, and so reads no text.
+fn meant_by(number: Int, unit: Str, first_word: Str, kind: Kind?) -> Address? {
+  kinds = Kind.all.filter(it => kind is none or kind == it)
+  streets = kinds.map(it => "{first_word} {it.spellings.cut(' ').0}")
+  [only] = town.homes.filter(home => {
+    home.address.number == number
+      and streets.has(home.address.street)
+      and (unit == "" or unit == home.address.unit)
+  }) else return none
+
+  only.address
+}
+
+test "every mix of number, unit, name and kind of street matches its own household or none" {
+  first_word = each(first_words)
+  for number in 0..=36 {
+    for unit in ["", "A", "B", "C"] {
+      start = "{number}{unit} {first_word}"
+      expect household(town, start) == meant_by(number, unit, first_word, none)
+      for kind in Kind.all {
+        expected = meant_by(number, unit, first_word, kind)
+        for word in kind.spellings.words() { expect household(town, "{start} {word}") == expected }
+      }
+    }
+  }
+}
+
+type Layout = number_first | number_last | unit_first | unit_last | with_town
+type Case = as_printed | lower | upper
+
+table Gap  | text: Str {
+  space    | " "
+  spaces   | "   "
+  comma    | ", "
+  period   | "."
+  dash     | "-"
+  hash     | " #"
+  brackets | ") ("
+  tab      | "\t"
+  no_break | "\u{a0}"
+}
+
+table UnitWord | text: Str {
+  nothing      | ""
+  apt          | "Apt"
+  apartment    | "Apartment"
+  flat         | "Flat"
+  unit         | "Unit"
+}
+
+data Handwriting { layout: Layout, case: Case, gap: Gap, unit_word: UnitWord }
+
+fn write(address: Address, hand: Handwriting) -> Text {
+  (number, street) = ("{address.number}", address.street)
+  unit = if address.unit == "" { "" } else { "{hand.unit_word.text} {address.unit}" }
+  plain = match hand.layout {
+    :number_first => "{address.door()} {street}"
+    :number_last => "{street} {address.door()}"
+    :unit_first => "{unit} {number} {street}"
+    :unit_last => "{number} {street} {unit}"
+    :with_town => "No {address.door()} {street} Larkfield"
+  }
+
+  text = plain.replace(" ", hand.gap.text)
+  match hand.case {
+    :as_printed => text
+    :lower => text.lower_ascii()
+    :upper => text.upper_ascii()
+  }
+}
+
+test "every household is found, however its address is laid out" (hand: Handwriting) {
+  for home in town.homes {
+    expect household(town, write(home.address, hand)) == home.address
+  }
+}
+
+test "two addresses on one line match nobody" (hand: Handwriting, first: u8, second: u8) {
+  both = [first, second].map(i => write(town.homes[i % town.homes.size].address, hand))
+  expect household(town, both.join(" ")) is none
+}
+
+test "a word that isn't understood is never skipped" {
+  extra = each("not", "opposite", "behind", "North", "Elm", "Springfield", "C")
+  for home in town.homes {
+    expect household(town, "{extra} {home.address.text()}") is none
+    expect household(town, "{home.address.text()} {extra}") is none
+  }
+}
+
 test "a half-typed address is completed" {
   expect completions(town, "3 ma") == ["3 Maple Street", "3 Maple Court"]
   expect completions(town, "3 maple ct") == ["3 Maple Court"]

@@ -15,7 +15,7 @@ pub fn Tally.refusals(self) -> Int { @affected.size - @agreed.size - @to_ask.siz
 pub fn Tally.is_within_reach(self) -> Bool { @missing() <= @to_ask.size }
 
 pub spec fn has_signed(town: Town, signatures: [Signature], address: Address) -> Bool {
-  any signature in signatures { addresses.household(town, signature.address) == address }
+  any signature in signatures { addresses.is_meant(town, signature.address, address) }
 }
 
 pub fn count(town: Town, petition: Petition) -> Tally {
@@ -68,6 +68,12 @@ pub proof fn padding_never_helps(town: Town, honest: Petition, padded: Petition,
 
   claim count(town, padded).agreed.size == count(town, honest).agreed.size
   claim count(town, padded).required == count(town, honest).required
+
+  spec before = count(town, honest)
+  spec after = count(town, padded)
+  prove every address: Address { after.affected.has(address) == before.affected.has(address) }
+  prove every address: Address { after.agreed.has(address) == before.agreed.has(address) }
+  prove after.affected == before.affected and after.agreed == before.agreed
 }
 
 // What became of one signature.
