@@ -75,6 +75,36 @@ test "the application gives each barricade, the detours and every affected house
   expect effects.size == 35 and effects.count(effect => effect == "No way out") == 6
 }
 
+test "each household's row has its own effect and answer, and the rows add up to the total" {
+  tab = open_tab("/")
+  tab.click("Try an example")
+  tab.click("Application")
+  rows = tab.texts(css(".consent tbody tr"))
+  expect rows.has("14 Maple Street Inside the closure Signed by Ada Okafor and Emeka Okafor")
+  expect rows.has("18A Maple Street Inside the closure Signed by Theo Marsh")
+  expect rows.has("5 Wren Court Cut off Signed by Bea Whitlock")
+
+  // Milo wrote “3 Maple” and Zoë wrote “6 Mil Lane”, so neither of those homes has signed yet.
+  expect rows.filter(row => not row.contains("Signed by")) == [
+    "15 Maple Street Inside the closure Not asked yet",
+    "18B Maple Street Inside the closure Not asked yet",
+    "19 Maple Street Inside the closure Nobody was home",
+    "4 Wren Court Cut off Not asked yet",
+    "3 Mill Lane No way out Not asked yet",
+    "4 Mill Lane No way out Said no",
+    "6 Mill Lane No way out Not asked yet",
+    "3 Tanner Row No way in Nobody was home",
+    "6 Tanner Row No way in Not asked yet",
+    "3 Maple Court No way in Not asked yet",
+    "4 Maple Court No way in Not asked yet",
+  ]
+
+  expect rows.size == 35
+  expect tab.is_visible(
+    "Agreed by 24 of 35 affected households. The council requires 75%, which is 27."
+  )
+}
+
 test "the checklist names just the detail that's missing" {
   set_time_limit(120s)
   (field, check) = each(

@@ -5,14 +5,54 @@ import ./addresses
 import ./geography { Address, Town }
 import ./petitions { Petition, Signature, Visit }
 
+part proofs/consent
+
 pub const percent_required = 75
 
-pub data Tally { affected: Set<Address>, agreed: Set<Address>, to_ask: Set<Address>, required: Int }
+pub type Tally {
+  pub readonly affected: Set<Address>,
+  pub readonly agreed: Set<Address>,
+  pub readonly to_ask: Set<Address>,
+  pub readonly required: Int,
+}
+  claim every address in @agreed { @affected.has(address) }
+  claim every address in @to_ask { @affected.has(address) and not @agreed.has(address) }
 
-pub fn Tally.is_met(self) -> Bool { @agreed.size >= @required }
-pub fn Tally.missing(self) -> Int { max(@required - @agreed.size, 0) }
-pub fn Tally.refusals(self) -> Int { @affected.size - @agreed.size - @to_ask.size }
-pub fn Tally.is_within_reach(self) -> Bool { @missing() <= @to_ask.size }
+  // What's required is the fewest households that make three quarters.
+  claim is_enough(@required, @affected) and not is_enough(@required - 1, @affected)
+
+pub spec fn is_enough(households: Int, affected: Set<Address>) -> Bool {
+  4 * households >= 3 * affected.size
+}
+
+pub fn Tally.is_met(self) -> Bool {
+  claim result == is_enough(@agreed.size, @affected)
+
+  @agreed.size >= @required
+}
+
+// The fewest more households that would be enough.
+pub fn Tally.missing(self) -> Int {
+  claim result >= 0 and is_enough(@agreed.size + result, @affected)
+  claim result == 0 or not is_enough(@agreed.size + result - 1, @affected)
+
+  max(@required - @agreed.size, 0)
+}
+
+pub fn Tally.refusals(self) -> Int {
+  claim result == @affected.keys().count(it => not @agreed.has(it) and not @to_ask.has(it))
+
+  proof subset_is_counted(@agreed, @affected)
+  proof subset_is_counted(@to_ask, @affected)
+  @affected.size - @agreed.size - @to_ask.size
+}
+
+// Nobody is told to give up while the doors that are left would do, or sent to knock in vain.
+pub fn Tally.is_within_reach(self) -> Bool {
+  claim result == is_enough(@agreed.size + @to_ask.size, @affected)
+
+  @missing() <= @to_ask.size
+}
 
 pub spec fn has_signed(town: Town, signatures: [Signature], address: Address) -> Bool {
   any signature in signatures { addresses.is_meant(town, signature.address, address) }
@@ -35,9 +75,6 @@ pub fn count(town: Town, petition: Petition) -> Tally {
         and not result.agreed.has(address)
         and petition.visits.get(address) != :refused)
   }
-
-  // What's required is the fewest households that make three quarters.
-  claim 4 * (result.required - 1) < 3 * result.affected.size <= 4 * result.required
 
   affected = access.affected(town, petition.barricades)
   signed = signed_households(town, petition.signatures)
@@ -88,10 +125,51 @@ pub table Verdict | label: Str {
 pub data Entry { signature: Signature, household: Address?, verdict: Verdict }
 pub Entry is fields.Fields
 
+// The entry is true of a signature that comes after the earlier ones.
+pub spec fn is_true(
+  entry: Entry,
+  town: Town,
+  earlier: [Signature],
+  affected: Set<Address>,
+) -> Bool {
+  written = entry.signature.address
+  match entry.household {
+    some(address) => addresses.is_meant(town, written, address) and match entry.verdict {
+      :counts => affected.has(address) and not has_signed(town, earlier, address)
+      :same_household => affected.has(address) and has_signed(town, earlier, address)
+      :not_affected => not affected.has(address)
+      :ambiguous | :unknown => false
+    }
+    none => match entry.verdict {
+      :ambiguous => addresses.homes_that_fit(town, written) > 1
+      :unknown => addresses.homes_that_fit(town, written) == 0
+      else => false
+    }
+  }
+}
+
 // The first signature from a household is the one that's said to count.
 pub fn explain(town: Town, signatures: [Signature], affected: Set<Address>) -> List<Entry> {
-  var counted = Set<Address>()
-  signatures.map(signature => {
+  claim result.size == signatures.size
+  claim every i, entry in result {
+    entry.signature == signatures[i] and is_true(entry, town, signatures[..i], affected)
+  }
+
+  claim result.count(entry => entry.verdict == :counts)
+    == affected.keys().count(address => has_signed(town, signatures, address))
+
+  var entries = List<Entry>(), counted = Set<Address>()
+  for at, signature in signatures {
+    invariant entries.size == at and entries.count(it => it.verdict == :counts) == counted.size
+    invariant every i, entry in entries {
+      entry.signature == signatures[i] and is_true(entry, town, signatures[..i], affected)
+    }
+
+    invariant every address: Address {
+      counted.has(address)
+        == (affected.has(address) and has_signed(town, signatures[..at], address))
+    }
+
     household = addresses.household(town, signature.address)
     verdict: Verdict = match household {
       some(address) if not affected.has(address) => :not_affected
@@ -103,8 +181,11 @@ pub fn explain(town: Town, signatures: [Signature], affected: Set<Address>) -> L
       }
     }
 
-    Entry { signature, household, verdict }
-  })
+    entries.push(Entry { signature, household, verdict })
+  }
+
+  proof subset_is_counted(counted, affected)
+  entries
 }
 
 // Where one household stands.
@@ -128,5 +209,58 @@ pub fn Tally.standing(self, visits: Map<Address, Visit>, address: Address) -> St
 }
 
 pub fn signers(entries: [Entry], address: Address) -> List<Text> {
+  claim result == entries.filter(it => it.household == address).map(it => it.signature.name)
+
   entries.filter_map(entry => if entry.household == address { entry.signature.name } else { none })
+}
+
+// What the organizer and the council read about each household is what was counted.
+pub proof fn households_match_the_tally(town: Town, petition: Petition, address: Address) {
+  spec tally = count(town, petition)
+  spec standing = tally.standing(petition.visits, address)
+  claim (standing == :not_needed) == not tally.affected.has(address)
+  claim (standing == :agreed) == tally.agreed.has(address)
+  claim (standing is :not_home | :not_asked) == tally.to_ask.has(address)
+  claim if standing == :refused { petition.visits.get(address) == :refused }
+  claim if tally.to_ask.has(address) {
+    (standing == :not_home) == (petition.visits.get(address) == :not_home)
+  }
+
+  // A household's signers are those who gave its address, so one that has agreed has some.
+  spec names = signers(explain(town, petition.signatures, tally.affected), address)
+  claim names
+    == petition.signatures
+      .filter(it => addresses.is_meant(town, it.address, address))
+      .map(it => it.name)
+  claim if standing == :agreed { names.size > 0 }
+
+  signers_gave_the_address(
+    town,
+    petition.signatures,
+    explain(town, petition.signatures, tally.affected),
+    address,
+  )
+}
+
+// And the lists add up to the figures above them.
+pub proof fn totals_match_the_tally(town: Town, petition: Petition) {
+  spec tally = count(town, petition)
+  spec entries = explain(town, petition.signatures, tally.affected)
+  claim entries.count(entry => entry.verdict == :counts) == tally.agreed.size
+  claim tally.affected.keys().count(it => tally.standing(petition.visits, it) == :refused)
+    == tally.refusals()
+
+  spec homes = tally.affected.keys()
+  prove every address in homes {
+    has_signed(town, petition.signatures, address) == tally.agreed.has(address)
+  }
+
+  prove homes.count(it => has_signed(town, petition.signatures, it))
+    == homes.count(it => tally.agreed.has(it))
+  subset_is_counted(tally.agreed, tally.affected)
+  count_same(
+    homes,
+    it => tally.standing(petition.visits, it) == :refused,
+    it => not tally.agreed.has(it) and not tally.to_ask.has(it),
+  )
 }
