@@ -36,7 +36,7 @@ pub fn find(town: Town, barricades: [Step]) -> Closure {
   // nothing if the junction is already in a longer one.
   var stretches = List<Stretch>(), covered = Set<Point>()
   for stretch in closed.sorted_by(it => -it.points.size) {
-    if not stretch.points.all(point => covered.has(point)) { stretches.push(stretch) }
+    if stretch.points.size > 1 or not covered.has(stretch.points[0]) { stretches.push(stretch) }
     covered.extend(stretch.points)
   }
 

@@ -36,6 +36,16 @@ test "a junction can be closed by itself" {
   expect closed_streets(square) == ["Maple Street"]
 }
 
+test "a closed piece of street is listed even if both its ends are in other closures" {
+  barricades = [
+    east_of(8, 7),
+    east_of(10, 7),
+    Step { from: at(9, 5), to: at(9, 4) },
+    south_of(10, 9),
+  ]
+  expect closed_streets(barricades) == ["Wren Court", "Tanner Row", "Maple Street", "Wren Court"]
+}
+
 test "a one-way street needs a barricade at each end" {
   expect closed_streets([south_of(13, 1)]).is_empty()
   expect closed_streets([south_of(13, 1), south_of(13, 6)]) == ["Mill Lane"]
