@@ -3,6 +3,8 @@ import ./access { Access }
 import ./geography { Street, Town }
 import ./grid { Point, Step }
 
+part proofs/closure
+
 pub table Impact | label: Str           | explanation: Str {
   inside         | "Inside the closure" | "It's on the closed part of the street."
   cut_off        | "Cut off"            | "The barricades leave it no way in or out by car."
@@ -20,27 +22,106 @@ pub data Stretch {
 }
 
 pub fn Stretch.barricades(self) -> List<Step> {
+  claim result.is_empty() == (@first_barricade is none and @last_barricade is none)
+
   [@first_barricade, @last_barricade].filter_map(end => end)
 }
 
 pub data Closure { access: Access, stretches: List<Stretch> }
 
 // A stretch is closed if it has a barricade of its own, and no car can get into it or out of it.
-pub fn find(town: Town, barricades: [Step]) -> Closure {
-  found = access.survey(town, barricades)
-  closed = town.streets.flat_map(street => split(street, barricades)).filter(stretch => {
-    not stretch.barricades().is_empty() and is_sealed(stretch, found)
-  })
+pub spec fn is_closed(town: Town, barricades: [Step], stretch: Stretch) -> Bool {
+  (any street in town.streets { is_stretch_of(street, barricades, stretch) })
+    and (stretch.first_barricade is not none or stretch.last_barricade is not none)
+    and every point in stretch.points { is_free_of_cars(town, barricades, point) }
+}
 
-  // A barricade at a side street's mouth leaves a stretch that's just the junction. That adds
-  // nothing if the junction is already in a longer one.
-  var stretches = List<Stretch>(), covered = Set<Point>()
-  for stretch in closed.sorted_by(it => -it.points.size) {
-    if stretch.points.size > 1 or not covered.has(stretch.points[0]) { stretches.push(stretch) }
-    covered.extend(stretch.points)
+pub spec fn closes_a_street(town: Town, barricades: [Step]) -> Bool {
+  any stretch: Stretch { is_closed(town, barricades, stretch) }
+}
+
+spec fn is_free_of_cars(town: Town, barricades: [Step], point: Point) -> Bool {
+  not access.has_way_in(town, barricades, point) and not access.has_way_out(town, barricades, point)
+}
+
+spec fn is_stretch_of(street: Street, barricades: [Step], stretch: Stretch) -> Bool {
+  opaque
+  any start in 0..street.points.size { starts_at(street, barricades, stretch, start) }
+}
+
+// It runs from one barricade or end of the street to the next, with no barricade on the way.
+spec fn starts_at(street: Street, barricades: [Step], stretch: Stretch, start: Int) -> Bool {
+  end = start + stretch.points.size
+  0 <= start < end <= street.points.size
+    and stretch.street == street.name
+    and stretch.points == street.points[start..end]
+    and stretch.first_barricade == barricade_before(street, barricades, start)
+    and stretch.last_barricade == barricade_before(street, barricades, end)
+    and (start == 0 or stretch.first_barricade is not none)
+    and (end == street.points.size or stretch.last_barricade is not none)
+    and every i in start + 1..end { barricade_before(street, barricades, i) is none }
+}
+
+spec fn barricade_before(street: Street, barricades: [Step], i: Int) -> Step? {
+  if not 0 < i < street.points.size { return none }
+  step = Step { from: street.points[i - 1], to: street.points[i] }
+  if barricades.has(step) { step } else { none }
+}
+
+pub fn find(town: Town, barricades: [Step]) -> Closure {
+  claim every stretch in result.stretches { is_closed(town, barricades, stretch) }
+  claim result.stretches.is_empty() == not closes_a_street(town, barricades)
+
+  // The council is told of every closed stretch, unless it's a lone junction that another covers.
+  claim every stretch: Stretch {
+    if is_closed(town, barricades, stretch) { is_listed(stretch, result.stretches) }
   }
 
-  Closure { access: found, stretches }
+  // Nobody is told that it's safe to play where a car can come.
+  claim every point: Point {
+    if result.has(point) { not access.has_way_in(town, barricades, point) }
+  }
+
+  claim every point: Point {
+    result.access.ways_in.has(point) == access.has_way_in(town, barricades, point)
+      and result.access.ways_out.has(point) == access.has_way_out(town, barricades, point)
+  }
+
+  found = access.survey(town, barricades)
+  every_stretch = town.streets.flat_map(street => split(street, barricades))
+  prove every stretch: Stretch {
+    every_stretch.has(stretch)
+      == any street in town.streets { is_stretch_of(street, barricades, stretch) }
+  }
+
+  closed = every_stretch.filter(it => not it.barricades().is_empty() and is_sealed(it, found))
+  prove every stretch: Stretch { closed.has(stretch) == is_closed(town, barricades, stretch) }
+  prove if closed.size > 0 { is_closed(town, barricades, closed[0]) }
+  Closure { access: found, stretches: without_spare_junctions(closed) }
+}
+
+// A barricade at a side street's mouth leaves a stretch that's just the junction. That adds nothing
+// if the junction is already in a longer one.
+fn without_spare_junctions(closed: [Stretch]) -> List<Stretch> {
+  claim every stretch in result { closed.has(stretch) }
+  claim every stretch in closed { is_listed(stretch, result) }
+
+  var stretches = List<Stretch>()
+  longest_first = closed.sorted_by(it => -it.points.size)
+  for at, stretch in longest_first {
+    invariant every it in stretches { closed.has(it) }
+    invariant every it in longest_first[..at] { is_listed(it, stretches) }
+
+    is_spare = stretch.points is [junction] and stretches.any(it => it.points.has(junction))
+    if not is_spare { stretches.push(stretch) }
+  }
+
+  stretches
+}
+
+spec fn is_listed(stretch: Stretch, stretches: [Stretch]) -> Bool {
+  stretches.has(stretch)
+    or (stretch.points.size == 1 and any other in stretches { other.points.has(stretch.points[0]) })
 }
 
 pub fn Closure.has(self, point: Point) -> Bool { @stretches.any(it => it.points.has(point)) }
@@ -49,6 +130,9 @@ pub fn Closure.borders(self, barricade: Step) -> Bool { @has(barricade.from) or 
 
 pub fn Closure.impact_at(self, point: Point) -> Impact {
   claim (result == :unaffected) == @access.is_open(point)
+  claim (result is :unaffected | :no_way_out) == @access.ways_in.has(point)
+  claim (result is :unaffected | :no_way_in) == @access.ways_out.has(point)
+  claim (result == :inside) == (@has(point) and not @access.has_traffic(point))
 
   match (@access.ways_in.has(point), @access.ways_out.has(point)) {
     (true, true) => :unaffected
@@ -82,6 +166,10 @@ fn is_sealed(stretch: Stretch, found: Access) -> Bool {
 
 // Cuts a street at each of its barricades.
 fn split(street: Street, barricades: [Step]) -> List<Stretch> {
+  claim every stretch: Stretch {
+    result.has(stretch) == is_stretch_of(street, barricades, stretch)
+  }
+
   var stretches = List<Stretch>()
   var current = Stretch {
     street: street.name,
@@ -90,8 +178,28 @@ fn split(street: Street, barricades: [Step]) -> List<Stretch> {
     last_barricade: none,
   }
 
-  for step in street.steps() {
+  spec var start = 0
+  for at, step in street.steps() {
+    invariant 0 <= start <= at and current.points == street.points[start..at + 1]
+    invariant current.street == street.name and current.last_barricade is none
+    invariant current.first_barricade == barricade_before(street, barricades, start)
+    invariant start == 0 or current.first_barricade is not none
+    invariant every i in start + 1..at + 1 { barricade_before(street, barricades, i) is none }
+    invariant every stretch in stretches { is_stretch_of(street, barricades, stretch) }
+    invariant every earlier in 0..start {
+      every stretch: Stretch {
+        if starts_at(street, barricades, stretch, earlier) { stretches.has(stretch) }
+      }
+    }
+
     if barricades.has(step) {
+      proof is_the_only_stretch(
+        street,
+        barricades,
+        Stretch { ..current, last_barricade: step },
+        start,
+      )
+      spec start = at + 1
       stretches.push(Stretch { ..current, last_barricade: step })
       current = Stretch {
         street: street.name,
@@ -104,5 +212,6 @@ fn split(street: Street, barricades: [Step]) -> List<Stretch> {
     current.points.push(step.to)
   }
 
+  proof is_the_only_stretch(street, barricades, current, start)
   stretches + [current]
 }

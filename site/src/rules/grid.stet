@@ -41,6 +41,9 @@ pub fn Point.heading_to(self, other: Point) -> Heading {
 pub fn Step.heading(self) -> Heading { @from.heading_to(@to) }
 
 pub fn steps_along(points: [Point]) -> List<Step> {
+  claim result.size == max(points.size - 1, 0)
+  claim every i, step in result { step == Step { from: points[i], to: points[i + 1] } }
+
   var steps = List<Step>()
   for i in 1..points.size { steps.push(Step { from: points[i - 1], to: points[i] }) }
   steps
