@@ -71,6 +71,7 @@ spec fn barricade_before(street: Street, barricades: [Step], i: Int) -> Step? {
 pub fn find(town: Town, barricades: [Step]) -> Closure {
   claim every stretch in result.stretches { is_closed(town, barricades, stretch) }
   claim result.stretches.is_empty() == not closes_a_street(town, barricades)
+  claim if barricades.is_empty() { result.stretches.is_empty() }
 
   // The council is told of every closed stretch, unless it's a lone junction that another covers.
   claim every stretch: Stretch {

@@ -29,9 +29,18 @@ pub data Party {
 
 pub Party is Json
 
-pub fn is_filled(text: Str) -> Bool { not unicode.trim(text).is_empty() }
+pub fn is_filled(text: Str) -> Bool {
+  claim if result { text != "" }
+
+  not unicode.trim(text).is_empty()
+}
 
 pub fn Party.has_organizer(self) -> Bool { is_filled(@organizer) and is_filled(@contact) }
+
+// The council has three duties, and any that the organizer adds need a volunteer too.
+pub spec fn has_volunteers(duties: [Duty]) -> Bool {
+  duties.size >= 3 and every duty in duties { is_filled(duty.job) and is_filled(duty.volunteer) }
+}
 
 pub fn Party.is_staffed(self) -> Bool {
   @duties.size >= council_duties.size

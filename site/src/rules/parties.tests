@@ -25,3 +25,11 @@ test "every duty needs a volunteer" {
   party.duties.push(Duty { job: "Return the tables", volunteer: "\u{a0}" })
   expect not party.is_staffed() and not Party { duties: [] }.is_staffed()
 }
+
+test is_filled {
+  ""                    => false
+  " \t\n\u{a0}\u{3000}" => false
+  "A"                   => true
+  " 李 "                => true
+  "555-0142"            => true
+}

@@ -4,7 +4,7 @@ import ./access
 import ./closure
 import ./consent
 import ./geography { Address, Town }
-import ./parties { Party }
+import ./parties { Party, is_filled }
 import ./petitions { Petition }
 
 pub data Review {
@@ -20,7 +20,18 @@ pub fn Review.has_details(self) -> Bool {
   @has_organizer and @has_date and @has_hours and @is_staffed
 }
 
-pub fn Review.is_ready(self) -> Bool { @closes_a_street and @has_consent and @has_details() }
+// An application is ready as soon as every line of its checklist is ticked, and no sooner.
+pub fn Review.is_ready(self) -> Bool {
+  claim result
+    == (@closes_a_street
+      and @has_consent
+      and @has_organizer
+      and @has_date
+      and @has_hours
+      and @is_staffed)
+
+  @closes_a_street and @has_consent and @has_details()
+}
 
 pub fn review(town: Town, petition: Petition, party: Party, today: Date) -> Review {
   // No street is closed without the agreement of three in four of the households that it affects.
@@ -31,6 +42,23 @@ pub fn review(town: Town, petition: Petition, party: Party, today: Date) -> Revi
   claim if 4 * tally.agreed.size >= 3 * tally.affected.size { result.has_consent }
   claim if result.is_ready() {
     party.date_problem(today) is none and party.hours_problem() is none
+  }
+
+  // Each line of the checklist is ticked just when it's true.
+  claim result.closes_a_street == closure.closes_a_street(town, petition.barricades)
+  claim result.has_consent == consent.is_enough(tally.agreed.size, tally.affected)
+  claim result.has_organizer == (is_filled(party.organizer) and is_filled(party.contact))
+  claim result.has_date == (party.date_problem(today) is none)
+  claim result.has_hours == (party.hours_problem() is none)
+  claim result.is_staffed == parties.has_volunteers(party.duties)
+
+  // The council never gets one with no barricade, nobody to call or nobody to clean up.
+  claim if result.is_ready() {
+    petition.barricades.size > 0
+      and party.organizer != ""
+      and party.contact != ""
+      and party.duties.size > 0
+      and every duty in party.duties { duty.volunteer != "" }
   }
 
   Review {
