@@ -71,6 +71,15 @@ test "the application gives each barricade, the detours and every affected house
     "Maple Street, westbound (480 m)",
     "Post “No entry” on Mill Lane, south of Orchard Avenue. Drivers who turn in there have no way out.",
   ]
+  expect tab.texts(css(".detours li")) == [
+    "Follow Birch Street north for 120 m",
+    "Follow Orchard Avenue east for 360 m",
+    "Rejoin Maple Street",
+    "Follow Orchard Avenue south for 120 m",
+    "Follow Harbor Road west for 240 m",
+    "Follow Birch Street north for 120 m",
+    "Rejoin Maple Street",
+  ]
   effects = tab.texts(css("td:nth-child(2)"))
   expect effects.size == 35 and effects.count(effect => effect == "No way out") == 6
 }

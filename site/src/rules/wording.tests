@@ -1,5 +1,9 @@
 import ./access
-import ./helpers { east_of, middle_of_maple, mouth_of_wren_court, south_of }
+import ./geography { Street }
+import ./grid { at }
+import ./helpers {
+  SpotNumber, barricades_at, east_of, middle_of_maple, mouth_of_wren_court, south_of,
+}
 import ./larkfield { town }
 
 test "a spot is measured from the nearest junction that's in line with it" {
@@ -29,4 +33,91 @@ test "a detour is given street by street" {
     "Follow Mill Lane south for 120 m",
     "Rejoin Maple Street",
   ]
+}
+
+fn street_named(name: Str) -> read Street {
+  town.streets.first_where(street => street.name == name) else panic("there's no {name}")
+}
+
+// One step from a point, by a compass of the test's own.
+fn next_to(point: Point, compass: Str) -> Point {
+  match compass {
+    "north" => at(point.x, point.y - 1)
+    "south" => at(point.x, point.y + 1)
+    "east" => at(point.x + 1, point.y)
+    "west" => at(point.x - 1, point.y)
+    else => panic("{compass} isn't a direction")
+  }
+}
+
+fn crossing(first: Str, second: Str) -> Point {
+  shared = street_named(first).points.filter(point => street_named(second).points.has(point))
+  [only] = shared else panic("{first} doesn't meet {second} in just one place")
+  only
+}
+
+// Where a driver goes who has only a street map and the printed lines. The first line is followed
+// from where its street meets the one that's blocked.
+fn follow(blocked: Str, lines: [Text]) -> List<Point> {
+  var driven = List<Point>()
+  for line in lines[..lines.size - 1] {
+    ["Follow", name, kind, compass, "for", meters, "m"] =
+      line.words().list() else panic("can't follow “{line}”")
+    if driven.is_empty() { driven.push(crossing(blocked, "{name} {kind}")) }
+
+    here = driven[driven.size - 1]
+    points = street_named("{name} {kind}").points
+    position = points.find(here) else panic("“{line}” starts on another street")
+    ahead = points.find(next_to(here, compass)) else panic("“{line}” leaves the road")
+    length = meters.to_int() else panic("“{line}” has no distance")
+    expect length % 20 == 0
+    for steps in 1..=length / 20 { driven.push(points[position + steps * (ahead - position)]) }
+  }
+
+  expect lines.last() == "Rejoin {blocked}"
+  expect street_named(blocked).points.has(driven[driven.size - 1])
+  driven
+}
+
+fn check_directions(barricades: [Step]) {
+  for detour in detours.find(town, barricades, access.survey(town, barricades)) {
+    driven = follow(detour.street, directions(town, detour))
+    expect driven == detour.route
+
+    // The title has the whole distance, and the way that the detour mostly goes.
+    (start, end) = (driven[0], driven[driven.size - 1])
+    progress = [
+      ("east", end.x - start.x),
+      ("west", start.x - end.x),
+      ("south", end.y - start.y),
+      ("north", start.y - end.y),
+    ]
+    (compass, _) = progress.max_by(it => it.1) else panic("there are four")
+    expect detour_title(detour) == "{detour.street}, {compass}bound ({20 * (driven.size - 1)} m)"
+  }
+}
+
+test "following the printed directions drives the detour" (chosen: List<SpotNumber>) {
+  check_directions(barricades_at(chosen))
+}
+
+test "the directions can be followed round any one or two barricades" {
+  set_time_limit(120s)
+  for i, first in larkfield.spots {
+    for second in larkfield.spots[i..] { check_directions([first, second]) }
+  }
+}
+
+test "a crew that measures out a barricade's place finds its spot" {
+  for spot in larkfield.spots {
+    [name, kind, meters, "m", compass, "of", cross_name, cross_kind] =
+      place(town, spot).replace(",", "").words().list() else panic("can't read {place(town, spot)}")
+    length = meters.to_int() else panic("{meters} isn't a distance")
+
+    // A barricade stands 10 m past the last point that the crew reaches.
+    var near = crossing("{name} {kind}", "{cross_name} {cross_kind}")
+    for _ in 0..length / 20 { near = next_to(near, compass) }
+    found = Step { from: near, to: next_to(near, compass) }
+    expect length % 20 == 10 and (spot == found or spot == found.reversed())
+  }
 }
