@@ -29,7 +29,7 @@ pub live petition = during(@drag, @saved.value)
 pub live barricades = @petition.barricades
 pub live closed = closure.find(town, @barricades)
 pub live gaps = @closed.gaps(town, @barricades)
-pub live diversions = detours.find(town, @barricades, @closed.access)
+pub live diversions = detours.find(town, @barricades)
 pub live traps = detours.trap_entrances(town, @barricades, @closed.access)
 pub live tally = consent.count(town, @petition)
 pub live entries = consent.explain(town, @petition.signatures, @tally.affected)

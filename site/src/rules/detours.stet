@@ -7,71 +7,262 @@ import ./routes { Route }
 // The route leaves the street before the barricades, and rejoins it after them.
 pub data Detour { street: Text, route: Route }
 
-pub fn find(town: Town, barricades: [Step], found: Access) -> List<Detour> {
+data Trip { from: Point, to: Point }
+
+pub fn find(town: Town, barricades: [Step]) -> List<Detour> {
   // No detour crosses a barricade, or goes the wrong way down a one-way street.
   claim every detour in result { access.is_legal(town, barricades, detour.route) }
 
+  // Each detour is for a trip that's blocked.
+  claim every detour in result { is_needed(town, barricades, detour) }
+
+  // And each blocked trip has one, unless there's no way round at all.
+  claim every street in town.streets { is_provided_for(town, barricades, street, result) }
+
+  found = access.survey(town, barricades)
   var detours = List<Detour>()
-  for street in town.streets {
-    for (from, to) in broken_trips(town, street, barricades, found) {
-      whole = shortest_route(town, barricades, from, to) else continue
-      (leaves, rejoins) = turning_points(street, whole) else continue
-      route = shortest_route(town, barricades, leaves, rejoins) else continue
-      detour = Detour { street: street.name, route }
-      if not detours.has(detour) { detours.push(detour) }
+  for at, street in town.streets {
+    invariant every it in detours {
+      access.is_legal(town, barricades, it.route) and is_needed(town, barricades, it)
+    }
+
+    invariant every it in town.streets[..at] { is_provided_for(town, barricades, it, detours) }
+
+    detours.append(detours_for(town, barricades, street, found))
+  }
+
+  detours
+}
+
+spec fn is_needed(town: Town, barricades: [Step], detour: Detour) -> Bool {
+  any street in town.streets {
+    any trip: Trip {
+      is_blocked(town, barricades, street, trip) and serves(town, barricades, street, trip, detour)
+    }
+  }
+}
+
+spec fn is_provided_for(town: Town, barricades: [Step], street: Street, detours: [Detour]) -> Bool {
+  every trip: Trip {
+    if is_blocked(town, barricades, street, trip) and can_be_made(town, barricades, trip) {
+      any detour in detours { serves(town, barricades, street, trip, detour) }
+    }
+  }
+}
+
+// The trip goes along the street, in a direction that it allows, between the ends of a gap.
+spec fn is_blocked(town: Town, barricades: [Step], street: Street, trip: Trip) -> Bool {
+  opaque
+  any j in 0..street.points.size {
+    any i in 0..j {
+      is_gap(town, barricades, street, i, j) and runs_between(street, i, j, trip)
+    }
+  }
+}
+
+spec fn runs_between(street: Street, i: Int, j: Int, trip: Trip) -> Bool {
+  0 <= i < j < street.points.size
+    and ((trip.from == street.points[i] and trip.to == street.points[j])
+      or (street.traffic != :one_way
+        and trip.from == street.points[j]
+        and trip.to == street.points[i]))
+}
+
+// There's a barricade between one open junction of the street and the next.
+spec fn is_gap(town: Town, barricades: [Step], street: Street, i: Int, j: Int) -> Bool {
+  points = street.points
+  0 <= i < j < points.size
+    and is_open_junction(town, barricades, points[i])
+    and is_open_junction(town, barricades, points[j])
+    and (every k in i + 1..j { not is_open_junction(town, barricades, points[k]) })
+    and any k in i + 1..j + 1 { barricades.has(Step { from: points[k - 1], to: points[k] }) }
+}
+
+spec fn is_open_junction(town: Town, barricades: [Step], point: Point) -> Bool {
+  opaque
+  town.streets.count(street => street.points.has(point)) > 1
+    and access.has_way_in(town, barricades, point)
+    and access.has_way_out(town, barricades, point)
+}
+
+spec fn can_be_made(town: Town, barricades: [Step], trip: Trip) -> Bool {
+  opaque
+  any route: [Point] { connects(town, barricades, route, trip) }
+}
+
+// A driver who keeps to the street up to the detour, follows it, and then keeps to the street again
+// makes the trip legally, and by as short a way as there is.
+spec fn serves(town: Town, barricades: [Step], street: Street, trip: Trip, detour: Detour) -> Bool {
+  opaque
+  detour.street == street.name and any whole: [Point] {
+    is_shortest(town, barricades, whole, trip) and is_part_of(whole, street, detour.route)
+  }
+}
+
+spec fn is_shortest(town: Town, barricades: [Step], route: [Point], trip: Trip) -> Bool {
+  connects(town, barricades, route, trip) and every other: [Point] {
+    if connects(town, barricades, other, trip) { route.size <= other.size }
+  }
+}
+
+spec fn is_part_of(whole: [Point], street: Street, part: [Point]) -> Bool {
+  any start in 0..whole.size { is_part_at(whole, street, part, start) }
+}
+
+// The part runs from where the whole first turns off the street to where it last comes back.
+spec fn is_part_at(whole: [Point], street: Street, part: [Point], start: Int) -> Bool {
+  end = start + part.size
+  0 <= start < end <= whole.size
+    and part == whole[start..end]
+    and every i, point in whole { start < i < end - 1 or street.points.has(point) }
+    and if every point in whole { street.points.has(point) } {
+      part == whole
+    } else {
+      part.size > 2
+        and not street.points.has(part[1])
+        and not street.points.has(part[part.size - 2])
+    }
+}
+
+spec fn connects(town: Town, barricades: [Step], route: [Point], trip: Trip) -> Bool {
+  access.is_legal(town, barricades, route)
+    and route[0] == trip.from
+    and route[route.size - 1] == trip.to
+}
+
+spec fn is_surveyed(town: Town, barricades: [Step], found: Access) -> Bool {
+  every point: Point {
+    is_open_junction(town, barricades, point) == (town.is_junction(point) and found.is_open(point))
+  }
+}
+
+fn detours_for(town: Town, barricades: [Step], street: Street, found: Access) -> List<Detour> {
+  proved require town.streets.has(street) and is_surveyed(town, barricades, found)
+  claim every it in result {
+    access.is_legal(town, barricades, it.route) and is_needed(town, barricades, it)
+  }
+
+  claim is_provided_for(town, barricades, street, result)
+
+  var detours = List<Detour>()
+  trips = broken_trips(town, street, barricades, found)
+  for at, trip in trips {
+    invariant every it in detours {
+      access.is_legal(town, barricades, it.route) and is_needed(town, barricades, it)
+    }
+
+    invariant every it in trips[..at] {
+      if can_be_made(town, barricades, it) {
+        any detour in detours { serves(town, barricades, street, it, detour) }
+      }
+    }
+
+    if way_round(town, barricades, street, trip) is some(detour) and not detours.has(detour) {
+      detours.push(detour)
     }
   }
 
   detours
 }
 
-fn shortest_route(town: Town, barricades: [Step], from: Point, to: Point) -> Route? {
-  claim if result is some(route) { connects(town, barricades, route, from, to) }
+fn way_round(town: Town, barricades: [Step], street: Street, trip: Trip) -> Detour? {
+  proved require street.points.has(trip.from) and street.points.has(trip.to)
+  claim (result is not none) == can_be_made(town, barricades, trip)
+  claim if result is some(detour) {
+    serves(town, barricades, street, trip, detour)
+      and access.is_legal(town, barricades, detour.route)
+  }
+
+  whole = try shortest_route(town, barricades, trip)
+  Detour { street: street.name, route: part_off(street, whole) }
+}
+
+fn shortest_route(town: Town, barricades: [Step], trip: Trip) -> Route? {
+  claim if result is some(route) { connects(town, barricades, route, trip) }
   claim every other: [Point] {
-    if connects(town, barricades, other, from, to) {
+    if connects(town, barricades, other, trip) {
       result is some(route) and route.size <= other.size
     }
   }
 
-  routes.shortest_from([from], access.open_lanes(town, barricades)).get(to)
-}
-
-spec fn connects(town: Town, barricades: [Step], route: [Point], from: Point, to: Point) -> Bool {
-  access.is_legal(town, barricades, route) and route[0] == from and route[route.size - 1] == to
+  routes.shortest_from([trip.from], access.open_lanes(town, barricades)).get(trip.to)
 }
 
 // The trips along a street, from one open junction to the next, that a barricade interrupts.
-fn broken_trips(
-  town: Town,
-  street: Street,
-  barricades: [Step],
-  found: Access,
-) -> List<(Point, Point)> {
-  var trips = List<(Point, Point)>(), last_junction: Point? = none, is_broken = false
-  for i, point in street.points {
-    if i > 0 and barricades.has(Step { from: street.points[i - 1], to: point }) { is_broken = true }
-    if not (town.is_junction(point) and found.is_open(point)) { continue }
+fn broken_trips(town: Town, street: Street, barricades: [Step], found: Access) -> List<Trip> {
+  proved require is_surveyed(town, barricades, found)
+  claim every trip: Trip {
+    result.has(trip) == is_blocked(town, barricades, street, trip)
+  }
 
-    if is_broken and last_junction is some(start) {
-      trips.push((start, point))
-      if street.traffic != :one_way { trips.push((point, start)) }
+  claim every trip in result { street.points.has(trip.from) and street.points.has(trip.to) }
+
+  points = street.points
+  var trips = List<Trip>(), last_junction: Int? = none, is_broken = false
+  for j, point in points {
+    invariant if last_junction is some(i) {
+      0 <= i < j
+        and is_open_junction(town, barricades, points[i])
+        and is_broken
+          == any k in i + 1..j { barricades.has(Step { from: points[k - 1], to: points[k] }) }
     }
 
-    (last_junction, is_broken) = (point, false)
+    invariant every k in (last_junction else -1) + 1..j {
+      not is_open_junction(town, barricades, points[k])
+    }
+
+    invariant every trip in trips {
+      is_blocked(town, barricades, street, trip) and points.has(trip.from) and points.has(trip.to)
+    }
+
+    invariant every end in 0..j {
+      every start in 0..end {
+        if is_gap(town, barricades, street, start, end) {
+          trips.has(Trip { from: points[start], to: points[end] })
+            and (street.traffic == :one_way
+              or trips.has(Trip { from: points[end], to: points[start] }))
+        }
+      }
+    }
+
+    if j > 0 and barricades.has(Step { from: points[j - 1], to: point }) { is_broken = true }
+    if not (town.is_junction(point) and found.is_open(point)) { continue }
+
+    if is_broken and last_junction is some(i) {
+      prove is_gap(town, barricades, street, i, j)
+      trips.push(Trip { from: points[i], to: point })
+      if street.traffic != :one_way { trips.push(Trip { from: point, to: points[i] }) }
+    }
+
+    (last_junction, is_broken) = (j, false)
   }
 
   trips
 }
 
-// Where a route first leaves the street and last rejoins it. A detour is signed from there, so
-// that nobody is led up to a barricade only to turn back.
-fn turning_points(street: Street, route: [Point]) -> (Point, Point)? {
-  away = grid.steps_along(route).filter(step => not street.has(step))
-  ((try away.first()).from, (try away.last()).to)
+// From where a route first leaves the street to where it last rejoins it. A detour is signed from
+// there, so that nobody is led up to a barricade only to turn back.
+fn part_off(street: Street, route: [Point]) -> Route {
+  proved require route.size > 0
+    and street.points.has(route[0])
+    and street.points.has(route[route.size - 1])
+  claim is_part_of(route, street, result)
+
+  first = route.find_where(point => not street.points.has(point)) else return route
+  last = route.find_last_where(point => not street.points.has(point)) else panic("there's a first")
+  prove is_part_at(route, street, route[first - 1..last + 2], first - 1)
+  route[first - 1..last + 2]
 }
 
 // The turnings that would take a driver from an open road to somewhere with no way out.
 pub fn trap_entrances(town: Town, barricades: [Step], found: Access) -> List<Step> {
+  claim every lane: Step {
+    result.has(lane)
+      == (access.may_drive(town, barricades, lane)
+        and found.is_open(lane.from)
+        and not found.ways_out.has(lane.to))
+  }
+
   access.open_lanes(town, barricades)
     .filter(lane => found.is_open(lane.from) and not found.ways_out.has(lane.to))
 }

@@ -5,7 +5,7 @@ import ./helpers {
 import ./larkfield { town }
 
 fn routes_round(barricades: [Step]) -> List<Route> {
-  find(town, barricades, access.survey(town, barricades)).map(detour => detour.route)
+  find(town, barricades).map(detour => detour.route)
 }
 
 test "a closed through street has a detour each way" {
@@ -30,9 +30,9 @@ test "in Larkfield, every interrupted trip has a way round" (chosen: List<SpotNu
   barricades = barricades_at(chosen)
   found = access.survey(town, barricades)
   for street in town.streets {
-    for (from, to) in broken_trips(town, street, barricades, found) {
-      expect shortest_route(town, barricades, from, to) is some(route)
-        and turning_points(street, route) is not none
+    for trip in broken_trips(town, street, barricades, found) {
+      expect shortest_route(town, barricades, trip) is some(route)
+        and route.any(point => not street.points.has(point))
     }
   }
 }
@@ -95,7 +95,7 @@ fn blocked_trips(roads: Roads, street: Street, barricades: [Step]) -> List<Route
 
 fn check_detours(barricades: [Step]) {
   roads = Roads(barricades)
-  found = find(town, barricades, access.survey(town, barricades))
+  found = find(town, barricades)
   var checked = 0
   for street in town.streets {
     for trip in blocked_trips(roads, street, barricades) {

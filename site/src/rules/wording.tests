@@ -1,4 +1,3 @@
-import ./access
 import ./geography { Street }
 import ./grid { at }
 import ./helpers {
@@ -26,7 +25,7 @@ test "a closure is described from end to end" {
 
 test "a detour is given street by street" {
   barricades = [east_of(14, 7)]
-  detour = detours.find(town, barricades, access.survey(town, barricades))[1]
+  detour = detours.find(town, barricades)[1]
   expect detour_title(detour) == "Maple Street, westbound (320 m)"
   expect directions(town, detour) == [
     "Follow Orchard Avenue north for 200 m",
@@ -80,7 +79,7 @@ fn follow(blocked: Str, lines: [Text]) -> List<Point> {
 }
 
 fn check_directions(barricades: [Step]) {
-  for detour in detours.find(town, barricades, access.survey(town, barricades)) {
+  for detour in detours.find(town, barricades) {
     driven = follow(detour.street, directions(town, detour))
     expect driven == detour.route
 
