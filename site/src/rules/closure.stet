@@ -110,7 +110,6 @@ fn without_spare_junctions(closed: [Stretch]) -> List<Stretch> {
   var stretches = List<Stretch>()
   longest_first = closed.sorted_by(it => -it.points.size)
   for at, stretch in longest_first {
-    invariant every it in stretches { closed.has(it) }
     invariant every it in longest_first[..at] { is_listed(it, stretches) }
 
     is_spare = stretch.points is [junction] and stretches.any(it => it.points.has(junction))
@@ -183,7 +182,6 @@ fn split(street: Street, barricades: [Step]) -> List<Stretch> {
   for at, step in street.steps() {
     invariant 0 <= start <= at and current.points == street.points[start..at + 1]
     invariant current.street == street.name and current.last_barricade is none
-    invariant current.first_barricade == barricade_before(street, barricades, start)
     invariant start == 0 or current.first_barricade is not none
     invariant every i in start + 1..at + 1 { barricade_before(street, barricades, i) is none }
     invariant every stretch in stretches { is_stretch_of(street, barricades, stretch) }

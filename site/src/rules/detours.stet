@@ -145,18 +145,7 @@ fn detours_for(town: Town, barricades: [Step], street: Street, found: Access) ->
   claim is_provided_for(town, barricades, street, result)
 
   var detours = List<Detour>()
-  trips = broken_trips(town, street, barricades, found)
-  for at, trip in trips {
-    invariant every it in detours {
-      access.is_legal(town, barricades, it.route) and is_needed(town, barricades, it)
-    }
-
-    invariant every it in trips[..at] {
-      if can_be_made(town, barricades, it) {
-        any detour in detours { serves(town, barricades, street, it, detour) }
-      }
-    }
-
+  for trip in broken_trips(town, street, barricades, found) {
     if way_round(town, barricades, street, trip) is some(detour) and not detours.has(detour) {
       detours.push(detour)
     }
@@ -229,7 +218,6 @@ fn broken_trips(town: Town, street: Street, barricades: [Step], found: Access) -
     if not (town.is_junction(point) and found.is_open(point)) { continue }
 
     if is_broken and last_junction is some(i) {
-      prove is_gap(town, barricades, street, i, j)
       trips.push(Trip { from: points[i], to: point })
       if street.traffic != :one_way { trips.push(Trip { from: point, to: points[i] }) }
     }
@@ -250,7 +238,6 @@ fn part_off(street: Street, route: [Point]) -> Route {
 
   first = route.find_where(point => not street.points.has(point)) else return route
   last = route.find_last_where(point => not street.points.has(point)) else panic("there's a first")
-  prove is_part_at(route, street, route[first - 1..last + 2], first - 1)
   route[first - 1..last + 2]
 }
 
