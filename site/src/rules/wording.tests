@@ -23,6 +23,28 @@ test "a closure is described from end to end" {
     == "Wren Court, from 10 m north of Maple Street to its dead end"
 }
 
+fn extents(barricades: [Step]) -> List<Text> {
+  closure.find(town, barricades).stretches.map(stretch => extent(town, stretch))
+}
+
+test "a closure that runs to the end of its street names the street that it meets" {
+  expect extents([east_of(7, 7), east_of(14, 7), south_of(13, 1), south_of(10, 7)]) == [
+    "Maple Street, from 30 m west of Wren Court to 30 m east of Mill Lane",
+    "Mill Lane, from 10 m south of Orchard Avenue to Maple Street",
+  ]
+
+  expect extents([south_of(10, 7), south_of(10, 12), east_of(12, 10)]) == [
+    "Tanner Row, from 10 m south of Maple Street to 10 m north of Harbor Road",
+    "Maple Court, from Tanner Row to 50 m east of Tanner Row",
+    "Maple Court, from 50 m east of Tanner Row to its dead end",
+  ]
+}
+
+test "a “No entry” sign is placed from the junction where drivers would turn in" {
+  expect trap_warning(town, south_of(10, 7))
+    .starts_with("Post “No entry” on Tanner Row, south of Maple Street.")
+}
+
 test "a detour is given street by street" {
   barricades = [east_of(14, 7)]
   detour = detours.find(town, barricades)[1]
