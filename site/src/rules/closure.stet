@@ -124,7 +124,11 @@ spec fn is_listed(stretch: Stretch, stretches: [Stretch]) -> Bool {
     or (stretch.points.size == 1 and any other in stretches { other.points.has(stretch.points[0]) })
 }
 
-pub fn Closure.has(self, point: Point) -> Bool { @stretches.any(it => it.points.has(point)) }
+pub fn Closure.has(self, point: Point) -> Bool {
+  claim result == any stretch in @stretches { stretch.points.has(point) }
+
+  @stretches.any(it => it.points.has(point))
+}
 
 pub fn Closure.borders(self, barricade: Step) -> Bool { @has(barricade.from) or @has(barricade.to) }
 
