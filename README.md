@@ -30,6 +30,7 @@ The spec leaves the rest open, so these are this page's choices:
 
 - 75% of the affected households have to agree, rounded up. Each half of a duplex is a household.
 - A way in or out leads from or to the edge of the map. Cars obey one-way streets, and can turn round anywhere on a two-way street. The two main roads can't be barricaded.
+- A saved petition that the page couldn't have made, such as one with a barricade twice or on a main road, isn't opened. The page starts with no barricades or signatures, and keeps the old text in the browser's storage, as `petition.unread`.
 - A stretch of street is *closed* if it has a barricade of its own and no car can get into or out of it. An application has to close something, but needs no signatures if that affects no home.
 - An address that fits two households, such as "3 Maple", or none counts for nobody until it's corrected. Names aren't checked against any register.
 - A refusal takes a door off the list, and doesn't lower what's required. A signature from that household outweighs it.
@@ -37,25 +38,32 @@ The spec leaves the rest open, so these are this page's choices:
 
 ## What's proved
 
-These hold for any streets, barricades and signatures, whenever the code returns an answer. The claims are in site/src/rules.
+The claims are in site/src/rules. They hold whenever the code returns an answer, so that it doesn't panic or hang is only tested.
 
-- A household is affected exactly when there's no legal drive to it from outside, or none from it to the outside. Adding a barricade never makes one unaffected. (access.stet, routes.stet)
-- The households that have agreed are exactly the affected ones that some signature was matched to. One more signature changes neither the count nor what's required if it's from a household that has signed, from an unaffected home, or matched to none. The matching itself is only tested. (consent.stet)
-- What's required is the fewest households that make three quarters of those affected. The doors left to ask are exactly the affected ones that have neither signed nor refused. (consent.stet)
-- An application is never ready without that consent, or with a date or hours outside the limits. (permit.stet, parties.stet)
-- No detour crosses a barricade or goes the wrong way down a one-way street. (detours.stet)
+- **Barricades.** Whatever the organizer does, each is on one of Larkfield's side streets, none is on a main road, and no two are in one place. Putting one up, moving it or taking it down changes nothing else that's saved. For a saved petition, the placing rules are checked as it's opened. (petitions.stet)
+- **Affected homes.** A household is affected exactly when there's no legal drive to it from outside, or none from it to the outside. Adding a barricade never makes one unaffected. (access.stet, routes.stet)
+- **The closure.** Every stretch that's listed is closed, and every closed one is listed, apart from a lone junction that's in another. A home's label says truly whether it has a way in, has a way out, and is on a listed stretch. (closure.stet)
+- **Addresses.** A signature is matched to a household exactly when its number, unit and street fit that household and no other. Splitting what was written into those three parts is only tested, except that the number is the only one among its words. (addresses.stet)
+- **Consent.** The households that have agreed are exactly the affected ones that some signature was matched to. One more signature changes neither the count nor what's required if it's from a household that has signed, from an unaffected home, or matched to none. What's required is the fewest households that make three quarters of those affected. The doors left to ask are exactly the affected ones that have neither signed nor refused. (consent.stet)
+- **What's said about each household.** Each signature's result is true of it, and as many are said to count as households have agreed. Each household's answer agrees with the tally, as do the figures for how many more are needed and how many said no. A household's signers are exactly those who were matched to it. Consent is called out of reach exactly when all the doors that are left wouldn't be enough. (consent.stet)
+- **Being ready.** An application is ready exactly when it closes a stretch, has that consent, has a date and hours within the limits, names an organizer and a contact, and has at least three duties, each with a description and a volunteer. Empty text never counts as filled in, but that spaces alone don't, and that other text does, is only tested. (permit.stet, parties.stet)
+- **Detours.** A trip along a street is *blocked* if there's a barricade between one junction that has a way in and out and the next. Each blocked trip that has any way round gets a detour, and every detour is for such a trip. It's a shortest way to make the trip, from where that turns off the street to where it comes back. No detour crosses a barricade or goes the wrong way down a one-way street. (trips.stet, detours.stet)
+- **"No entry" signs** are at exactly the turnings from a place with a way in and out to one with no way out, given the ways in and out that the closure found. (detours.stet)
+
+The claims about barricades are for Larkfield. The rest are for any town, though those about consent and being ready take a petition, whose barricades can only be on Larkfield's side streets.
 
 ## What's only tested
 
-- Matching a written address to a household, and reading a pasted list.
-- Which stretches are closed, which of the four labels an affected home gets, and where more barricades or a "No entry" sign are needed.
-- That every interrupted through street gets a detour, where that begins and ends, and its directions.
-- That an application needs a closure, an organizer and volunteers, and is ready once it has everything.
+- Splitting a written address into its parts. That's tried on every household in generated layouts, and on every mix of a number up to 36, a unit, a name and a kind of street.
+- Reading a pasted list, completing an address, and adding, correcting or striking a signature.
+- That in Larkfield every blocked trip does have a way round. Detours are also compared with a plain model, on generated barricades.
+- The wording. A test follows the printed directions round generated barricades, and round any one or two, and another measures out each barricade's place. Closures and signs have examples.
+- Where more barricades are needed, and which ones close nothing yet.
 - Larkfield's own layout.
-- The page: that it draws these answers and keeps them up to date, and dragging, undo, saving and printing.
+- The page: that it passes the rules the right values, draws their answers and keeps them up to date, and dragging with one finger or two, undo, saving and printing.
 
 ## The code
 
-In site/src, rules/ has no vars or views. draft.stet and details.stet hold the state, and map/, panels/ and application/ draw it.
+In site/src, rules/ has no vars or views. draft.stet and details.stet hold the state, and map/, panels/ and application/ draw it. A saved petition's barricades have to be on Larkfield's streets, so `stet check` compares any change to the town with saved/.
 
 Of Stet's parts, it uses the look, data_table, zoomable, undo, icons, tabs, dialog, toasts, menus, tooltips, shortcuts and combobox. The others have no job here, since there are no files, trees or code to show, and nothing to reorder or resize.
