@@ -1,6 +1,7 @@
 import ./grid { Step, at }
-import ./helpers { SpotNumber, barricades_at, mouth_of_wren_court, wren }
+import ./helpers { SpotNumber, barricades_at, middle_of_maple, mouth_of_wren_court, wren }
 import ./larkfield { town }
+import ./sheet
 
 fn wren_court_signed_by(written: [Text]) -> Petition {
   var petition = Petition(barricades: [mouth_of_wren_court])
@@ -60,4 +61,25 @@ test "as many signatures are said to count as households have agreed" (
   tally = count(town, petition)
   entries = explain(town, petition.signatures, tally.affected)
   expect entries.count(entry => entry.verdict == :counts) == tally.agreed.size
+}
+
+// The households that are said to have agreed to close the middle of Maple Street.
+fn agreed_in(pasted: Str) -> List<Text> {
+  var petition = Petition(barricades: middle_of_maple)
+  for line in sheet.parse(pasted) { petition.sign(line.name, line.address) }
+  count(town, petition).agreed.keys().map(address => address.text())
+}
+
+test "a “No” beside a pasted address isn't consent" {
+  expect agreed_in("Ada\t1 Wren Court\tNo\nBen\tNo\t2 Wren Court\nCy\tNo. 3 Wren Court")
+    == ["3 Wren Court"]
+}
+
+test "a flat's number isn't taken for a house's" {
+  expect agreed_in("Ada, Flat 14, Maple Street\nBen, Flat 11B, Maple Street")
+    == ["11B Maple Street"]
+}
+
+test "a couple's initials don't make them both halves of a duplex" {
+  expect agreed_in("Duarte, A., 11 Maple St\nDuarte, B., 11 Maple St").is_empty()
 }
