@@ -148,6 +148,38 @@ test "a word that isn't understood is never skipped" {
   }
 }
 
+// What a list may have beside an address: an answer, an initial or half of another address.
+const asides: List<Text> = [
+  "No", "no.", "Yes", "A", "B.", "Apt", "Apartment", "Flat", "Unit", "St", "Ct", "Ln", "Maple", "2",
+]
+
+test "nothing that's set beside a house's address is skipped, even if addresses use it" (
+  hand: Handwriting,
+  choice: u8,
+) {
+  houses = town.homes.filter(home => home.address.unit == "")
+  written = write(houses[choice % houses.size].address, hand)
+  for aside in asides {
+    for (before, after) in [(", ", ", "), ("\t", "\t"), (" - ", " - "), (") ", " (")] {
+      expect household(town, "{aside}{before}{written}") is none
+      expect household(town, "{written}{after}{aside}") is none
+    }
+  }
+}
+
+test "nothing that's put before a duplex's address picks a half, unless it names the unit" (
+  gap: Gap,
+) {
+  for home in town.homes.filter(home => home.address.unit != "") {
+    building = "{home.address.number} {home.address.street}"
+    for aside in asides {
+      expect household(town, "{aside}{gap.text}{building}") is none
+    }
+
+    expect household(town, "Apt {home.address.unit}{gap.text}{building}") == home.address
+  }
+}
+
 test "a half-typed address is completed" {
   expect completions(town, "3 ma") == ["3 Maple Street", "3 Maple Court"]
   expect completions(town, "3 maple ct") == ["3 Maple Court"]
