@@ -33,6 +33,7 @@ The spec leaves the rest open, so these are this page's choices:
 - A saved petition that the page couldn't have made, such as one with a barricade twice or on a main road, isn't opened. The page starts with no barricades or signatures, and keeps the old text in the browser's storage, as `petition.unread`.
 - A stretch of street is *closed* if it has a barricade of its own and no car can get into or out of it. An application has to close something, but needs no signatures if that affects no home.
 - An address that fits two households, such as "3 Maple", or none counts for nobody until it's corrected. Names aren't checked against any register.
+- An address fits nobody if it has something else beside it, such as a "No" in another column of a pasted list, or an initial in front. "Flat 14, Maple Street" isn't 14 Maple Street. A unit that comes first needs its word, as in "Apt B, 11 Maple".
 - A refusal takes a door off the list, and doesn't lower what's required. A signature from that household outweighs it.
 - The date has to be 14 to 365 days off, and the hours between 8 am and 10 pm. The organizer has to give a name and a contact, and every duty needs a volunteer.
 
@@ -54,7 +55,7 @@ The claims about barricades are for Larkfield. The rest are for any town, though
 
 ## What's only tested
 
-- Splitting a written address into its parts. That's tried on every household in generated layouts, and on every mix of a number up to 36, a unit, a name and a kind of street.
+- Splitting a written address into its parts. That's tried on every household in generated layouts, with stray words beside it, and on every mix of a number up to 36, a unit, a name and a kind of street.
 - Reading a pasted list, completing an address, and adding, correcting or striking a signature.
 - That in Larkfield every blocked trip does have a way round. Detours are also compared with a plain model, on generated barricades.
 - The wording. A test follows the printed directions round generated barricades, and round any one or two, and another measures out each barricade's place. Closures and signs have examples.

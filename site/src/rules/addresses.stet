@@ -64,12 +64,18 @@ fn parts_of(written: Str) -> Parts? {
 
   words = words_of(written)
   [number] = words.filter_map(word => word.to_int()) else return none
+
+  // A letter at the very start could be the signer's initial, as in "Duarte, A., 11 Maple St".
+  if words[0].size == 1 and words[0].to_int() is none { return none }
+
   letters = words.filter(word => word.to_int() is none)
-  Parts {
-    number,
-    unit: letters.filter(word => word.size == 1).join("").upper_ascii(),
-    street: letters.filter(word => word.size > 1).map(word => spelled_out(word)).join(" "),
-  }
+  unit = letters.filter(word => word.size == 1).join("").upper_ascii()
+
+  // With no letter, as in "Flat 14, Maple Street", the number would be a flat's and not a house's.
+  if unit.is_empty() and letters.any(word => is_unit_label(word)) { return none }
+
+  street = letters.filter(word => word.size > 1 and not is_unit_label(word))
+  Parts { number, unit, street: street.map(word => spelled_out(word)).join(" ") }
 }
 
 spec fn has_only_number(words: [Text], number: Int) -> Bool {
@@ -79,7 +85,7 @@ spec fn has_only_number(words: [Text], number: Int) -> Bool {
 
 // The addresses to offer while someone is typing one.
 pub fn completions(town: Town, typed: Str) -> List<Text> {
-  beginnings = words_of(typed)
+  beginnings = words_of(typed).filter(word => not is_unit_label(word))
   if beginnings.is_empty() { return [] }
 
   town.homes.map(home => home.address.text()).filter(address => {
@@ -105,22 +111,35 @@ fn spelled_out(word: Str) -> Text {
   }
 }
 
-// Splits at punctuation and where digits meet letters, so "Apt. 11B" gives "11" and "b".
+// Leaves out the town's name, and a "No." that leads straight into a number. Any other "no" may be
+// the household's answer, so it stays, and the address fits nobody.
 fn words_of(written: Str) -> List<Text> {
+  var kept = List<Text>()
+  for phrase in spaced_out(written).split(',') {
+    words = phrase.words().list()
+    for i, word in words {
+      is_number_label = word == "no" and words.get(i + 1)?.to_int() is not none
+      if not is_number_label and word != "larkfield" { kept.push(word) }
+    }
+  }
+
+  kept
+}
+
+// Puts commas between phrases, and spaces between words. "11B" is two words.
+fn spaced_out(written: Str) -> Text {
   var spaced = "", was_digit = false
   for character in text_search.fold(written).chars {
     if character.is_digit() != was_digit { spaced.push(' ') }
     was_digit = character.is_digit()
-    spaced.push_char(if is_separator(character) { ' ' } else { character })
+    spaced.push_char(match character {
+      '\t' | '-' | '(' | ')' => ','
+      '.' | '#' | '\u{a0}' => ' '
+      else => character
+    })
   }
 
-  spaced.words().list().filter_map(word => if is_filler(word) { none } else { Text(word) })
+  spaced
 }
 
-fn is_separator(character: Char) -> Bool {
-  character is ',' | '.' | '#' | '-' | '(' | ')' | '\u{a0}'
-}
-
-fn is_filler(word: Str) -> Bool {
-  word is "no" | "apt" | "apartment" | "flat" | "unit" | "larkfield"
-}
+fn is_unit_label(word: Str) -> Bool { word is "apt" | "apartment" | "flat" | "unit" }

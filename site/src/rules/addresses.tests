@@ -88,16 +88,16 @@ test "every mix of number, unit, name and kind of street matches its own househo
 type Layout = number_first | number_last | unit_first | unit_last | with_town
 type Case = as_printed | lower | upper
 
-table Gap  | text: Str {
-  space    | " "
-  spaces   | "   "
-  comma    | ", "
-  period   | "."
-  dash     | "-"
-  hash     | " #"
-  brackets | ") ("
-  tab      | "\t"
-  no_break | "\u{a0}"
+table Gap  | text: Str | ends_a_phrase: Bool {
+  space    | " "       | false
+  spaces   | "   "     | false
+  comma    | ", "      | true
+  period   | "."       | false
+  dash     | "-"       | true
+  hash     | " #"      | false
+  brackets | ") ("     | true
+  tab      | "\t"      | true
+  no_break | "\u{a0}"  | false
 }
 
 table UnitWord | text: Str {
@@ -113,12 +113,16 @@ data Handwriting { layout: Layout, case: Case, gap: Gap, unit_word: UnitWord }
 fn write(address: Address, hand: Handwriting) -> Text {
   (number, street) = ("{address.number}", address.street)
   unit = if address.unit == "" { "" } else { "{hand.unit_word.text} {address.unit}" }
+
+  // A "No" that stands apart could be an answer, and a letter at the start could be an initial.
+  number_word = if hand.gap.ends_a_phrase { "" } else { "No" }
+  leading_unit = if unit != "" and hand.unit_word == :nothing { "Apt{unit}" } else { unit }
   plain = match hand.layout {
     :number_first => "{address.door()} {street}"
     :number_last => "{street} {address.door()}"
-    :unit_first => "{unit} {number} {street}"
+    :unit_first => "{leading_unit} {number} {street}"
     :unit_last => "{number} {street} {unit}"
-    :with_town => "No {address.door()} {street} Larkfield"
+    :with_town => "{number_word} {address.door()} {street} Larkfield"
   }
 
   text = plain.replace(" ", hand.gap.text)
@@ -183,5 +187,6 @@ test "nothing that's put before a duplex's address picks a half, unless it names
 test "a half-typed address is completed" {
   expect completions(town, "3 ma") == ["3 Maple Street", "3 Maple Court"]
   expect completions(town, "3 maple ct") == ["3 Maple Court"]
+  expect completions(town, "Flat 14, Maple") == ["14 Maple Street"]
   expect completions(town, " ").is_empty()
 }
