@@ -77,3 +77,20 @@ test "a pasted list is added whole or not at all, and is one step to undo" {
   expect figures(tab) == "5 4 0"
   expect tab.is_visible("Undid a change to the signatures.")
 }
+
+test "a correction doesn't overwrite a signature that another tab has added meanwhile" {
+  set_time_limit(120s)
+  (first, second) = (open_tab("/"), open_tab("/"))
+  sign(first, "Cy", "3 Wren Court")
+  sign(first, "Ada", "1 Wern Court")
+  first.click("Correct Ada")
+  second.click("Signatures")
+  second.click("Remove Ada")
+  sign(second, "Ben", "2 Wren Court")
+  first.type(css("dialog [role=combobox]"), "1 Wren Court")
+  first.press("enter")
+  expect second.texts(css(".signer")) == ["Ben 2 Wren Court", "Cy 3 Wren Court"]
+  expect first.is_visible(
+    "Another tab has changed that signature, so your correction wasn't saved."
+  )
+}
