@@ -8,7 +8,7 @@ import ./rules/detours
 import ./rules/geography { Address }
 import ./rules/grid { Step }
 import ./rules/larkfield { town }
-import ./rules/petitions { Petition, Visit }
+import ./rules/petitions { Petition, Signature, Visit }
 import ./rules/sheet
 
 // Another tab's change clears the history, since Undo would otherwise erase it.
@@ -97,8 +97,11 @@ pub fn drop() {
 }
 
 pub fn sign(name: Str, address: Str) { change(it => it.sign(name, address)) }
-pub fn correct(id: Int, name: Str, address: Str) { change(it => it.correct(id, name, address)) }
-pub fn strike(id: Int) { change(it => it.strike(id)) }
+pub fn strike(seen: Signature) { change(it => it.strike(seen)) }
+
+pub fn correct(seen: Signature, name: Str, address: Str) {
+  change(it => it.correct(seen, name, address))
+}
 
 pub fn sign_all(lines: [sheet.Line]) {
   change(it => for line in lines { it.sign(line.name, line.address) })

@@ -92,7 +92,7 @@ view Actions(signature: Signature, on.correct) {
   <button
     class="ghost icon small"
     aria-label="Remove {signature.name}"
-    on.click={draft.strike(signature.id)}
+    on.click={draft.strike(signature)}
   >
     <Icon name={icons.x}/>
   </button>
@@ -100,7 +100,7 @@ view Actions(signature: Signature, on.correct) {
 
 view Correction(signature: Signature, on.close) {
   fn save(name: Str, address: Str) {
-    draft.correct(signature.id, name, address)
+    draft.correct(signature, name, address)
     on.close()
   }
 

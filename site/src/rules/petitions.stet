@@ -88,21 +88,45 @@ fn is_on_main_road(town: Town, spot: Step) -> Bool {
 }
 
 pub fn Petition.sign(edit self, name: Str, address: Str) {
+  claim @signatures.size == old @signatures.size + 1
+  claim every i, signature in old @signatures { @signatures[i] == signature }
+  claim identical(self, Petition { ..old self, signatures: @signatures })
+
   id = (@signatures.map(it => it.id).max() else 0) + 1
   @signatures.push(Signature { id, name: name.trim(), address: address.trim() })
 }
 
-pub fn Petition.correct(edit self, id: Int, name: Str, address: Str) {
-  position = @signatures.find_where(it => it.id == id) else return
-  @signatures[position] = Signature { id, name: name.trim(), address: address.trim() }
-}
-
-pub fn Petition.strike(edit self, id: Int) {
-  prove every later in 0..@signatures.size {
-    every earlier in 0..later { @signatures[earlier].id < @signatures[later].id }
+// Changes only the signature that the organizer saw, if it's still there.
+pub fn Petition.correct(edit self, seen: Signature, name: Str, address: Str) {
+  claim @signatures.size == old @signatures.size
+  claim every i, signature in old @signatures {
+    @signatures[i] == if signature == seen { corrected(seen, name, address) } else { signature }
   }
 
-  @signatures.retain(it => it.id != id)
+  claim identical(self, Petition { ..old self, signatures: @signatures })
+
+  proof ids_ascend(self)
+  position = @signatures.find_where(it => it.id == seen.id) else return
+  @signatures[position] = corrected(seen, name, address)
+}
+
+fn corrected(seen: Signature, name: Str, address: Str) -> Signature {
+  Signature { id: seen.id, name: name.trim(), address: address.trim() }
+}
+
+pub fn Petition.strike(edit self, seen: Signature) {
+  claim @signatures == (old @signatures).filter(it => it != seen)
+  claim identical(self, Petition { ..old self, signatures: @signatures })
+
+  proof ids_ascend(self)
+  @signatures.retain(it => it.id != seen.id)
+}
+
+proof fn ids_ascend(petition: Petition) {
+  spec signatures = petition.signatures
+  claim every later in 0..signatures.size {
+    every earlier in 0..later { signatures[earlier].id < signatures[later].id }
+  }
 }
 
 pub fn Petition.note(edit self, address: Address, visit: Visit?) {

@@ -14,9 +14,9 @@ test "correcting or striking a signature leaves the others alone" {
   var petition = Petition {}
   petition.sign("Ada", "1 Wren")
   petition.sign("Bo", "2 Wren")
-  petition.strike(1)
+  petition.strike(petition.signatures[0])
   petition.sign("Cy", "3 Wren")
-  petition.correct(2, " Bob ", "4 Wren")
+  petition.correct(petition.signatures[0], " Bob ", "4 Wren")
   expect petition.signatures.map(it => "{it.name}, {it.address}") == ["Bob, 4 Wren", "Cy, 3 Wren"]
 }
 
