@@ -42,6 +42,7 @@ The spec leaves the rest open, so these are this page's choices:
 The claims are in site/src/rules. They hold whenever the code returns an answer, so that it doesn't panic or hang is only tested.
 
 - **Barricades.** Whatever the organizer does, each is on one of Larkfield's side streets, none is on a main road, and no two are in one place. Putting one up, moving it or taking it down changes nothing else that's saved. For a saved petition, the placing rules are checked as it's opened. (petitions.stet)
+- **Signatures.** Adding, correcting or removing one changes no other signature, and nothing else that's saved. A correction or a removal applies only to the signature as the organizer saw it, so it does nothing if another tab has changed that since. (petitions.stet)
 - **Affected homes.** A household is affected exactly when there's no legal drive to it from outside, or none from it to the outside. Adding a barricade never makes one unaffected. (access.stet, routes.stet)
 - **The closure.** Every stretch that's listed is closed, and every closed one is listed, apart from a lone junction that's in another. A home's label says truly whether it has a way in, has a way out, and is on a listed stretch. (closure.stet)
 - **Addresses.** A signature is matched to a household exactly when its number, unit and street fit that household and no other. Splitting what was written into those three parts is only tested, except that the number is the only one among its words. (addresses.stet)
@@ -56,7 +57,7 @@ The claims about barricades are for Larkfield. The rest are for any town, though
 ## What's only tested
 
 - Splitting a written address into its parts. That's tried on every household in generated layouts, with stray words beside it, and on every mix of a number up to 36, a unit, a name and a kind of street.
-- Reading a pasted list, completing an address, and adding, correcting or striking a signature.
+- Reading a pasted list, completing an address, and that a new or corrected signature has the name and the address that were typed.
 - That in Larkfield every blocked trip does have a way round. Detours are also compared with a plain model, on generated barricades.
 - The wording. A test follows the printed directions round generated barricades, and round any one or two, and another measures out each barricade's place. Closures and signs have examples.
 - Where more barricades are needed, and which ones close nothing yet.

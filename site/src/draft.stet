@@ -100,6 +100,14 @@ pub fn sign(name: Str, address: Str) { change(it => it.sign(name, address)) }
 pub fn strike(seen: Signature) { change(it => it.strike(seen)) }
 
 pub fn correct(seen: Signature, name: Str, address: Str) {
+  if not latest().signatures.has(seen) {
+    toasts.show(
+      "Another tab has changed that signature, so your correction wasn't saved.",
+      kind: :warning,
+    )
+    return
+  }
+
   change(it => it.correct(seen, name, address))
 }
 

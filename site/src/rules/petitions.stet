@@ -24,7 +24,7 @@ pub type Petition {
     every earlier in 0..later { @barricades[earlier] != @barricades[later] }
   }
 
-  // No two signatures share an id, so correcting or striking one touches no other.
+  // No two signatures share an id, though one that's struck may leave its id to a later one.
   claim every i in 1..@signatures.size { @signatures[i - 1].id < @signatures[i].id }
 
 pub Petition is Json
@@ -106,7 +106,7 @@ pub fn Petition.correct(edit self, seen: Signature, name: Str, address: Str) {
   claim identical(self, Petition { ..old self, signatures: @signatures })
 
   proof ids_ascend(self)
-  position = @signatures.find_where(it => it.id == seen.id) else return
+  position = @signatures.find(seen) else return
   @signatures[position] = corrected(seen, name, address)
 }
 
@@ -119,7 +119,7 @@ pub fn Petition.strike(edit self, seen: Signature) {
   claim identical(self, Petition { ..old self, signatures: @signatures })
 
   proof ids_ascend(self)
-  @signatures.retain(it => it.id != seen.id)
+  @signatures.retain(it => it != seen)
 }
 
 proof fn ids_ascend(petition: Petition) {
