@@ -40,6 +40,11 @@ test "a closure that runs to the end of its street names the street that it meet
   ]
 }
 
+test "a street that's closed just at a junction is named, and not the side street's mouth" {
+  expect extents([east_of(12, 1), east_of(13, 1), south_of(13, 1)])
+    == ["Orchard Avenue, from 10 m west of Mill Lane to 10 m east of Mill Lane"]
+}
+
 test "a “No entry” sign is placed from the junction where drivers would turn in" {
   expect trap_warning(town, south_of(10, 7))
     .starts_with("Post “No entry” on Tanner Row, south of Maple Street.")
