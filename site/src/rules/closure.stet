@@ -78,6 +78,15 @@ pub fn find(town: Town, barricades: [Step]) -> Closure {
     if is_closed(town, barricades, stretch) { is_listed(stretch, result.stretches) }
   }
 
+  // No street is closed from one barricade to another without the council being told.
+  claim every stretch: Stretch {
+    if is_closed(town, barricades, stretch)
+        and stretch.first_barricade is not none
+        and stretch.last_barricade is not none {
+      result.stretches.has(stretch)
+    }
+  }
+
   // Nobody is told that it's safe to play where a car can come.
   claim every point: Point {
     if result.has(point) { not access.has_way_in(town, barricades, point) }
