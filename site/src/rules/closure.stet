@@ -73,7 +73,7 @@ pub fn find(town: Town, barricades: [Step]) -> Closure {
   claim result.stretches.is_empty() == not closes_a_street(town, barricades)
   claim if barricades.is_empty() { result.stretches.is_empty() }
 
-  // The council is told of every closed stretch, unless it's a lone junction that another covers.
+  // The council is told of every closed stretch, unless it's a street's mouth that another covers.
   claim every stretch: Stretch {
     if is_closed(town, barricades, stretch) { is_listed(stretch, result.stretches) }
   }
@@ -107,30 +107,37 @@ pub fn find(town: Town, barricades: [Step]) -> Closure {
   closed = every_stretch.filter(it => not it.barricades().is_empty() and is_sealed(it, found))
   prove every stretch: Stretch { closed.has(stretch) == is_closed(town, barricades, stretch) }
   prove if closed.size > 0 { is_closed(town, barricades, closed[0]) }
-  Closure { access: found, stretches: without_spare_junctions(closed) }
+  Closure { access: found, stretches: without_spare_mouths(closed) }
 }
 
 // A barricade at a side street's mouth leaves a stretch that's just the junction. That adds nothing
 // if the junction is already in a longer one.
-fn without_spare_junctions(closed: [Stretch]) -> List<Stretch> {
+fn without_spare_mouths(closed: [Stretch]) -> List<Stretch> {
   claim every stretch in result { closed.has(stretch) }
   claim every stretch in closed { is_listed(stretch, result) }
 
   var stretches = List<Stretch>()
-  longest_first = closed.sorted_by(it => -it.points.size)
+  longest_first = closed.sorted_by(it => (-it.points.size, is_mouth(it)))
   for at, stretch in longest_first {
     invariant every it in longest_first[..at] { is_listed(it, stretches) }
 
-    is_spare = stretch.points is [junction] and stretches.any(it => it.points.has(junction))
+    is_spare = is_mouth(stretch) and stretches.any(it => it.points.has(stretch.points[0]))
     if not is_spare { stretches.push(stretch) }
   }
 
   stretches
 }
 
+// One point, between a barricade and the street's own end.
+fn is_mouth(stretch: Stretch) -> Bool {
+  stretch.points.size == 1 and (stretch.first_barricade is none or stretch.last_barricade is none)
+}
+
 spec fn is_listed(stretch: Stretch, stretches: [Stretch]) -> Bool {
   stretches.has(stretch)
-    or (stretch.points.size == 1 and any other in stretches { other.points.has(stretch.points[0]) })
+    or (stretch.points.size == 1
+      and (stretch.first_barricade is none or stretch.last_barricade is none)
+      and any other in stretches { other.points.has(stretch.points[0]) })
 }
 
 pub fn Closure.has(self, point: Point) -> Bool {

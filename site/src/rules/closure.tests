@@ -33,7 +33,7 @@ test "a closure can go round a corner" {
 
 test "a junction can be closed by itself" {
   square = [east_of(4, 7), south_of(5, 6), east_of(5, 7), south_of(5, 7)]
-  expect closed_streets(square) == ["Maple Street"]
+  expect closed_streets(square) == ["Maple Street", "Birch Street"]
 }
 
 test "a closed piece of street is listed even if both its ends are in other closures" {
