@@ -1,4 +1,4 @@
-import test_tabs { css, open_tab }
+import test_tabs { css, open_tab, role }
 import ./steps { figures }
 
 with test_tabs
@@ -74,4 +74,14 @@ test "nothing panics under random use" {
   tab = open_tab("/")
   tab.click("Try an example")
   tab.run_random_steps(60)
+}
+
+const petition_notice =
+  "Your saved barricades and signatures couldn't be read, so you're starting without them."
+
+test "the page says so when it can't open the saved petition" {
+  tab = open_tab("/")
+  tab.store(:local, "petition", `{"barricades":[{"from":{"x":50,"y":0},"to":{"x":51,"y":0}}]}`)
+  tab.reload()
+  expect tab.texts(role(:alert)) == [petition_notice]
 }
