@@ -79,9 +79,30 @@ test "nothing panics under random use" {
 const petition_notice =
   "Your saved barricades and signatures couldn't be read, so you're starting without them."
 
+const party_notice = "Your saved party details couldn't be read, so you're starting without them."
+
 test "the page says so when it can't open the saved petition" {
   tab = open_tab("/")
   tab.store(:local, "petition", `{"barricades":[{"from":{"x":50,"y":0},"to":{"x":51,"y":0}}]}`)
   tab.reload()
   expect tab.texts(role(:alert)) == [petition_notice]
+}
+
+test "saved work that's cut short is always reported, and its text is kept" (kept: u8) {
+  set_time_limit(120s)
+  (key, notice) = each(("petition", petition_notice), ("party", party_notice))
+  tab = open_tab("/")
+  tab.click("Try an example")
+  expect tab.count(role(:alert)) == 0
+
+  whole = tab.stored(:local, key) else panic("the example is saved")
+  damaged = whole.first_bytes(1 + Int(kept) * (whole.size - 2) / 255)
+  tab.store(:local, key, damaged)
+  tab.reload()
+  expect tab.texts(role(:alert)) == [notice]
+
+  tab.click("More")
+  tab.click("Show an example")
+  tab.click("Erase")
+  expect tab.count(role(:alert)) == 0 and tab.stored(:local, "{key}.unread") == damaged
 }
