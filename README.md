@@ -30,7 +30,7 @@ The spec leaves the rest open, so these are this page's choices:
 
 - 75% of the affected households have to agree, rounded up. Each half of a duplex is a household.
 - A way in or out leads from or to the edge of the map. Cars obey one-way streets, and can turn round anywhere on a two-way street. The two main roads can't be barricaded.
-- A saved petition that the page couldn't have made, such as one with a barricade twice or on a main road, isn't opened. The page starts with no barricades or signatures, and keeps the old text in the browser's storage, as `petition.unread`.
+- A saved petition that's damaged, or has a barricade twice or off the side streets, isn't opened. The page says so, starts with no barricades or signatures, and keeps the old text in the browser's storage, as `petition.unread`. Damaged party details are kept in the same way, as `party.unread`.
 - A stretch of street is *closed* if it has a barricade of its own and no car can get into or out of it. An application has to close something, but needs no signatures if that affects no home.
 - An address that fits two households, such as "3 Maple", or none counts for nobody until it's corrected. Names aren't checked against any register.
 - An address fits nobody if it has something else beside it, such as a "No" in another column of a pasted list, or an initial in front. "Flat 14, Maple Street" isn't 14 Maple Street. A unit that comes first needs its word, as in "Apt B, 11 Maple".

@@ -9,6 +9,7 @@
 header { display: flex; flex-wrap: wrap; align-items: center; gap: .5rem 2rem; margin-bottom: .9rem }
 h1 { margin: 0; font-size: 1.7rem; line-height: 1.1 }
 hgroup p { margin: 0; color: var(--muted-foreground); font-size: .8125rem }
+.unreadable { margin-block: 0 .9rem }
 .next { align-self: end; justify-self: end }
 .tools { display: flex; margin-inline-start: auto }
 
@@ -29,5 +30,5 @@ hgroup p { margin: 0; color: var(--muted-foreground); font-size: .8125rem }
 }
 
 @media print {
-  header { display: none }
+  header, .unreadable { display: none }
 }

@@ -42,12 +42,20 @@ view Page() {
     on.keydown={if @listener.press(event, commands) is some(id) { run(id) }}
   >
     <Masthead/>
+    if draft.is_unreadable { <Unreadable work="barricades and signatures"/> }
+    if details.is_unreadable { <Unreadable work="party details"/> }
     <main><tabs.Panel id="sections"><OpenSection/></tabs.Panel></main>
     <Doorstep/>
     <dialog.ConfirmDialog/>
     <toasts.ToastList/>
     <tooltips.Tooltips/>
   </div>
+}
+
+view Unreadable(work: Str) {
+  <p class="alert warning unreadable" role="alert">
+    "Your saved {work} couldn't be read, so you're starting without them."
+  </p>
 }
 
 view OpenSection() {

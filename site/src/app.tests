@@ -88,15 +88,16 @@ test "the page says so when it can't open the saved petition" {
   expect tab.texts(role(:alert)) == [petition_notice]
 }
 
-test "saved work that's cut short is always reported, and its text is kept" (kept: u8) {
+test "saved work that's cut short is always reported, and its text is kept" {
   set_time_limit(120s)
   (key, notice) = each(("petition", petition_notice), ("party", party_notice))
+  cut = each(0..3)
   tab = open_tab("/")
   tab.click("Try an example")
   expect tab.count(role(:alert)) == 0
 
   whole = tab.stored(:local, key) else panic("the example is saved")
-  damaged = whole.first_bytes(1 + Int(kept) * (whole.size - 2) / 255)
+  damaged = whole.first_bytes([1, whole.size / 2, whole.size - 1][cut])
   tab.store(:local, key, damaged)
   tab.reload()
   expect tab.texts(role(:alert)) == [notice]

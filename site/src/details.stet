@@ -12,6 +12,7 @@ live saved = storage.slot("party", Party {}, on.outside_change: take_saved())
 
 pub var party: Party = @saved.value
 pub var today = local_date()
+pub live is_unreadable = @saved.is_unreadable
 pub live review = permit.review(town, draft.petition, @party, @today)
 
 pub fn start_from(fresh: Party) { @party = fresh }

@@ -34,6 +34,7 @@ pub live traps = detours.trap_entrances(town, @barricades, @closed.access)
 pub live tally = consent.count(town, @petition)
 pub live entries = consent.explain(town, @petition.signatures, @tally.affected)
 
+pub live is_unreadable = @saved.is_unreadable
 pub live is_dragging = @drag is not none
 pub live can_undo = @history.can_undo()
 pub live can_redo = @history.can_redo()
