@@ -1,4 +1,4 @@
-import test_tabs { css, open_tab, role }
+import test_tabs { BrowserTab, css, open_tab, role }
 import ../steps { close_wren_court, figures, sign }
 
 with test_tabs
@@ -93,4 +93,18 @@ test "a correction doesn't overwrite a signature that another tab has added mean
   expect first.is_visible(
     "Another tab has changed that signature, so your correction wasn't saved."
   )
+}
+
+fn found_by(tab: BrowserTab, search: Str) -> List<Text> {
+  tab.type("Find a name or an address", search)
+  tab.texts(css(".signer"))
+}
+
+test "a search finds a household's signatures however they were written, and no others" {
+  set_time_limit(120s)
+  tab = open_tab("/")
+  tab.click("Try an example")
+  tab.click("Signatures")
+  expect found_by(tab, "7 Maple Court") == ["Ravi Shah “7 maple ct” → 7 Maple Court"]
+  expect found_by(tab, "Sam") == ["Sam Adeyemi 1 Mill Lane"]
 }
