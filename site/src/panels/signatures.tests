@@ -108,3 +108,19 @@ test "a search finds a household's signatures however they were written, and no 
   expect found_by(tab, "7 Maple Court") == ["Ravi Shah “7 maple ct” → 7 Maple Court"]
   expect found_by(tab, "Sam") == ["Sam Adeyemi 1 Mill Lane"]
 }
+
+test "a search finds exactly the rows whose name and address show its words" {
+  set_time_limit(120s)
+  tab = open_tab("/")
+  tab.click("Try an example")
+  tab.click("Signatures")
+  tab.type("Rows per page", "50")
+  rows = tab.texts(css(".signer"))
+  expect rows.size == 28
+
+  // The streets in full and cut short, and pieces of each result's name.
+  for search in ["Street", "Court", "Lane", "Ln", "11B", "count", "house", "ted", "big", "own"] {
+    expect found_by(tab, search)
+      == rows.filter(row => row.lower_ascii().contains(search.lower_ascii()))
+  }
+}
