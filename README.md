@@ -62,7 +62,7 @@ The claims about barricades are for Larkfield. The rest are for any town, though
 - The wording. A test follows the printed directions round generated barricades, and round any one or two, and another measures out each barricade's place. Closures and signs have examples.
 - Where more barricades are needed, and which ones close nothing yet.
 - Larkfield's own layout.
-- The page: that it passes the rules the right values, draws their answers and keeps them up to date, and dragging with one finger or two, undo, saving and printing.
+- The page: that it passes the rules the right values, draws their answers and keeps them up to date, and dragging with one finger or two, searching, undo, saving and printing.
 
 ## The code
 

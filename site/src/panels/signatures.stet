@@ -1,4 +1,5 @@
 // Takes signatures, and shows what became of each.
+import fields
 import icons { Icon }
 import locale
 import extra/data_table
@@ -37,19 +38,26 @@ pub view Signatures() {
   </section>
 }
 
+// A row holds the address as it's shown, so that the search finds that.
+data Row { signature: Signature, reading: Text, verdict: Verdict }
+Row is fields.Fields
+
+fn row_for(entry: Entry) -> Row {
+  Row { signature: entry.signature, reading: reading(entry), verdict: entry.verdict }
+}
+
 view Entries() {
   var correcting: Signature? = none
 
   live columns = [
-    data_table.column("signature.name", "Signature", cell_class: "wrap", also_shows: [
-      "signature.address",
-    ]),
-    data_table.column("verdict", "Result"),
+    data_table.column("signature.name", "Signature", cell_class: "wrap", also_shows: ["reading"]),
+    data_table.column("verdict", "Result", searchable: false),
     data_table.actions_column("Actions", width: 88),
   ]
 
   // The newest comes first, so that its result is in sight of the form.
-  live table = data_table.table(draft.entries.reversed(), it => "{it.signature.id}", @columns)
+  live rows = draft.entries.reversed().map(entry => row_for(entry))
+  live table = data_table.table(@rows, it => "{it.signature.id}", @columns)
 
   <data_table.Search table={@table} label="Find a name or an address"/>
   <data_table.Table table={@table} label="Signatures" cards={false}>
@@ -60,7 +68,7 @@ view Entries() {
           signature={entry.signature}
           on.correct={@correcting = entry.signature}
         />
-        else => <div class="signer">{entry.signature.name}<small>{reading(entry)}</small></div>
+        else => <div class="signer">{entry.signature.name}<small>{entry.reading}</small></div>
       }
     }
   </data_table.Table>

@@ -1,5 +1,4 @@
 // Counts whether enough of the affected households have agreed.
-import fields
 import ./access
 import ./addresses
 import ./geography { Address, Town }
@@ -123,7 +122,6 @@ pub table Verdict | label: Str {
 }
 
 pub data Entry { signature: Signature, household: Address?, verdict: Verdict }
-pub Entry is fields.Fields
 
 // The entry is true of a signature that comes after the earlier ones.
 pub spec fn is_true(
