@@ -31,3 +31,24 @@ test "a closure that leaks says where, and can be finished with one press" {
   expect tab.texts(css(".alert"))
     == ["Closed: Maple Street, from 30 m west of Wren Court to 30 m east of Mill Lane."]
 }
+
+test "a barricade that keeps cars from a closure further on isn't said to close nothing" {
+  set_time_limit(120s)
+  tab = open_tab("/")
+  for place in [
+    "Orchard Avenue, 10 m west of Birch Street",
+    "Orchard Avenue, 10 m east of Mill Lane",
+    "Orchard Avenue, 50 m south of Maple Street",
+    "Chapel Lane, 10 m east of Station Road",
+    "Maple Street, 10 m east of Station Road",
+    "Maple Street, 30 m east of Tanner Row",
+  ] {
+    tab.click(steps.spot(place))
+  }
+
+  // Cars can still come up Birch Street from Harbor Road, and then down Mill Lane.
+  expect tab.count(css(".alert.success")) == 0
+  tab.click(steps.spot("Birch Street, 30 m south of Chapel Lane"))
+  expect tab.count(css(".alert.success")) == 2
+  expect tab.texts(css(".list li:last-child > div")) == ["Birch Street"]
+}
