@@ -29,6 +29,7 @@ pub live petition = during(@drag, @saved.value)
 pub live barricades = @petition.barricades
 pub live closed = closure.find(town, @barricades)
 pub live gaps = @closed.gaps(town, @barricades)
+pub live idle = closure.idle_barricades(town, @barricades)
 pub live diversions = detours.find(town, @barricades)
 pub live traps = detours.trap_entrances(town, @barricades, @closed.access)
 pub live tally = consent.count(town, @petition)

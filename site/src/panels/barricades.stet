@@ -60,7 +60,7 @@ view BarricadeRow(spot: Step, number: Int) {
     <span class="ordinal">"{number}"</span>
     <div>
       {@street.name}
-      if not draft.closed.borders(spot) { <small>"Closes nothing yet"</small> }
+      if draft.idle.has(spot) { <small>"Closes nothing yet"</small> }
     </div>
     <select
       aria-label="Place of barricade {number}"

@@ -146,7 +146,22 @@ pub fn Closure.has(self, point: Point) -> Bool {
   @stretches.any(it => it.points.has(point))
 }
 
-pub fn Closure.borders(self, barricade: Step) -> Bool { @has(barricade.from) or @has(barricade.to) }
+fn Closure.borders(self, barricade: Step) -> Bool { @has(barricade.from) or @has(barricade.to) }
+
+// The barricades that close nothing yet.
+pub fn idle_barricades(town: Town, barricades: [Step]) -> List<Step> {
+  // Taking down any one of them opens no closure.
+  claim every spot in result {
+    every stretch in find(town, barricades).stretches {
+      is_closed(town, all_but(spot, barricades), stretch)
+    }
+  }
+
+  closure = find(town, barricades)
+  barricades.filter(spot => not closure.borders(spot))
+}
+
+fn all_but(spot: Step, barricades: [Step]) -> List<Step> { barricades.filter(it => it != spot) }
 
 pub fn Closure.impact_at(self, point: Point) -> Impact {
   claim (result == :unaffected) == @access.is_open(point)
