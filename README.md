@@ -44,7 +44,7 @@ The claims are in site/src/rules. They hold whenever the code returns an answer,
 - **Barricades.** Whatever the organizer does, each is on one of Larkfield's side streets, none is on a main road, and no two are in one place. Putting one up, moving it or taking it down changes nothing else that's saved. For a saved petition, the placing rules are checked as it's opened. (petitions.stet)
 - **Signatures.** Adding, correcting or removing one changes no other signature, and nothing else that's saved. A correction or a removal applies only to the signature as the organizer saw it, so it does nothing if another tab has changed that since. (petitions.stet)
 - **Affected homes.** A household is affected exactly when there's no legal drive to it from outside, or none from it to the outside. Adding a barricade never makes one unaffected. (access.stet, routes.stet)
-- **The closure.** Every stretch that's listed is closed, and every closed one is listed, apart from the last 10 m of a street where it meets a listed one. A home's label says truly whether it has a way in, has a way out, and is on a listed stretch. (closure.stet)
+- **The closure.** Every stretch that's listed is closed, and every closed one is listed, apart from the last 10 m of a street where it meets a listed one. A home's label says truly whether it has a way in, has a way out, and is on a listed stretch. Taking down a barricade that's said to close nothing leaves every listed stretch closed. (closure.stet)
 - **Addresses.** A signature is matched to a household exactly when its number, unit and street fit that household and no other. Splitting what was written into those three parts is only tested, except that the number is the only one among its words. (addresses.stet)
 - **Consent.** The households that have agreed are exactly the affected ones that some signature was matched to. One more signature changes neither the count nor what's required if it's from a household that has signed, from an unaffected home, or matched to none. What's required is the fewest households that make three quarters of those affected. The doors left to ask are exactly the affected ones that have neither signed nor refused. (consent.stet)
 - **What's said about each household.** Each signature's result is true of it, and as many are said to count as households have agreed. Each household's answer agrees with the tally, as do the figures for how many more are needed and how many said no. A household's signers are exactly those who were matched to it. Consent is called out of reach exactly when all the doors that are left wouldn't be enough. (consent.stet)
@@ -60,7 +60,7 @@ The claims about barricades are for Larkfield. The rest are for any town, though
 - Reading a pasted list, completing an address, and that a new or corrected signature has the name and the address that were typed.
 - That in Larkfield every blocked trip does have a way round. Detours are also compared with a plain model, on generated barricades.
 - The wording. A test follows the printed directions round generated barricades, and round any one or two, and another measures out each barricade's place. Closures and signs have examples.
-- Where more barricades are needed, and which ones close nothing yet.
+- Where more barricades are needed, and that one that closes nothing is labeled so.
 - Larkfield's own layout.
 - The page: that it passes the rules the right values, draws their answers and keeps them up to date, and dragging with one finger or two, searching, undo, saving and printing.
 

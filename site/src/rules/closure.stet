@@ -157,8 +157,11 @@ pub fn idle_barricades(town: Town, barricades: [Step]) -> List<Step> {
     }
   }
 
+  // One that's far from a closure may still keep cars off a one-way street that leads into it.
   closure = find(town, barricades)
-  barricades.filter(spot => not closure.borders(spot))
+  barricades.filter(spot => {
+    not closure.borders(spot) and find(town, all_but(spot, barricades)).stretches == closure.stretches
+  })
 }
 
 fn all_but(spot: Step, barricades: [Step]) -> List<Step> { barricades.filter(it => it != spot) }
