@@ -17,6 +17,12 @@ A street closure application for the made-up neighborhood of Larkfield. It works
 
 It's written in Stet, whose pages are experimental. It has only been tried in Chromium.
 
+## Questions for the owner
+
+- Should a barricade that closes nothing hold an application back? It doesn't now. Close Wren Court and gather its consent, and the application is ready even with two more barricades on Maple Street. The homes between those keep a way in and out by the side streets, so they aren't asked.
+- Should a later refusal cancel a signature? It doesn't now, and a door that has agreed has no "They said no". The organizer has to remove that household's signatures.
+- Should one name count at several addresses? It does now, with no warning, so one person could sign for a whole street.
+
 ## The rules
 
 From [SPEC.md](SPEC.md):
