@@ -1,5 +1,5 @@
 import test_tabs { BrowserTab, css, open_tab, role }
-import ../steps { close_middle_of_maple, close_wren_court, days_from_now }
+import ../steps { close_middle_of_maple, close_wren_court, days_from_now, figures }
 
 with test_tabs
 
@@ -129,4 +129,45 @@ test "the checklist names just the detail that's missing" {
   tab.type(field, "")
   tab.click("Application")
   expect tab.texts(css(".to-do button")) == ["Neighbors agree", check]
+}
+
+fn paste(tab: BrowserTab, lines: Str) {
+  tab.click("Signatures")
+  tab.click("Paste a list")
+  tab.type(css("textarea"), lines)
+  tab.click("Add them all")
+}
+
+fn ready_for_wren_court() -> BrowserTab {
+  tab = open_tab("/")
+  close_wren_court(tab)
+  paste(tab, "Ada, 1 Wren Court\nBen, 2 Wren Court\nCy, 3 Wren Court\nDi, 4 Wren Court")
+  fill_in_the_party(tab)
+  tab
+}
+
+fn put_up(tab: BrowserTab, places: [Text]) {
+  tab.click("Barricades")
+  for place in places { tab.click(steps.spot(place)) }
+}
+
+fn stamp(tab: BrowserTab) -> Text {
+  tab.click("Application")
+  tab.texts(css(".stamp")).join(" ")
+}
+
+test "a stray barricade keeps an application a draft until it's taken down" {
+  set_time_limit(120s)
+  tab = ready_for_wren_court()
+  expect stamp(tab) == "Ready to file"
+  put_up(tab, ["Birch Street, 50 m south of Orchard Avenue"])
+  expect figures(tab) == "5 4 4"
+  expect stamp(tab) == "Draft" and tab.is_visible("Print a draft")
+  expect tab.texts(css(".to-do button")) == ["Every barricade closes something"]
+
+  tab.click("Every barricade closes something")
+  tab.click("Take down barricade 2")
+  expect stamp(tab) == "Ready to file" and tab.is_visible("Print the application")
+  tab.click("Undo")
+  expect stamp(tab) == "Draft"
 }
