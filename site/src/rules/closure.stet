@@ -148,8 +148,20 @@ pub fn Closure.has(self, point: Point) -> Bool {
 
 fn Closure.borders(self, barricade: Step) -> Bool { @has(barricade.from) or @has(barricade.to) }
 
+// A barricade closes something if it stands at a closed stretch, or if what's closed would be
+// different without it.
+pub spec fn closes_something(town: Town, barricades: [Step], spot: Step) -> Bool {
+  stretches = find(town, barricades).stretches
+  (any stretch in stretches { stretch.points.has(spot.from) or stretch.points.has(spot.to) })
+    or find(town, all_but(spot, barricades)).stretches != stretches
+}
+
 // The barricades that close nothing yet.
 pub fn idle_barricades(town: Town, barricades: [Step]) -> List<Step> {
+  claim every spot: Step {
+    result.has(spot) == (barricades.has(spot) and not closes_something(town, barricades, spot))
+  }
+
   // Taking down any one of them opens no closure.
   claim every spot in result {
     every stretch in find(town, barricades).stretches {
@@ -160,7 +172,8 @@ pub fn idle_barricades(town: Town, barricades: [Step]) -> List<Step> {
   // One that's far from a closure may still keep cars off a one-way street that leads into it.
   closure = find(town, barricades)
   barricades.filter(spot => {
-    not closure.borders(spot) and find(town, all_but(spot, barricades)).stretches == closure.stretches
+    not closure.borders(spot)
+      and find(town, all_but(spot, barricades)).stretches == closure.stretches
   })
 }
 

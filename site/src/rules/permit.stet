@@ -44,6 +44,13 @@ pub fn review(town: Town, petition: Petition, party: Party, today: Date) -> Revi
     party.date_problem(today) is none and party.hours_problem() is none
   }
 
+  // The council is never asked to block a street for nothing.
+  spec are_all_used = every spot in petition.barricades {
+    closure.closes_something(town, petition.barricades, spot)
+  }
+
+  claim if result.is_ready() { are_all_used }
+
   // Each line of the checklist is ticked just when it's true.
   claim result.closes_a_street == closure.closes_a_street(town, petition.barricades)
   claim result.has_consent == consent.is_enough(tally.agreed.size, tally.affected)
