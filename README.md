@@ -19,8 +19,6 @@ It's written in Stet, whose pages are experimental. It has only been tried in Ch
 
 ## Questions for the owner
 
-- Should a barricade that closes nothing hold an application back? It doesn't now. Close Wren Court and gather its consent, and the application is ready even with two more barricades on Maple Street. The homes between those keep a way in and out by the side streets, so they aren't asked.
-- Should a later refusal cancel a signature? It doesn't now, and a door that has agreed has no "They said no". The organizer has to remove that household's signatures.
 - Should one name count at several addresses? It does now, with no warning, so one person could sign for a whole street.
 
 ## The rules
@@ -38,9 +36,10 @@ The spec leaves the rest open, so these are this page's choices:
 - A way in or out leads from or to the edge of the map. Cars obey one-way streets, and can turn round anywhere on a two-way street. The two main roads can't be barricaded.
 - A saved petition that's damaged, or has a barricade twice or off the side streets, isn't opened. The page says so, starts with no barricades or signatures, and keeps the old text in the browser's storage, as `petition.unread`. Damaged party details are kept in the same way, as `party.unread`.
 - A stretch of street is *closed* if it has a barricade of its own and no car can get into or out of it. An application has to close something, but needs no signatures if that affects no home.
+- A barricade *closes nothing* if it doesn't stand at a closed stretch, and the same stretches would be closed without it. It's labeled "Closes nothing yet", and the application is a draft until its closure is finished or it's taken down. The checklist gives its number and place. The warning that a road is still open doesn't hold an application back by itself.
 - An address that fits two households, such as "3 Maple", or none counts for nobody until it's corrected. Names aren't checked against any register.
 - An address fits nobody if it has something else beside it, such as a "No" in another column of a pasted list, or an initial in front. "Flat 14, Maple Street" isn't 14 Maple Street. A unit that comes first needs its word, as in "Apt B, 11 Maple".
-- A refusal takes a door off the list, and doesn't lower what's required. A signature from that household outweighs it.
+- A refusal takes a door off the list, and doesn't lower what's required. A signature from that household outweighs it, even if the refusal comes later. So a door that has agreed has no "They said no", and the organizer has to remove its signatures.
 - The date has to be 14 to 365 days off, and the hours between 8 am and 10 pm. The organizer has to give a name and a contact, and every duty needs a volunteer.
 
 ## What's proved
@@ -50,11 +49,11 @@ The claims are in site/src/rules. They hold whenever the code returns an answer,
 - **Barricades.** Whatever the organizer does, each is on one of Larkfield's side streets, none is on a main road, and no two are in one place. Putting one up, moving it or taking it down changes nothing else that's saved. For a saved petition, the placing rules are checked as it's opened. (petitions.stet)
 - **Signatures.** Adding, correcting or removing one changes no other signature, and nothing else that's saved. A correction or a removal applies only to the signature as the organizer saw it, so it does nothing if another tab has changed that since. (petitions.stet)
 - **Affected homes.** A household is affected exactly when there's no legal drive to it from outside, or none from it to the outside. Adding a barricade never makes one unaffected. (access.stet, routes.stet)
-- **The closure.** Every stretch that's listed is closed, and every closed one is listed, apart from the last 10 m of a street where it meets a listed one. A home's label says truly whether it has a way in, has a way out, and is on a listed stretch. Taking down a barricade that's said to close nothing leaves every listed stretch closed. (closure.stet)
+- **The closure.** Every stretch that's listed is closed, and every closed one is listed, apart from the last 10 m of a street where it meets a listed one. A home's label says truly whether it has a way in, has a way out, and is on a listed stretch. Exactly the barricades that close nothing are said to, and taking one of them down leaves every listed stretch closed. (closure.stet)
 - **Addresses.** A signature is matched to a household exactly when its number, unit and street fit that household and no other. Splitting what was written into those three parts is only tested, except that the number is the only one among its words. (addresses.stet)
 - **Consent.** The households that have agreed are exactly the affected ones that some signature was matched to. One more signature changes neither the count nor what's required if it's from a household that has signed, from an unaffected home, or matched to none. What's required is the fewest households that make three quarters of those affected. The doors left to ask are exactly the affected ones that have neither signed nor refused. (consent.stet)
 - **What's said about each household.** Each signature's result is true of it, and as many are said to count as households have agreed. Each household's answer agrees with the tally, as do the figures for how many more are needed and how many said no. A household's signers are exactly those who were matched to it. Consent is called out of reach exactly when all the doors that are left wouldn't be enough. (consent.stet)
-- **Being ready.** An application is ready exactly when it closes a stretch, has that consent, has a date and hours within the limits, names an organizer and a contact, and has at least three duties, each with a description and a volunteer. Empty text never counts as filled in, but that spaces alone don't, and that other text does, is only tested. (permit.stet, parties.stet)
+- **Being ready.** An application is ready exactly when it closes a stretch, has no barricade that closes nothing, has that consent, has a date and hours within the limits, names an organizer and a contact, and has at least three duties, each with a description and a volunteer. Empty text never counts as filled in, but that spaces alone don't, and that other text does, is only tested. (permit.stet, parties.stet)
 - **Detours.** A trip along a street is *blocked* if there's a barricade between one junction that has a way in and out and the next. Each blocked trip that has any way round gets a detour, and every detour is for such a trip. It's a shortest way to make the trip, from where that turns off the street to where it comes back. No detour crosses a barricade or goes the wrong way down a one-way street. (trips.stet, detours.stet)
 - **"No entry" signs** are at exactly the turnings from a place with a way in and out to one with no way out, given the ways in and out that the closure found. (detours.stet)
 
@@ -66,7 +65,7 @@ The claims about barricades are for Larkfield. The rest are for any town, though
 - Reading a pasted list, completing an address, and that a new or corrected signature has the name and the address that were typed.
 - That in Larkfield every blocked trip does have a way round. Detours are also compared with a plain model, on generated barricades.
 - The wording. A test follows the printed directions round generated barricades, and round any one or two, and another measures out each barricade's place. Closures and signs have examples.
-- Where more barricades are needed, and that one that closes nothing is labeled so.
+- Where more barricades are needed.
 - Larkfield's own layout.
 - The page: that it passes the rules the right values, draws their answers and keeps them up to date, and dragging with one finger or two, searching, undo, saving and printing.
 

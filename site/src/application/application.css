@@ -3,6 +3,7 @@ li { display: flex; gap: .6rem; margin: 0 }
 li :global(svg) { flex: none; width: 1.25rem; height: 1.25rem; color: var(--muted-foreground) }
 .done :global(svg) { color: var(--agreed) }
 small { display: block; color: var(--muted-foreground) }
+.idle { display: block; margin-bottom: .25rem }
 
 @media screen {
   .application { display: grid; grid-template-columns: minmax(0, 1fr); align-items: start; gap: 1.5rem }

@@ -4,6 +4,8 @@ import ../details
 import ../draft
 import ../panels/meter
 import ../panels/party_form
+import ../rules/larkfield { town }
+import ../rules/wording
 import ../sections { Section }
 import ./paper { Paper }
 
@@ -21,6 +23,13 @@ view Checklist() {
     <ul>
       <Check title="A street is closed" is_done={review.closes_a_street} section={:barricades}>
         "Barricade every way in and out."
+      </Check>
+      <Check
+        title="Every barricade closes something"
+        is_done={review.uses_every_barricade}
+        section={:barricades}
+      >
+        if review.closes_a_street { <IdleBarricades/> } else { "Close a street first." }
       </Check>
       <Check
         title="Neighbors agree"
@@ -47,6 +56,19 @@ view Checklist() {
       if review.is_ready() { "Print the application" } else { "Print a draft" }
     </button>
   </aside>
+}
+
+view IdleBarricades() {
+  for i, spot in draft.barricades key i {
+    if draft.idle.has(spot) {
+      <span class="idle">"Barricade {i + 1}: {wording.place(town, spot)}."</span>
+    }
+  }
+  if draft.idle.size == 1 {
+    "Finish its closure or take it down."
+  } else {
+    "For each, finish its closure or take it down."
+  }
 }
 
 // The children say what to do, and the section is where to do it.

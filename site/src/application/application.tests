@@ -1,4 +1,5 @@
 import test_tabs { BrowserTab, css, open_tab, role }
+import ../rules/larkfield { town }
 import ../steps { close_middle_of_maple, close_wren_court, days_from_now, figures }
 
 with test_tabs
@@ -19,7 +20,11 @@ fn fill_in_the_party(tab: BrowserTab) {
 test "an empty application is a draft, and leads to what it lacks" {
   tab = open_tab("/")
   tab.click("Application")
-  expect tab.texts(css(".stamp")) == ["Draft"] and tab.count(css(".to-do")) == 6
+  expect tab.texts(css(".stamp")) == ["Draft"] and tab.count(css(".to-do")) == 7
+  expect tab.texts(css(".to-do"))[..2] == [
+    "A street is closed Barricade every way in and out.",
+    "Every barricade closes something Close a street first.",
+  ]
   tab.click("Cleanup is covered")
   expect tab.is_visible("Who's cleaning up?")
 }
@@ -52,7 +57,10 @@ test "a finished application has what was entered, and is a draft again when the
   tab.click(steps.spot("Mill Lane, 10 m north of Maple Street"))
   tab.click("Application")
   expect tab.texts(css(".stamp")) == ["Draft"]
-  expect tab.texts(css(".to-do small")) == ["5 more households have to agree."]
+  expect tab.texts(css(".to-do small")) == [
+    "Barricade 2: Mill Lane, 10 m north of Maple Street. Finish its closure or take it down.",
+    "5 more households have to agree.",
+  ]
 }
 
 test "the application gives each barricade, the detours and every affected household" {
@@ -164,10 +172,60 @@ test "a stray barricade keeps an application a draft until it's taken down" {
   expect figures(tab) == "5 4 4"
   expect stamp(tab) == "Draft" and tab.is_visible("Print a draft")
   expect tab.texts(css(".to-do button")) == ["Every barricade closes something"]
+  expect tab.texts(css(".to-do small")) == [
+    "Barricade 2: Birch Street, 50 m south of Orchard Avenue. Finish its closure or take it down.",
+  ]
 
   tab.click("Every barricade closes something")
   tab.click("Take down barricade 2")
   expect stamp(tab) == "Ready to file" and tab.is_visible("Print the application")
   tab.click("Undo")
   expect stamp(tab) == "Draft"
+}
+
+test "barricades that close nothing are named until their closure is finished" {
+  set_time_limit(120s)
+  tab = ready_for_wren_court()
+  put_up(tab, ["Maple Street, 30 m west of Wren Court", "Maple Street, 30 m east of Mill Lane"])
+  expect stamp(tab) == "Draft"
+  expect tab.texts(css(".idle")) == [
+    "Barricade 2: Maple Street, 30 m west of Wren Court.",
+    "Barricade 3: Maple Street, 30 m east of Mill Lane.",
+  ]
+  expect tab.has_text(css("aside"), "For each, finish its closure or take it down.")
+
+  tab.click("Barricades")
+  tab.click("Add 2 barricades")
+  expect figures(tab) == "35 27 4" and stamp(tab) == "Draft"
+  expect tab.texts(css(".done")).has("Every barricade closes something")
+  expect tab.texts(css(".to-do button")) == ["Neighbors agree"]
+}
+
+test "barricades that are needed far from a closure don't hold it back, and nor does an open road" {
+  set_time_limit(120s)
+  tab = open_tab("/")
+  put_up(tab, [
+    "Orchard Avenue, 10 m west of Birch Street",
+    "Orchard Avenue, 10 m east of Mill Lane",
+    "Orchard Avenue, 50 m south of Maple Street",
+    "Maple Street, 10 m east of Station Road",
+    "Maple Street, 30 m east of Tanner Row",
+    "Birch Street, 30 m south of Chapel Lane",
+  ])
+  expect tab.has_text(css(".gaps"), "The road between your barricades is still open")
+
+  paste(tab, town.homes.map(home => "Neighbor, {home.address.text()}").join("\n"))
+  fill_in_the_party(tab)
+  expect figures(tab) == "82 62 82" and stamp(tab) == "Ready to file"
+
+  put_up(tab, ["Chapel Lane, 10 m east of Station Road"])
+  expect stamp(tab) == "Draft"
+  expect tab.texts(css(".idle")) == ["Barricade 7: Chapel Lane, 10 m east of Station Road."]
+}
+
+test "while nothing is closed, the checklist names no barricade" {
+  tab = open_tab("/")
+  put_up(tab, ["Birch Street, 50 m south of Orchard Avenue"])
+  expect stamp(tab) == "Draft"
+  expect tab.texts(css(".to-do"))[1] == "Every barricade closes something Close a street first."
 }

@@ -9,6 +9,7 @@ import ./petitions { Petition }
 
 pub data Review {
   closes_a_street: Bool,
+  uses_every_barricade: Bool,
   has_consent: Bool,
   has_organizer: Bool,
   has_date: Bool,
@@ -24,13 +25,14 @@ pub fn Review.has_details(self) -> Bool {
 pub fn Review.is_ready(self) -> Bool {
   claim result
     == (@closes_a_street
+      and @uses_every_barricade
       and @has_consent
       and @has_organizer
       and @has_date
       and @has_hours
       and @is_staffed)
 
-  @closes_a_street and @has_consent and @has_details()
+  @closes_a_street and @uses_every_barricade and @has_consent and @has_details()
 }
 
 pub fn review(town: Town, petition: Petition, party: Party, today: Date) -> Review {
@@ -53,6 +55,7 @@ pub fn review(town: Town, petition: Petition, party: Party, today: Date) -> Revi
 
   // Each line of the checklist is ticked just when it's true.
   claim result.closes_a_street == closure.closes_a_street(town, petition.barricades)
+  claim result.uses_every_barricade == (result.closes_a_street and are_all_used)
   claim result.has_consent == consent.is_enough(tally.agreed.size, tally.affected)
   claim result.has_organizer == (is_filled(party.organizer) and is_filled(party.contact))
   claim result.has_date == (party.date_problem(today) is none)
@@ -68,8 +71,11 @@ pub fn review(town: Town, petition: Petition, party: Party, today: Date) -> Revi
       and every duty in party.duties { duty.volunteer != "" }
   }
 
+  closes_a_street = not closure.find(town, petition.barricades).stretches.is_empty()
   Review {
-    closes_a_street: not closure.find(town, petition.barricades).stretches.is_empty(),
+    closes_a_street,
+    uses_every_barricade: closes_a_street
+      and closure.idle_barricades(town, petition.barricades).is_empty(),
     has_consent: consent.count(town, petition).is_met(),
     has_organizer: party.has_organizer(),
     has_date: party.date_problem(today) is none,
