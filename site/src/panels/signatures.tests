@@ -124,3 +124,24 @@ test "a search finds exactly the rows whose name and address show its words" {
       == rows.filter(row => row.lower_ascii().contains(search.lower_ascii()))
   }
 }
+
+fn paste(tab: BrowserTab, lines: Str) {
+  tab.click("Paste a list")
+  tab.type(css("textarea"), lines)
+  tab.click("Add them all")
+}
+
+test "a pasted line may end in a tab, but not start with one" {
+  set_time_limit(120s)
+  tab = open_tab("/")
+  close_wren_court(tab)
+  tab.click("Signatures")
+  paste(tab, "Ada, 1 Wren Court\t\nBo\t2 Wren Ct\t\t\nOkafor, Ada\t")
+  expect tab.texts(css(".signer"))
+    == ["Okafor Ada", "Bo “2 Wren Ct” → 2 Wren Court", "Ada 1 Wren Court"]
+  expect tab.texts(css("td .badge")) == ["No such address", "Counts", "Counts"]
+
+  paste(tab, "\tCy, 3 Wren Ct")
+  expect tab.is_visible("Line 1 needs a name, a comma and an address.")
+  expect figures(tab) == "5 4 2" and tab.count(css(".signer")) == 3
+}
