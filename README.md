@@ -37,6 +37,7 @@ The spec leaves the rest open, so these are this page's choices:
 - A saved petition that's damaged, or has a barricade twice or off the side streets, isn't opened. The page says so, starts with no barricades or signatures, and keeps the old text in the browser's storage, as `petition.unread`. Damaged party details are kept in the same way, as `party.unread`.
 - A stretch of street is *closed* if it has a barricade of its own and no car can get into or out of it. An application has to close something, but needs no signatures if that affects no home.
 - A barricade *closes nothing* if it doesn't stand at a closed stretch, and the same stretches would be closed without it. It's labeled "Closes nothing yet", and the application is a draft until its closure is finished or it's taken down. The checklist gives its number and place. The warning that a road is still open doesn't hold an application back by itself.
+- A pasted line has a name, then a tab or else a comma, and then an address. Tabs and spaces at its end are ignored, and one that starts with a tab has no name, so the list is refused. "Okafor, Ada" with only a tab after it can't be told from a name and an address, so it's added and shows "No such address".
 - An address that fits two households, such as "3 Maple", or none counts for nobody until it's corrected. Names aren't checked against any register.
 - An address fits nobody if it has something else beside it, such as a "No" in another column of a pasted list, or an initial in front. "Flat 14, Maple Street" isn't 14 Maple Street. A unit that comes first needs its word, as in "Apt B, 11 Maple".
 - A refusal takes a door off the list, and doesn't lower what's required. A signature from that household outweighs it, even if the refusal comes later. So a door that has agreed has no "They said no", and the organizer has to remove its signatures.

@@ -7,7 +7,9 @@ pub data IncompleteLine { number: Int }
 // Each line has a name, and then an address after a tab or a comma.
 pub fn parse(text: Str) -> List<Line> {
   var lines = List<Line>()
-  for index, line in text.lines() {
+  for index, padded in text.lines() {
+    // A tab at the end is only an empty column, but one at the start is where the name should be.
+    (line, _) = unicode.split_suffix_where(padded, character => character.is_space())
     if unicode.trim(line).is_empty() { continue }
     (before, after) = line.cut(if line.has('\t') { '\t' } else { ',' })
     (name, address) = (unicode.trim(before), unicode.trim(after else ""))
