@@ -1,4 +1,4 @@
-import test_tabs { css, open_tab, role }
+import test_tabs { BrowserTab, css, open_tab, role }
 import ./steps { figures }
 
 with test_tabs
@@ -106,4 +106,34 @@ test "saved work that's cut short is always reported, and its text is kept" {
   tab.click("Show an example")
   tab.click("Erase")
   expect tab.count(role(:alert)) == 0 and tab.stored(:local, "{key}.unread") == damaged
+}
+
+// Closes Wren Court, and has four of its five households sign.
+fn sign_for_wren_court() -> BrowserTab {
+  tab = open_tab("/")
+  steps.close_wren_court(tab)
+  for i, name in ["Ada", "Ben", "Cy", "Di"] { steps.sign(tab, name, "{i + 1} Wren Court") }
+  tab
+}
+
+// Edits the saved petition as if by hand, and returns its new text.
+fn reload_with(tab: BrowserTab, before: Str, after: Str) -> Text {
+  saved = tab.stored(:local, "petition") else panic("the petition is saved")
+  expect saved.contains(before)
+  edited = saved.replace(before, after)
+  tab.store(:local, "petition", edited)
+  tab.reload()
+  edited
+}
+
+test "a saved signature with a blank name or address is reported, and its text is kept" {
+  set_time_limit(120s)
+  (before, after) = each((`"Ada"`, `""`), (`"Ada"`, `"   "`), (`"1 Wren Court"`, `""`))
+  tab = sign_for_wren_court()
+  damaged = reload_with(tab, before, after)
+  expect tab.texts(role(:alert)) == [petition_notice] and figures(tab) == "0 0 0"
+  expect tab.stored(:local, "petition") == damaged
+
+  steps.close_wren_court(tab)
+  expect tab.stored(:local, "petition.unread") == damaged
 }
