@@ -4,6 +4,7 @@ import json { Json }
 import ./geography { Address, Town }
 import ./grid { Step }
 import ./larkfield
+import ./parties { is_filled }
 
 // The address is kept as it was written.
 pub data Signature { key id: Int, name: Text, address: Text }
@@ -85,6 +86,13 @@ fn is_on_main_road(town: Town, spot: Step) -> Bool {
   town.streets.any(street => {
     street.traffic == :main_road and street.points.has(spot.from) and street.points.has(spot.to)
   })
+}
+
+// However a petition came about, every signature on it says who signed and where they live.
+pub proof fn signatures_are_complete(petition: Petition) {
+  claim every signature in petition.signatures {
+    is_filled(signature.name) and is_filled(signature.address)
+  }
 }
 
 pub fn Petition.sign(edit self, name: Str, address: Str) {

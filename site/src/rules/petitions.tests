@@ -43,3 +43,24 @@ test "a saved petition is only opened if the page could have made it" {
   expect not can_open([first, south_of(0, 3)], [1, 2])
   expect not can_open([first, second], [1, 1])
 }
+
+// The forms take a zero-width space for a letter, so the page may have saved one as a name.
+table Piece  | text: Str  | is_space: Bool {
+  space      | " "        | true
+  tab        | "\t"       | true
+  no_break   | "\u{a0}"   | true
+  wide       | "\u{3000}" | true
+  zero_width | "\u{200b}" | false
+  letter     | "é"        | false
+}
+
+fn quoted(pieces: [Piece]) -> Text { json.encode(pieces.map(it => it.text).join("")) }
+
+test "a saved signature is opened just if its name and address are more than spaces" (
+  name: List<Piece>,
+  address: List<Piece>,
+) {
+  saved = "\{\"signatures\":[\{\"id\":1,\"name\":{quoted(name)},\"address\":{quoted(address)}}]}"
+  is_damaged = name.all(it => it.is_space) or address.all(it => it.is_space)
+  expect (json.try_decode<Petition>(saved) is none) == is_damaged
+}
