@@ -28,6 +28,11 @@ pub type Petition {
   // No two signatures share an id, though one that's struck may leave its id to a later one.
   claim every i in 1..@signatures.size { @signatures[i - 1].id < @signatures[i].id }
 
+  // This is just what the forms ask for, so whatever they've saved can be opened.
+  claim every signature in @signatures {
+    is_filled(signature.name) and is_filled(signature.address)
+  }
+
 pub Petition is Json
 
 pub fn Petition.new(barricades: [Step] = []) -> Petition {
@@ -88,14 +93,8 @@ fn is_on_main_road(town: Town, spot: Step) -> Bool {
   })
 }
 
-// However a petition came about, every signature on it says who signed and where they live.
-pub proof fn signatures_are_complete(petition: Petition) {
-  claim every signature in petition.signatures {
-    is_filled(signature.name) and is_filled(signature.address)
-  }
-}
-
 pub fn Petition.sign(edit self, name: Str, address: Str) {
+  require is_filled(name.trim()) and is_filled(address.trim())
   claim @signatures.size == old @signatures.size + 1
   claim every i, signature in old @signatures { @signatures[i] == signature }
   claim identical(self, Petition { ..old self, signatures: @signatures })
@@ -106,6 +105,7 @@ pub fn Petition.sign(edit self, name: Str, address: Str) {
 
 // Changes only the signature that the organizer saw, if it's still there.
 pub fn Petition.correct(edit self, seen: Signature, name: Str, address: Str) {
+  require is_filled(name.trim()) and is_filled(address.trim())
   claim @signatures.size == old @signatures.size
   claim every i, signature in old @signatures {
     @signatures[i] == if signature == seen { corrected(seen, name, address) } else { signature }

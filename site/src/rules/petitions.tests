@@ -64,3 +64,12 @@ test "a saved signature is opened just if its name and address are more than spa
   is_damaged = name.all(it => it.is_space) or address.all(it => it.is_space)
   expect (json.try_decode<Petition>(saved) is none) == is_damaged
 }
+
+test "whatever the forms accept can be saved and opened again" (name: Text, address: Text) {
+  if not is_filled(name) or not is_filled(address) { return }
+  var petition = Petition()
+  petition.sign(name, address)
+  petition.sign("Ada", "1 Wren")
+  petition.correct(petition.signatures[1], address, name)
+  expect json.try_decode<Petition>(json.encode(petition)) == petition
+}
