@@ -137,3 +137,13 @@ test "a saved signature with a blank name or address is reported, and its text i
   steps.close_wren_court(tab)
   expect tab.stored(:local, "petition.unread") == damaged
 }
+
+test "a saved petition with the largest id takes more signatures, and opens again" {
+  set_time_limit(120s)
+  tab = sign_for_wren_court()
+  _ = reload_with(tab, `"id":4`, `"id":9223372036854775807`)
+  steps.sign(tab, "Ed", "5 Wren Court")
+  expect tab.texts(css(".signer"))[..2] == ["Ed 5 Wren Court", "Di 4 Wren Court"]
+  tab.reload()
+  expect figures(tab) == "5 4 5" and tab.count(role(:alert)) == 0
+}
