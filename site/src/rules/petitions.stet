@@ -95,6 +95,7 @@ fn is_on_main_road(town: Town, spot: Step) -> Bool {
 
 pub fn Petition.sign(edit self, name: Str, address: Str) {
   require is_filled(name.trim()) and is_filled(address.trim())
+  claim never panics
   claim @signatures.size == old @signatures.size + 1
   claim every i, signature in old @signatures { @signatures[i] == signature }
   claim identical(self, Petition { ..old self, signatures: @signatures })
@@ -106,6 +107,7 @@ pub fn Petition.sign(edit self, name: Str, address: Str) {
 // Changes only the signature that the organizer saw, if it's still there.
 pub fn Petition.correct(edit self, seen: Signature, name: Str, address: Str) {
   require is_filled(name.trim()) and is_filled(address.trim())
+  claim never panics
   claim @signatures.size == old @signatures.size
   claim every i, signature in old @signatures {
     @signatures[i] == if signature == seen { corrected(seen, name, address) } else { signature }
@@ -123,6 +125,7 @@ fn corrected(seen: Signature, name: Str, address: Str) -> Signature {
 }
 
 pub fn Petition.strike(edit self, seen: Signature) {
+  claim never panics
   claim @signatures == (old @signatures).filter(it => it != seen)
   claim identical(self, Petition { ..old self, signatures: @signatures })
 

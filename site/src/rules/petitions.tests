@@ -29,11 +29,13 @@ test "a barricade can't be put up or moved anywhere but on a spot" {
   expect petition.barricades == [maple]
 }
 
-fn can_open(barricades: [Step], ids: [Int]) -> Bool {
+fn open(barricades: [Step], ids: [Int]) -> Petition? {
   signatures = ids.map(id => "\{\"id\":{id},\"name\":\"Ada\",\"address\":\"1 Wren\"}").join(",")
   spots = barricades.map(spot => json.encode(spot)).join(",")
-  json.try_decode<Petition>("\{\"barricades\":[{spots}],\"signatures\":[{signatures}]}") is not none
+  json.try_decode<Petition>("\{\"barricades\":[{spots}],\"signatures\":[{signatures}]}")
 }
+
+fn can_open(barricades: [Step], ids: [Int]) -> Bool { open(barricades, ids) is not none }
 
 test "a saved petition is only opened if the page could have made it" {
   (first, second) = (east_of(1, 7), east_of(2, 7))
@@ -72,4 +74,17 @@ test "whatever the forms accept can be saved and opened again" (name: Text, addr
   petition.sign("Ada", "1 Wren")
   petition.correct(petition.signatures[1], address, name)
   expect json.try_decode<Petition>(json.encode(petition)) == petition
+}
+
+test "a petition that opens takes more signatures, and opens again after each" (others: List<i8>) {
+  largest = Int.max_value()
+  extremes: List<Int> = each([], [largest], [largest - 1], [-largest - 1, largest - 2, largest])
+  ids = Set.of(others.map(id => Int(id)) + extremes).keys().sorted()
+  var petition = open([], ids) else panic("the page has always opened ids that ascend")
+  for _ in 0..3 {
+    petition.sign("Ben", "2 Wren")
+    expect json.try_decode<Petition>(json.encode(petition)) == petition
+  }
+
+  expect petition.signatures.map(it => it.name).join("") == "Ada".repeat(ids.size) + "BenBenBen"
 }
