@@ -45,10 +45,10 @@ The spec leaves the rest open, so these are this page's choices:
 
 ## What's proved
 
-The claims are in site/src/rules. They hold whenever the code returns an answer, so that it doesn't panic or hang is only tested.
+The claims are in site/src/rules. They hold whenever the code returns an answer, so that it doesn't hang is only tested, and so is that it doesn't panic, except where this says so.
 
 - **Barricades.** Whatever the organizer does, each is on one of Larkfield's side streets, none is on a main road, and no two are in one place. Putting one up, moving it or taking it down changes nothing else that's saved. For a saved petition, the placing rules are checked as it's opened. (petitions.stet)
-- **Signatures.** Each has a name and an address that aren't blank, which is checked as one is added or corrected, and as a saved petition is opened. Adding, correcting or removing one changes no other signature, and nothing else that's saved. A correction or a removal applies only to the signature as the organizer saw it, so it does nothing if another tab has changed that since. (petitions.stet)
+- **Signatures.** Each has a name and an address that aren't blank, which is checked as one is added or corrected, and as a saved petition is opened. Adding, correcting or removing one changes no other signature, and nothing else that's saved. A correction or a removal applies only to the signature as the organizer saw it, so it does nothing if another tab has changed that since. Given a name and an address, none of the three can panic, whatever ids a saved petition has. (petitions.stet)
 - **Affected homes.** A household is affected exactly when there's no legal drive to it from outside, or none from it to the outside. Adding a barricade never makes one unaffected. (access.stet, routes.stet)
 - **The closure.** Every stretch that's listed is closed, and every closed one is listed, apart from the last 10 m of a street where it meets a listed one. A home's label says truly whether it has a way in, has a way out, and is on a listed stretch. Exactly the barricades that close nothing are said to, and taking one of them down leaves every listed stretch closed. (closure.stet)
 - **Addresses.** A signature is matched to a household exactly when its number, unit and street fit that household and no other. Splitting what was written into those three parts is only tested, except that the number is the only one among its words. (addresses.stet)

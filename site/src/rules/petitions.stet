@@ -26,7 +26,11 @@ pub type Petition {
   }
 
   // No two signatures share an id, though one that's struck may leave its id to a later one.
-  claim every i in 1..@signatures.size { @signatures[i - 1].id < @signatures[i].id }
+  // allow(slow-guard): the ids ascend unless one was edited by hand, and that's quick to check.
+  claim (every i in 1..@signatures.size { @signatures[i - 1].id < @signatures[i].id })
+    or every later in 0..@signatures.size {
+      every earlier in 0..later { @signatures[earlier].id != @signatures[later].id }
+    }
 
   // This is just what the forms ask for, so whatever they've saved can be opened.
   claim every signature in @signatures {
@@ -100,8 +104,28 @@ pub fn Petition.sign(edit self, name: Str, address: Str) {
   claim every i, signature in old @signatures { @signatures[i] == signature }
   claim identical(self, Petition { ..old self, signatures: @signatures })
 
-  id = (@signatures.map(it => it.id).max() else 0) + 1
+  proof ids_differ(self)
+  id = unused_id(@signatures.map(it => it.id))
   @signatures.push(Signature { id, name: name.trim(), address: address.trim() })
+}
+
+fn unused_id(ids: [Int]) -> Int {
+  claim not ids.has(result)
+
+  if (ids.max() else 0).checked_add(1) is some(next) { return next }
+
+  // A saved petition may have any id, even one with nothing above it.
+  taken = Set.of(ids)
+  var id = 1
+  while taken.has(id) {
+    invariant id >= 1 and every lower in 1..id { ids.has(lower) }
+
+    // The search passes no more numbers than there are ids, so it can't overflow.
+    proof pigeonhole(range_list(1, id), it => it, ids)
+    id += 1
+  }
+
+  id
 }
 
 // Changes only the signature that the organizer saw, if it's still there.
@@ -115,7 +139,7 @@ pub fn Petition.correct(edit self, seen: Signature, name: Str, address: Str) {
 
   claim identical(self, Petition { ..old self, signatures: @signatures })
 
-  proof ids_ascend(self)
+  proof ids_differ(self)
   position = @signatures.find(seen) else return
   @signatures[position] = corrected(seen, name, address)
 }
@@ -129,16 +153,11 @@ pub fn Petition.strike(edit self, seen: Signature) {
   claim @signatures == (old @signatures).filter(it => it != seen)
   claim identical(self, Petition { ..old self, signatures: @signatures })
 
-  proof ids_ascend(self)
+  proof ids_differ(self)
   @signatures.retain(it => it != seen)
 }
 
-proof fn ids_ascend(petition: Petition) {
-  spec signatures = petition.signatures
-  claim every later in 0..signatures.size {
-    every earlier in 0..later { signatures[earlier].id < signatures[later].id }
-  }
-}
+proof fn ids_differ(petition: Petition) { claim petition.signatures.all_distinct(it => it.id) }
 
 pub fn Petition.note(edit self, address: Address, visit: Visit?) {
   if visit is some(outcome) { @visits[address] = outcome } else { _ = @visits.swap_remove(address) }

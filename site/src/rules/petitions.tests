@@ -44,6 +44,7 @@ test "a saved petition is only opened if the page could have made it" {
   expect not can_open([first, first.reversed()], [1, 2])
   expect not can_open([first, south_of(0, 3)], [1, 2])
   expect not can_open([first, second], [1, 1])
+  expect not can_open([first, second], [1, 2, 1])
 }
 
 // The forms take a zero-width space for a letter, so the page may have saved one as a name.
