@@ -17,10 +17,6 @@ A street closure application for the made-up neighborhood of Larkfield. It works
 
 It's written in Stet, whose pages are experimental. It has only been tried in Chromium.
 
-## Questions for the owner
-
-- Should one name count at several addresses? It does now, with no warning, so one person could sign for a whole street.
-
 ## The rules
 
 From [SPEC.md](SPEC.md):
@@ -40,6 +36,7 @@ The spec leaves the rest open, so these are this page's choices:
 - A pasted line has a name, then a tab or else a comma, and then an address. Tabs and spaces at its end are ignored, and one that starts with a tab has no name, so the list is refused. "Okafor, Ada" with only a tab after it can't be told from a name and an address, so it's added and shows "No such address".
 - An address that fits two households, such as "3 Maple", or none counts for nobody until it's corrected. Names aren't checked against any register.
 - An address fits nobody if it has something else beside it, such as a "No" in another column of a pasted list, or an initial in front. "Flat 14, Maple Street" isn't 14 Maple Street. A unit that comes first needs its word, as in "Apt B, 11 Maple".
+- One name counts at several addresses, since two neighbors can share a name. The signature list shows "Same name at another address" on each signature that's matched to a household while another with the same name is matched to a different one, affected or not. Names are the same if they differ only in upper and lower case or in extra spaces, so accents count. The warning changes no result, figure or stamp, and isn't printed.
 - A refusal takes a door off the list, and doesn't lower what's required. A signature from that household outweighs it, even if the refusal comes later. So a door that has agreed has no "They said no", and the organizer has to remove its signatures.
 - The date has to be 14 to 365 days off, and the hours between 8 am and 10 pm. The organizer has to give a name and a contact, and every duty needs a volunteer.
 
@@ -54,6 +51,7 @@ The claims are in site/src/rules. They hold whenever the code returns an answer,
 - **Addresses.** A signature is matched to a household exactly when its number, unit and street fit that household and no other. Splitting what was written into those three parts is only tested, except that the number is the only one among its words. (addresses.stet)
 - **Consent.** The households that have agreed are exactly the affected ones that some signature was matched to. One more signature changes neither the count nor what's required if it's from a household that has signed, from an unaffected home, or matched to none. What's required is the fewest households that make three quarters of those affected. The doors left to ask are exactly the affected ones that have neither signed nor refused. (consent.stet)
 - **What's said about each household.** Each signature's result is true of it, and as many are said to count as households have agreed. Each household's answer agrees with the tally, as do the figures for how many more are needed and how many said no. A household's signers are exactly those who were matched to it. Consent is called out of reach exactly when all the doors that are left wouldn't be enough. (consent.stet)
+- **Shared names.** A signature gets the warning exactly when it's matched to a household and one with the same name is matched to another. Which names are the same is only tested. Names have no part in who has agreed, as the claims about consent show. (namesakes.stet)
 - **Being ready.** An application is ready exactly when it closes a stretch, has no barricade that closes nothing, has that consent, has a date and hours within the limits, names an organizer and a contact, and has at least three duties, each with a description and a volunteer. Empty text never counts as filled in, but that spaces alone don't, and that other text does, is only tested. (permit.stet, parties.stet)
 - **Detours.** A trip along a street is *blocked* if there's a barricade between one junction that has a way in and out and the next. Each blocked trip that has any way round gets a detour, and every detour is for such a trip. It's a shortest way to make the trip, from where that turns off the street to where it comes back. No detour crosses a barricade or goes the wrong way down a one-way street. (trips.stet, detours.stet)
 - **"No entry" signs** are at exactly the turnings from a place with a way in and out to one with no way out, given the ways in and out that the closure found. (detours.stet)

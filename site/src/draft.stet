@@ -8,6 +8,7 @@ import ./rules/detours
 import ./rules/geography { Address }
 import ./rules/grid { Step }
 import ./rules/larkfield { town }
+import ./rules/namesakes
 import ./rules/petitions { Petition, Signature, Visit }
 import ./rules/sheet
 
@@ -34,6 +35,7 @@ pub live diversions = detours.find(town, @barricades)
 pub live traps = detours.trap_entrances(town, @barricades, @closed.access)
 pub live tally = consent.count(town, @petition)
 pub live entries = consent.explain(town, @petition.signatures, @tally.affected)
+pub live with_namesakes = namesakes.find(@entries)
 
 pub live is_unreadable = @saved.is_unreadable
 pub live is_dragging = @drag is not none

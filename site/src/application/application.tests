@@ -229,3 +229,14 @@ test "while nothing is closed, the checklist names no barricade" {
   expect stamp(tab) == "Draft"
   expect tab.texts(css(".to-do"))[1] == "Every barricade closes something Close a street first."
 }
+
+test "one name at every address is enough, and the application doesn't remark on it" {
+  set_time_limit(120s)
+  tab = open_tab("/")
+  close_wren_court(tab)
+  paste(tab, "Ada, 1 Wren\nAda, 2 Wren\nAda, 3 Wren\nAda, 4 Wren")
+  expect tab.has_text(css("main"), "Same name at another address")
+  fill_in_the_party(tab)
+  expect figures(tab) == "5 4 4" and stamp(tab) == "Ready to file"
+  expect not tab.has_text(css("main"), "Same name at another address")
+}

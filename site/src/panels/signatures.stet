@@ -68,13 +68,20 @@ view Entries() {
           signature={entry.signature}
           on.correct={@correcting = entry.signature}
         />
-        else => <div class="signer">{entry.signature.name}<small>{entry.reading}</small></div>
+        else => <Signer row={entry}/>
       }
     }
   </data_table.Table>
   if draft.entries.size > 10 { <data_table.Footer table={@table}/> }
   if @correcting is some(signature) {
     <Correction signature={signature} on.close={@correcting = none}/>
+  }
+}
+
+view Signer(row: Row) {
+  <div class="signer">{row.signature.name}<small>{row.reading}</small></div>
+  if draft.with_namesakes.has(row.signature) {
+    <small class="namesake warning">"Same name at another address"</small>
   }
 }
 

@@ -145,3 +145,53 @@ test "a pasted line may end in a tab, but not start with one" {
   expect tab.is_visible("Line 1 needs a name, a comma and an address.")
   expect figures(tab) == "5 4 2" and tab.count(css(".signer")) == 3
 }
+
+const namesake_warning = "Same name at another address"
+
+// Whether each row has the warning, oldest first.
+fn warnings(tab: BrowserTab) -> List<Bool> {
+  tab.texts(css("tbody tr")).reversed().map(row => row.contains(namesake_warning))
+}
+
+// The button for the signature in a row, where the newest is in the first.
+fn button_in(row: Int, verb: Str) -> Text { css("tbody tr:nth-child({row}) [aria-label^={verb}]") }
+
+test "a name at two addresses counts at both, with a warning that follows every change" {
+  set_time_limit(120s)
+  tab = open_tab("/")
+  close_wren_court(tab)
+  sign(tab, "Otis Bell", "1 Wren Court")
+  sign(tab, "otis  BELL", "2 Wren Ct")
+  sign(tab, "Mei Tanaka", "3 Wren Court")
+  sign(tab, "Mei Tanaka", "3 wren ct")
+  expect tab.texts(css("td .badge")) == ["Same household", "Counts", "Counts", "Counts"]
+  expect warnings(tab) == [true, true, false, false] and figures(tab) == "5 4 3"
+
+  sign(tab, "Mei Tanaka", "3 Maple")
+  expect warnings(tab) == [true, true, false, false, false]
+
+  tab.click(button_in(1, "Correct"))
+  tab.type(css("dialog [role=combobox]"), "9 Birch Street")
+  tab.press("enter")
+  expect warnings(tab) == [true, true, true, true, true] and figures(tab) == "5 4 3"
+
+  tab.click(button_in(4, "Remove"))
+  expect warnings(tab) == [false, true, true, true] and figures(tab) == "5 4 2"
+  tab.click("Undo")
+  expect warnings(tab) == [true, true, true, true, true]
+  tab.click("Undo")
+  expect warnings(tab) == [true, true, false, false, false] and figures(tab) == "5 4 3"
+}
+
+test "the warning about a name isn't searched or printed" {
+  set_time_limit(120s)
+  tab = open_tab("/")
+  tab.click("Signatures")
+  paste(tab, "Ada, 1 Wren Court\nAda, 2 Wren Court")
+  expect found_by(tab, "another").is_empty()
+
+  // It's still there when the other signature is out of sight.
+  expect found_by(tab, "2 Wren") == ["Ada 2 Wren Court"] and tab.is_visible(namesake_warning)
+  tab.set_printing(true)
+  expect tab.is_visible(css(".signer")) and not tab.is_visible(namesake_warning)
+}
