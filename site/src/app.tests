@@ -147,3 +147,26 @@ test "a saved petition with the largest id takes more signatures, and opens agai
   tab.reload()
   expect figures(tab) == "5 4 5" and tab.count(role(:alert)) == 0
 }
+
+test "a saved petition with odd values that can be read works in every part of the form" {
+  set_time_limit(120s)
+  tab = open_tab("/")
+  tab.store(
+    :local,
+    "petition",
+    `{"barricades":[{"from":{"x":9,"y":7},"to":{"x":9,"y":6}}],"signatures":[`
+      + `{"id":9223372036854775807,"name":"<b>\u0000","address":"1 Wren"},`
+      + `{"id":-9223372036854775808,"name":"Ben","address":"99999999999999999999 Wren"},`
+      + `{"id":9223372036854775806,"name":"Cy","address":"9223372036854775807, ,-"},`
+      + `{"id":1,"name":"Di","address":"No."}],"visits":[`
+      + `[{"street":"Nowhere","number":-9223372036854775808,"unit":"Z"},"refused"]]}`,
+  )
+  tab.reload()
+  for part in ["Doors", "Party", "Application", "Barricades"] { tab.click(role(:tab, part)) }
+  steps.sign(tab, "Ed", "2 Wren")
+  tab.click("Remove Cy")
+  tab.reload()
+  tab.click("Signatures")
+  expect tab.count(role(:alert)) == 0 and figures(tab) == "5 4 2"
+  expect tab.texts(css("td .badge")) == ["Counts", "No such address", "No such address", "Counts"]
+}
