@@ -248,17 +248,6 @@ pub proof fn totals_match_the_tally(town: Town, petition: Petition) {
   claim tally.affected.keys().count(it => tally.standing(petition.visits, it) == :refused)
     == tally.refusals()
 
-  spec homes = tally.affected.keys()
-  prove every address in homes {
-    has_signed(town, petition.signatures, address) == tally.agreed.has(address)
-  }
-
-  prove homes.count(it => has_signed(town, petition.signatures, it))
-    == homes.count(it => tally.agreed.has(it))
-  subset_is_counted(tally.agreed, tally.affected)
-  count_same(
-    homes,
-    it => tally.standing(petition.visits, it) == :refused,
-    it => not tally.agreed.has(it) and not tally.to_ask.has(it),
-  )
+  signed_homes_are_counted(town, petition.signatures, tally)
+  refusals_are_counted(tally, petition.visits)
 }

@@ -28,3 +28,33 @@ proof fn signers_gave_the_address(
     signers_gave_the_address(town, signatures[1..], entries[1..], address)
   }
 }
+
+proof fn signed_homes_are_counted(town: Town, signatures: [Signature], tally: Tally) {
+  spec homes = tally.affected.keys()
+
+  require every address in homes {
+    has_signed(town, signatures, address) == tally.agreed.has(address)
+  }
+
+  claim homes.count(it => has_signed(town, signatures, it)) == tally.agreed.size
+
+  prove homes.count(it => has_signed(town, signatures, it))
+    == homes.count(it => tally.agreed.has(it))
+  subset_is_counted(tally.agreed, tally.affected)
+}
+
+proof fn refusals_are_counted(tally: Tally, visits: Map<Address, Visit>) {
+  spec homes = tally.affected.keys()
+
+  require every address in homes {
+    tally.to_ask.has(address) == (not tally.agreed.has(address) and visits.get(address) != :refused)
+  }
+
+  claim homes.count(it => tally.standing(visits, it) == :refused) == tally.refusals()
+
+  count_same(
+    homes,
+    it => tally.standing(visits, it) == :refused,
+    it => not tally.agreed.has(it) and not tally.to_ask.has(it),
+  )
+}
