@@ -32,7 +32,7 @@ The spec leaves the rest open, so these are this page's choices:
 - A way in or out leads from or to the edge of the map. Cars obey one-way streets, and can turn round anywhere on a two-way street. The two main roads can't be barricaded.
 - A saved petition isn't opened if it's damaged, has a barricade twice or off the side streets, or has a signature with a blank name or address. Blank means empty or only spaces, as it does in the forms, which take an invisible character such as a zero-width space for a letter. If one isn't opened, the page says so, starts with no barricades or signatures, and keeps the old text in the browser's storage, as `petition.unread`. Damaged party details are kept in the same way, as `party.unread`. The page offers no way to get either back.
 - A stretch of street is *closed* if it has a barricade of its own and no car can get into or out of it. An application has to close something, but needs no signatures if that affects no home.
-- A barricade *closes nothing* if it doesn't stand at a closed stretch, and the same stretches would be closed without it. It's labeled "Closes nothing yet", and the application is a draft until its closure is finished or it's taken down. The checklist gives its number and place. The warning that a road is still open doesn't hold an application back by itself.
+- A barricade *closes nothing* if it doesn't stand at a closed stretch, and the list of closures would be the same without it. It's labeled "Closes nothing yet", and the application is a draft until its closure is finished or it's taken down. The checklist gives its number and place. The warning that a road is still open doesn't hold an application back by itself.
 - A pasted line has a name, then a tab or else a comma, and then an address. Tabs and spaces at its end are ignored, and one that starts with a tab has no name, so the list is refused. "Okafor, Ada" with only a tab after it can't be told from a name and an address, so it's added and shows "No such address".
 - An address that fits two households, such as "3 Maple", or none counts for nobody until it's corrected. Names aren't checked against any register.
 - An address fits nobody if it has something else beside it, such as a "No" in another column of a pasted list, or an initial in front. "Flat 14, Maple Street" isn't 14 Maple Street. A unit that comes first needs its word, as in "Apt B, 11 Maple".
@@ -42,10 +42,10 @@ The spec leaves the rest open, so these are this page's choices:
 
 ## What's proved
 
-The claims are in site/src/rules. They hold whenever the code returns an answer, so that it doesn't hang is only tested, and so is that it doesn't panic, except where this says so.
+The claims are in site/src/rules. They hold whenever the code returns an answer. That it doesn't panic or hang is only tested, except where this says more.
 
 - **Barricades.** Whatever the organizer does, each is on one of Larkfield's side streets, none is on a main road, and no two are in one place. Putting one up, moving it or taking it down changes nothing else that's saved. For a saved petition, the placing rules are checked as it's opened. (petitions.stet)
-- **Signatures.** Each has a name and an address that aren't blank, which is checked as one is added or corrected, and as a saved petition is opened. Adding, correcting or removing one changes no other signature, and nothing else that's saved. A correction or a removal applies only to the signature as the organizer saw it, so it does nothing if another tab has changed that since. Given a name and an address, none of the three can panic, whatever ids a saved petition has. (petitions.stet)
+- **Signatures.** Each has a name and an address, which is checked as one is added or corrected, and as a saved petition is opened. That spaces alone don't count as either is only tested. Adding, correcting or removing one changes no other signature, and nothing else that's saved. A correction or a removal applies only to the signature as the organizer saw it, so it does nothing if another tab has changed that since. Given a name and an address, none of the three can panic, whatever ids a saved petition has. (petitions.stet)
 - **Affected homes.** A household is affected exactly when there's no legal drive to it from outside, or none from it to the outside. Adding a barricade never makes one unaffected. (access.stet, routes.stet)
 - **The closure.** Every stretch that's listed is closed, and every closed one is listed, apart from the last 10 m of a street where it meets a listed one. A home's label says truly whether it has a way in, has a way out, and is on a listed stretch. Exactly the barricades that close nothing are said to, and taking one of them down leaves every listed stretch closed. (closure.stet)
 - **Addresses.** A signature is matched to a household exactly when its number, unit and street fit that household and no other. Splitting what was written into those three parts is only tested, except that the number is the only one among its words. (addresses.stet)
@@ -65,6 +65,7 @@ The claims about barricades are for Larkfield. The rest are for any town, though
 - That in Larkfield every blocked trip does have a way round. Detours are also compared with a plain model, on generated barricades.
 - The wording. A test follows the printed directions round generated barricades, and round any one or two, and another measures out each barricade's place. Closures and signs have examples.
 - Where more barricades are needed.
+- That the page works with any saved petition that opens, which is tried on one that's full of odd values.
 - Larkfield's own layout.
 - The page: that it passes the rules the right values, draws their answers and keeps them up to date, and dragging with one finger or two, searching, undo, saving and printing.
 
