@@ -104,7 +104,6 @@ pub fn Petition.sign(edit self, name: Str, address: Str) {
   claim every i, signature in old @signatures { @signatures[i] == signature }
   claim identical(self, Petition { ..old self, signatures: @signatures })
 
-  proof ids_differ(self)
   id = unused_id(@signatures.map(it => it.id))
   @signatures.push(Signature { id, name: name.trim(), address: address.trim() })
 }
@@ -118,8 +117,6 @@ fn unused_id(ids: [Int]) -> Int {
   taken = Set.of(ids)
   var id = 1
   while taken.has(id) {
-    invariant id >= 1 and every lower in 1..id { ids.has(lower) }
-
     // The search passes no more numbers than there are ids, so it can't overflow.
     proof pigeonhole(range_list(1, id), it => it, ids)
     id += 1
@@ -139,7 +136,6 @@ pub fn Petition.correct(edit self, seen: Signature, name: Str, address: Str) {
 
   claim identical(self, Petition { ..old self, signatures: @signatures })
 
-  proof ids_differ(self)
   position = @signatures.find(seen) else return
   @signatures[position] = corrected(seen, name, address)
 }

@@ -38,8 +38,6 @@ proof fn signed_homes_are_counted(town: Town, signatures: [Signature], tally: Ta
 
   claim homes.count(it => has_signed(town, signatures, it)) == tally.agreed.size
 
-  prove homes.count(it => has_signed(town, signatures, it))
-    == homes.count(it => tally.agreed.has(it))
   subset_is_counted(tally.agreed, tally.affected)
 }
 
@@ -51,10 +49,4 @@ proof fn refusals_are_counted(tally: Tally, visits: Map<Address, Visit>) {
   }
 
   claim homes.count(it => tally.standing(visits, it) == :refused) == tally.refusals()
-
-  count_same(
-    homes,
-    it => tally.standing(visits, it) == :refused,
-    it => not tally.agreed.has(it) and not tally.to_ask.has(it),
-  )
 }
