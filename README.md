@@ -3,9 +3,9 @@
 A street closure application for the made-up neighborhood of Larkfield. It works out from your barricades which homes are affected, and whether enough of those households have agreed. It has no server, and keeps your work in the browser.
 
 1. **Barricades.** Tap a street to put one up, drag it to move it, and tap it to take it down. The list beside the map does the same by keyboard.
-2. **Signatures.** Type or paste them as they were written. Each says whether it counts, and why not.
-3. **Doors.** See who's left to ask, and note a yes, a no or that nobody was home.
-4. **Party.** Fill in the date, the hours and the cleanup duties.
+2. **Party.** Fill in the date, the hours and the cleanup duties.
+3. **Signatures.** Type or paste them as they were written. Each says whether it counts, and why not.
+4. **Doors.** See who's left to ask, print a sheet for them to sign, and note a yes, a no or that nobody was home.
 5. **Application.** Print it, with its map and detour. It's stamped "Draft" until nothing is missing.
 
 "Try an example" loads one that's three households short. Undo covers the barricades, the signatures and the doors, but not the party's details.
@@ -26,6 +26,18 @@ From [SPEC.md](SPEC.md):
 - Moving a barricade recalculates the consent that's required.
 - Signatures from unaffected homes never help.
 
+Consent is for a date and hours:
+
+- **A household is counted, or printed as agreeing, exactly when it's affected and has a signature for this date and at least these hours, with no refusal since.**
+- **Changing the date or hours and changing them back loses nothing.** Moving barricades never voids a signature either.
+- A signature records the party's date and hours as its form shows them when it's added, even if the council wouldn't allow them. It counts only while the party is on that date, closing no earlier and reopening no later.
+- Until the party has a date, and reopens after it closes, nothing counts, and new signatures are undated. So are those in older saves. Once it has both, a button beside the figures dates all the undated ones, as one step for Undo. Nothing else changes what a signature is for.
+- Every affected door offers "They said no". That withdraws each signature that was added before it and is matched to that household, now or after a correction. Only Undo restores one, though a signature that's added afterwards can count. Correcting or dating a signature doesn't make it newer, and in older saves every note from a door comes before every signature.
+- A signature's result is the first that applies: "No such address" or "Which home?", "Not affected", "Withdrawn", "No date given", "Signed for another time", and then "Counts" for the household's first remaining signature and "Same household" for the rest. "Signed by" names only those last two kinds.
+- An affected household that hasn't agreed shows its latest answer: "Said no", "Nobody was home", or "Needs to sign again" if that was a signature, dated or not. "Ask again" turns "Said no" into "Not asked yet". All but "Said no" are doors worth knocking on.
+- The petition sheet has a row for each of those doors, and shows nobody's answer. It needs a closed street, an allowed date and hours, and a door to ask.
+- **The page can't know what an older sheet said, or when it was signed.** It takes a signature to be for the party as it stands, and to be newer than every refusal that's been noted. So enter a sheet's signatures before you change the date or hours, and before you note a later refusal.
+
 The spec leaves the rest open, so these are this page's choices:
 
 - 75% of the affected households have to agree, rounded up. Each half of a duplex is a household.
@@ -37,7 +49,8 @@ The spec leaves the rest open, so these are this page's choices:
 - An address that fits two households, such as "3 Maple", or none counts for nobody until it's corrected. Names aren't checked against any register.
 - An address fits nobody if it has something else beside it, such as a "No" in another column of a pasted list, or an initial in front. "Flat 14, Maple Street" isn't 14 Maple Street. A unit that comes first needs its word, as in "Apt B, 11 Maple".
 - One name counts at several addresses, since two neighbors can share a name. The signature list shows "Same name at another address" on each signature that's matched to a household while another with the same name is matched to a different one, affected or not. Names are the same if they differ only in upper and lower case or in extra spaces, so accents count. The warning changes no result, figure or stamp, and isn't printed.
-- A refusal takes a door off the list, and doesn't lower what's required. A signature from that household outweighs it, even if the refusal comes later. So a door that has agreed has no "They said no", and the organizer has to remove its signatures.
+- A refusal takes a door off the list, and doesn't lower what's required. It outlasts a change of date or hours.
+- A detour's directions start a new line at each change of street, and wherever a street turns a corner.
 - The date has to be 14 to 365 days off, and the hours between 8 am and 10 pm. The organizer has to give a name and a contact, and every duty needs a volunteer.
 
 ## What's proved
