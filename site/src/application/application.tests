@@ -81,7 +81,8 @@ test "the application gives each barricade, the detours and every affected house
   ]
   expect tab.texts(css(".detours li")) == [
     "Follow Birch Street north for 120 m",
-    "Follow Orchard Avenue east for 360 m",
+    "Follow Orchard Avenue east for 240 m",
+    "Follow Orchard Avenue south for 120 m",
     "Rejoin Maple Street",
     "Follow Orchard Avenue south for 120 m",
     "Follow Harbor Road west for 240 m",

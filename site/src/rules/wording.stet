@@ -58,14 +58,14 @@ pub fn detour_title(detour: Detour) -> Text {
   "{detour.street}, {heading.name}bound ({(detour.route.size - 1) * meters_per_step} m)"
 }
 
-// The part of a route that's on one street.
+// A part of a route that runs straight along one street.
 data Leg { street: Text, heading: Heading, meters: Int }
 
 pub fn directions(town: Town, detour: Detour) -> List<Text> {
   var legs = List<Leg>()
   for step in grid.steps_along(detour.route) {
     street = town.street_of(step).name
-    if legs.last()?.street != street {
+    if legs.last()?.street != street or legs.last()?.heading != step.heading() {
       legs.push(Leg { street, heading: step.heading(), meters: 0 })
     }
 

@@ -50,12 +50,13 @@ test "a “No entry” sign is placed from the junction where drivers would turn
     .starts_with("Post “No entry” on Tanner Row, south of Maple Street.")
 }
 
-test "a detour is given street by street" {
+test "a detour is given street by street, with a new line where a street turns a corner" {
   barricades = [east_of(14, 7)]
   detour = detours.find(town, barricades)[1]
   expect detour_title(detour) == "Maple Street, westbound (320 m)"
   expect directions(town, detour) == [
-    "Follow Orchard Avenue north for 200 m",
+    "Follow Orchard Avenue north for 120 m",
+    "Follow Orchard Avenue west for 80 m",
     "Follow Mill Lane south for 120 m",
     "Rejoin Maple Street",
   ]
@@ -83,7 +84,7 @@ fn crossing(first: Str, second: Str) -> Point {
 }
 
 // Where a driver goes who has only a street map and the printed lines. The first line is followed
-// from where its street meets the one that's blocked.
+// from where its street meets the one that's blocked, and each is driven in a straight line.
 fn follow(blocked: Str, lines: [Text]) -> List<Point> {
   var driven = List<Point>()
   for line in lines[..lines.size - 1] {
@@ -91,13 +92,15 @@ fn follow(blocked: Str, lines: [Text]) -> List<Point> {
       line.words().list() else panic("can't follow “{line}”")
     if driven.is_empty() { driven.push(crossing(blocked, "{name} {kind}")) }
 
-    here = driven[driven.size - 1]
     points = street_named("{name} {kind}").points
-    position = points.find(here) else panic("“{line}” starts on another street")
-    ahead = points.find(next_to(here, compass)) else panic("“{line}” leaves the road")
+    expect points.has(driven[driven.size - 1])
     length = meters.to_int() else panic("“{line}” has no distance")
     expect length % 20 == 0
-    for steps in 1..=length / 20 { driven.push(points[position + steps * (ahead - position)]) }
+    for _ in 0..length / 20 {
+      ahead = next_to(driven[driven.size - 1], compass)
+      expect points.has(ahead)
+      driven.push(ahead)
+    }
   }
 
   expect lines.last() == "Rejoin {blocked}"
