@@ -16,7 +16,7 @@ hgroup p { margin: 0; color: var(--muted-foreground); font-size: .8125rem }
 /* The map is as wide as it can be while it and its key still fit the window's height. */
 .workspace {
   display: grid;
-  grid-template-columns: minmax(0, max(36rem, (100dvh - 9.5rem) * 1.35)) minmax(26rem, 1fr);
+  grid-template-columns: minmax(0, max(36rem, (100dvh - 11rem) * 1.35)) minmax(26rem, 1fr);
   align-items: start;
   gap: 1.25rem;
 }

@@ -29,7 +29,12 @@
 
 .held { cursor: grabbing }
 
-/* On a small map, the zoom buttons get a strip of their own so that they hide no street. */
+/* The zoom buttons stand over the trees in the top corner, where they hide no street or home. */
+@container (width >= 44rem) {
+  .editor :global(.zoomable-buttons) { top: .5rem; bottom: auto }
+}
+
+/* A small map has no room for them there, so they get a strip of their own. */
 @container (width < 44rem) {
   .layers { margin-bottom: 3rem }
 }

@@ -26,7 +26,45 @@ test "the diagram draws the closure, its detours and the sign at the trap" {
   expect tab.attribute(css(".party"), "points")
     == "392,368 416,368 464,368 512,368 560,368 608,368 656,368 704,368 728,368"
   expect tab.attribute(css(".diagram .no-entry"), "transform") == "translate(656 104)"
-  expect tab.count(css(".detour")) == 2 and tab.count(css(".detour path")) == 2 * (6 + 12 + 6)
+
+  // Each step has two chevrons, and each of the four names on the way takes the place of four.
+  expect tab.count(css(".detour")) == 2
+  expect tab.count(css(".detour path")) == 2 * 2 * (6 + 12 + 6) - 4 * 4
+}
+
+test "no chevron touches a street's name" {
+  set_time_limit(120s)
+  place = each(
+    "Maple Street, 30 m west of Wren Court",
+    "Maple Street, 30 m east of Mill Lane",
+    "Orchard Avenue, 10 m west of Birch Street",
+    "Orchard Avenue, 50 m south of Maple Street",
+    "Birch Street, 50 m south of Orchard Avenue",
+    "Birch Street, 30 m south of Chapel Lane",
+  )
+
+  tab = open_tab("/")
+  tab.click(steps.spot(place))
+  chevrons = tab.bounding_boxes(css(".detour path"))
+  expect chevrons.size > 0
+  for name in tab.bounding_boxes(css(".street-name")) {
+    expect not chevrons.any(chevron => chevron.overlaps(name))
+  }
+}
+
+test "the zoom buttons hide no street and no home" {
+  set_time_limit(120s)
+  (width, height) = each((360, 740), (740, 900), (1024, 600), (1280, 720), (1920, 1080))
+  tab = open_tab("/")
+  tab.resize(width, height)
+  buttons = tab.bounding_box(css(".zoomable-buttons"))
+  drawn = tab.bounding_boxes(css(".house, .spot, .main-road"))
+  expect drawn.size == 89 + 82 + 2 and not drawn.any(it => it.overlaps(buttons))
+}
+
+test "the key explains each mark that a home can have" {
+  tab = open_tab("/")
+  expect tab.texts(css(".legend li"))[7..] == ["Agreed", "Said no", "Nobody was home"]
 }
 
 test "a barricade outlasts a reload, and a tap takes it down" {
@@ -212,7 +250,7 @@ test "arrows point the way that cars go, and barricades are numbered as they're 
 
   // Mill Lane runs south, and the eastbound detour begins north up Birch Street.
   expect tab.count(css(".arrow[transform='translate(656 104) rotate(90)']")) == 1
-  expect tab.count(css(".detour [transform='translate(272 344) rotate(-90)']")) == 1
+  expect tab.count(css(".detour [transform='translate(272 344) rotate(-90)']")) == 2
 }
 
 test "a saved petition that holds one barricade twice isn't loaded, and isn't erased either" {

@@ -14,7 +14,8 @@ svg { width: 1.15rem }
 .road { fill: none; stroke-width: 2; stroke-linecap: round; stroke-linejoin: round }
 .road rect { fill: var(--asphalt) }
 .disc path { fill: none; stroke: #fff; stroke-width: 2.5 }
-.no-entry { fill: var(--refused) }
+.no-entry, .refused { fill: var(--refused) }
+.not-home { fill: var(--asphalt) }
 .agreed { fill: var(--agreed) }
 .one-way { stroke: #fff }
 .chevrons { stroke: #ffe04d }

@@ -19,6 +19,8 @@ pub view Legend() {
     <li><RoadMark class="chevrons" d="M4 6l5 4-5 4M11 6l5 4-5 4"/>"Detour"</li>
     <li><Disc class="no-entry" d="M5 10H15"/>"No entry"</li>
     <li><Disc class="agreed" d="M6 10l3 3 5-6"/>"Agreed"</li>
+    <li><Disc class="refused" d="M6.5 6.5l7 7m0-7-7 7"/>"Said no"</li>
+    <li><Disc class="not-home" d="M10 5V10L14 12.5"/>"Nobody was home"</li>
   </ul>
 }
 

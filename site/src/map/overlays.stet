@@ -3,6 +3,7 @@ import ../rules/closure { Stretch }
 import ../rules/detours { Detour }
 import ../rules/grid { Step }
 import ./plot
+import ./scenery
 
 pub view PartyZone(stretch: Stretch) {
   <polyline class="party" points={end_to_end(stretch)}/>
@@ -32,11 +33,15 @@ pub view Bunting(stretch: Stretch) {
   }
 }
 
-// Chevrons keep to the right, so that both directions of a detour can share a street.
+// Chevrons keep to the right, so that both directions of a detour can share a street. Each end of a
+// step has one, unless a street's name is there.
 pub view DetourTrail(detour: Detour) {
   <g class="detour">
     for step in grid.steps_along(detour.route) key plot.onto(step) {
-      <path d="M-15 6.5l5 3.5-5 3.5M9 6.5l5 3.5-5 3.5" transform={plot.onto(step)}/>
+      for (end, x) in [(step.from, -15), (step.to, 9)] key x {
+        if scenery.has_name_at(end) { continue }
+        <path d="M{x} 6.5l5 3.5-5 3.5" transform={plot.onto(step)}/>
+      }
     }
   </g>
 }

@@ -23,6 +23,11 @@ fn beside(point: Point, heading: Heading) -> Step {
   Step { from: point, to: point.toward(heading) }
 }
 
+// Whether a street's name is painted over this point.
+pub fn has_name_at(point: Point) -> Bool {
+  name_spots.any(name => name.from == point or name.to == point)
+}
+
 // Arrows go wherever a one-way street's name leaves room.
 const arrow_spots = town.streets.filter(street => street.traffic == :one_way).flat_map(street => {
   street.steps().filter(
