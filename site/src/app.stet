@@ -70,9 +70,9 @@ view OpenSection() {
       <Meter/>
       match sections.current {
         :barricades => <Barricades/>
+        :party => <Details/>
         :signatures => <Signatures/>
         :doors => <Doors/>
-        :party => <Details/>
         :application => {}
       }
       if reset.has_work and sections.next is some(next) {

@@ -39,7 +39,7 @@ test "Next leads through every part of the form, and each fits a phone" {
   tab = open_tab("/")
   tab.resize(360, 740)
   tab.click("Try an example")
-  for title in ["Signatures", "Doors", "Party", "Application"] {
+  for title in ["Party", "Signatures", "Doors", "Application"] {
     expect not tab.overflows_horizontally(css("html"))
     tab.click("Next: {title}")
     expect tab.texts(css("[role=tab][aria-selected=true]")) == [title]

@@ -2,18 +2,15 @@
 import locale
 import storage
 import time
-import ./draft
 import ./panels/party_form { PartyForm }
-import ./rules/larkfield { town }
 import ./rules/parties { Party }
-import ./rules/permit
 
 live saved = storage.slot("party", Party {}, on.outside_change: take_saved())
 
 pub var party: Party = @saved.value
 pub var today = local_date()
 pub live is_unreadable = @saved.is_unreadable
-pub live review = permit.review(town, draft.petition, @party, @today)
+pub live occasion = @party.occasion()
 
 pub fn start_from(fresh: Party) { @party = fresh }
 

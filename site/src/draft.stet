@@ -2,6 +2,7 @@
 import storage
 import extra/undo { History }
 import widgets/toasts
+import ./details
 import ./rules/closure
 import ./rules/consent
 import ./rules/detours
@@ -9,6 +10,7 @@ import ./rules/geography { Address }
 import ./rules/grid { Step }
 import ./rules/larkfield { town }
 import ./rules/namesakes
+import ./rules/permit
 import ./rules/petitions { Petition, Signature, Visit }
 import ./rules/sheet
 
@@ -36,6 +38,7 @@ pub live traps = detours.trap_entrances(town, @barricades, @closed.access)
 pub live tally = consent.count(town, @petition)
 pub live entries = consent.explain(town, @petition.signatures, @tally.affected)
 pub live with_namesakes = namesakes.find(@entries)
+pub live review = permit.review(town, @petition, details.party, details.today)
 
 pub live is_unreadable = @saved.is_unreadable
 pub live is_dragging = @drag is not none
@@ -100,7 +103,7 @@ pub fn drop() {
   move(held.from, held.to)
 }
 
-pub fn sign(name: Str, address: Str) { change(it => it.sign(name, address)) }
+pub fn sign(name: Str, address: Str) { sign_all([sheet.Line { name, address }]) }
 pub fn strike(seen: Signature) { change(it => it.strike(seen)) }
 
 pub fn correct(seen: Signature, name: Str, address: Str) {
@@ -116,7 +119,8 @@ pub fn correct(seen: Signature, name: Str, address: Str) {
 }
 
 pub fn sign_all(lines: [sheet.Line]) {
-  change(it => for line in lines { it.sign(line.name, line.address) })
+  occasion = details.occasion
+  change(it => for line in lines { it.sign(line.name, line.address, occasion) })
 }
 
 pub fn note(address: Address, visit: Visit?) { change(it => it.note(address, visit)) }

@@ -2,7 +2,7 @@
 import time { Date, TimeOfDay }
 import ./rules/geography { Address }
 import ./rules/grid { Step, at }
-import ./rules/parties { Duty, Party }
+import ./rules/parties { Duty, Occasion, Party }
 import ./rules/petitions { Petition }
 import ./rules/sheet
 
@@ -37,9 +37,7 @@ const signatures = """
   Zoë Laurent, 6 Mil Lane
   """
 
-pub const petition = gather()
-
-fn gather() -> Petition {
+pub fn petition(occasion: Occasion?) -> Petition {
   var gathered = Petition(barricades: [
     Step { from: at(7, 7), to: at(8, 7) },
     Step { from: at(14, 7), to: at(15, 7) },
@@ -48,7 +46,7 @@ fn gather() -> Petition {
   ])
 
   lines = sheet.parse(signatures) catch _ { panic("every line above is complete") }
-  for line in lines { gathered.sign(line.name, line.address) }
+  for line in lines { gathered.sign(line.name, line.address, occasion) }
   gathered.note(Address { street: "Mill Lane", number: 4 }, :refused)
   gathered.note(Address { street: "Maple Street", number: 19 }, :not_home)
   gathered.note(Address { street: "Tanner Row", number: 3 }, :not_home)

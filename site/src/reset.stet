@@ -12,7 +12,8 @@ pub live has_work = draft.petition != Petition() or details.party != Party {}
 pub action show_example() {
   skip if running
 
-  await replace_with(example.petition, example.party(details.today), "Show the example instead?")
+  party = example.party(details.today)
+  await replace_with(example.petition(party.occasion()), party, "Show the example instead?")
 }
 
 pub action start_over() {

@@ -3,9 +3,9 @@ import ./draft
 
 pub table Section | title: Str {
   barricades      | "Barricades"
+  party           | "Party"
   signatures      | "Signatures"
   doors           | "Doors"
-  party           | "Party"
   application     | "Application"
 }
 

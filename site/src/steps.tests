@@ -28,3 +28,16 @@ pub fn sign(tab: BrowserTab, name: Str, address: Str) {
 }
 
 pub fn days_from_now(days: Int) -> Text { "{time.date(Clock.now() + 24h * days)}" }
+
+// A test's clock starts on March 1, 2027, so the council allows these unless a test chooses others.
+pub fn set_time(
+  tab: BrowserTab,
+  date: Str = "2027-04-03",
+  closes: Str = "14:00",
+  reopens: Str = "20:00",
+) {
+  tab.click(role(:tab, "Party"))
+  tab.type("Date", date)
+  tab.type("Street closes", closes)
+  tab.type("Street reopens", reopens)
+}

@@ -14,7 +14,7 @@ pub view Application() {
 }
 
 view Checklist() {
-  (review, party, today) = (details.review, details.party, details.today)
+  (review, party, today) = (draft.review, details.party, details.today)
 
   <aside class="card stack">
     <h2>

@@ -26,8 +26,8 @@ pub view Paper() {
         <p>"Larkfield Town Council · Application to close a street"</p>
         <h2>{or_else(party.title, fallback: "Block party")}</h2>
       </div>
-      <strong class="stamp" class.ready={details.review.is_ready()}>
-        if details.review.is_ready() { "Ready to file" } else { "Draft" }
+      <strong class="stamp" class.ready={draft.review.is_ready()}>
+        if draft.review.is_ready() { "Ready to file" } else { "Draft" }
       </strong>
     </header>
     <dl class="facts">

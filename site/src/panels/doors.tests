@@ -64,5 +64,6 @@ test "a door says why it's affected and who has signed there" {
   expect tab.texts(css("dialog p")) == [
     "No way out Cars can arrive, but one-way streets give them no way to leave.",
     "Agreed. Signed by Rosa Klein.",
+    "Signing for April 3, 2027, 2:00 PM to 8:00 PM",
   ]
 }

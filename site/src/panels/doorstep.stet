@@ -6,6 +6,7 @@ import ../draft
 import ../rules/consent
 import ../rules/geography { Address }
 import ../rules/petitions { Visit }
+import ./occasions { SigningFor }
 
 var visited: Address? = none
 
@@ -47,6 +48,7 @@ view SignHere(address: Address) {
     leave()
   }
 
+  <SigningFor/>
   <form class="sign-here" on.submit={sign()}>
     <label>"Who's signing?" <input autocomplete="off" value={edit @name}/></label>
     <button class="primary" disabled={unicode.trim(@name).is_empty()}>"Sign"</button>

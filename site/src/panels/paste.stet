@@ -2,6 +2,7 @@ import widgets/dialog { AlertDialog }
 import widgets/toasts
 import ../draft
 import ../rules/sheet
+import ./occasions { SigningFor }
 
 // Adds every signature in a list, or none of them if a line is incomplete.
 pub view PasteDialog(on.close) {
@@ -21,6 +22,7 @@ pub view PasteDialog(on.close) {
 
   <AlertDialog aria-label="Paste signatures" on.close={on.close()}>
     <h2>"Paste signatures"</h2>
+    <SigningFor/>
     <form on.submit={add()}>
       <label>
         "A name and an address on each line"

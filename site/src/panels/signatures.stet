@@ -9,6 +9,7 @@ import ../rules/addresses
 import ../rules/consent { Entry, Verdict }
 import ../rules/larkfield { town }
 import ../rules/petitions { Signature }
+import ./occasions { SigningFor }
 import ./paste { PasteDialog }
 import ./signature_form { SignatureForm }
 
@@ -25,6 +26,7 @@ pub view Signatures() {
     <p class="muted">
       "Copy each line of your petition as it was written. A household counts once, and only while the barricades affect it."
     </p>
+    <SigningFor/>
     <SignatureForm name_id="new-name" on.save={add(value.0, value.1)}>
       <button class="primary">"Add signature"</button>
       <button type="button" on.click={@is_pasting = true}>"Paste a list"</button>

@@ -1,11 +1,11 @@
 import ./grid { Step, at }
-import ./helpers { SpotNumber, barricades_at, middle_of_maple, mouth_of_wren_court, wren }
+import ./helpers { SpotNumber, april_3, barricades_at, middle_of_maple, mouth_of_wren_court, wren }
 import ./larkfield { town }
 import ./sheet
 
 fn wren_court_signed_by(written: [Text]) -> Petition {
   var petition = Petition(barricades: [mouth_of_wren_court])
-  for address in written { petition.sign("Someone", address) }
+  for address in written { petition.sign("Someone", address, april_3) }
   petition
 }
 
@@ -55,7 +55,7 @@ test "as many signatures are said to count as households have agreed" (
 ) {
   var petition = Petition(barricades: barricades_at(chosen))
   for i in signers {
-    petition.sign("Someone", town.homes[i % town.homes.size].address.text())
+    petition.sign("Someone", town.homes[i % town.homes.size].address.text(), april_3)
   }
 
   tally = count(town, petition)
@@ -66,7 +66,7 @@ test "as many signatures are said to count as households have agreed" (
 // The households that are said to have agreed to close the middle of Maple Street.
 fn agreed_in(pasted: Str) -> List<Text> {
   var petition = Petition(barricades: middle_of_maple)
-  for line in sheet.parse(pasted) { petition.sign(line.name, line.address) }
+  for line in sheet.parse(pasted) { petition.sign(line.name, line.address, april_3) }
   count(town, petition).agreed.keys().map(address => address.text())
 }
 

@@ -1,6 +1,8 @@
+import time { Date, TimeOfDay }
 import ./geography { Address }
 import ./grid { Step, at }
 import ./larkfield
+import ./parties { Occasion }
 
 // A position in `larkfield.spots`, for generating barricades.
 pub type SpotNumber = Int where 0 <= it < 82
@@ -19,3 +21,13 @@ pub const middle_of_maple: List<Step> = [
 ]
 
 pub fn wren(number: Int) -> Address { Address { street: "Wren Court", number } }
+
+pub fn o_clock(hour: time.Hour) -> TimeOfDay { TimeOfDay { hour, minute: 0, second: 0, ms: 0 } }
+
+pub const april_3 = Occasion {
+  date: Date { year: 2027, month: 4, day: 3 },
+  closes: o_clock(14),
+  reopens: o_clock(20),
+}
+
+pub const april_10 = Occasion { ..april_3, date: Date { year: 2027, month: 4, day: 10 } }

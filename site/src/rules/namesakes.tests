@@ -1,10 +1,11 @@
+import ./helpers { april_3 }
 import ./larkfield { town }
 import ./petitions { Petition }
 
 // The positions of the signatures that get the warning.
 fn warned_among(lines: [(Text, Text)]) -> List<Int> {
   var petition = Petition()
-  for (name, address) in lines { petition.sign(name, address) }
+  for (name, address) in lines { petition.sign(name, address, april_3) }
   warned = find(consent.explain(town, petition.signatures, Set<Address>()))
   warned.keys().filter_map(signature => petition.signatures.find(signature))
 }

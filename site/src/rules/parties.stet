@@ -29,6 +29,22 @@ pub data Party {
 
 pub Party is Json
 
+// A date and hours, which is what a neighbor signs for.
+pub data Occasion { date: Date, closes: TimeOfDay, reopens: TimeOfDay } where closes < reopens
+pub Occasion is Json
+
+// The council's limits have no part in this, so a date that's too soon can still be signed for.
+pub fn Party.occasion(self) -> Occasion? {
+  claim (result is not none)
+    == (@date is not none and @closes is some(start) and @reopens is some(end) and start < end)
+  claim if result is some(it) {
+    @date == it.date and @closes == it.closes and @reopens == it.reopens
+  }
+
+  (date, closes, reopens) = (try @date, try @closes, try @reopens)
+  if closes < reopens { Occasion { date, closes, reopens } } else { none }
+}
+
 pub fn is_filled(text: Str) -> Bool {
   claim if result { text != "" }
 

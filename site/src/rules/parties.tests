@@ -33,3 +33,21 @@ test is_filled {
   " 李 "                => true
   "555-0142"            => true
 }
+
+fn can_be_signed_for(date: Str, closes: Str, reopens: Str) -> Bool {
+  Party {
+    date: Date.parse(date),
+    closes: TimeOfDay.parse(closes),
+    reopens: TimeOfDay.parse(reopens),
+  }.occasion() is not none
+}
+
+test can_be_signed_for {
+  "2027-04-03", "14:00", "14:01" => true
+  "1999-04-03", "02:00", "23:00" => true
+  "", "14:00", "20:00"           => false
+  "2027-04-03", "", "20:00"      => false
+  "2027-04-03", "14:00", ""      => false
+  "2027-04-03", "14:00", "14:00" => false
+  "2027-04-03", "20:00", "14:00" => false
+}

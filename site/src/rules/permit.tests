@@ -15,7 +15,10 @@ const complete = Party {
 
 fn wren_court(signers: Int) -> Petition {
   var petition = Petition(barricades: [mouth_of_wren_court])
-  for number in 1..=signers { petition.sign("Someone", "{number} Wren") }
+  for number in 1..=signers {
+    petition.sign("Someone", "{number} Wren", complete.occasion())
+  }
+
   petition
 }
 

@@ -4,10 +4,18 @@ import json { Json }
 import ./geography { Address, Town }
 import ./grid { Step }
 import ./larkfield
-import ./parties { is_filled }
+import ./parties { Occasion, is_filled }
 
-// The address is kept as it was written.
-pub data Signature { key id: Int, name: Text, address: Text }
+pub data Signature {
+  key id: Int,
+  name: Text,
+
+  // This is kept as it was written.
+  address: Text,
+
+  // This is none if the party had no date and hours yet, or if the save is older than this field.
+  signed_for: Occasion? = none,
+}
 
 // How a knock ended, if it wasn't with a signature.
 pub type Visit = not_home | refused
@@ -97,15 +105,21 @@ fn is_on_main_road(town: Town, spot: Step) -> Bool {
   })
 }
 
-pub fn Petition.sign(edit self, name: Str, address: Str) {
+pub fn Petition.sign(edit self, name: Str, address: Str, occasion: Occasion?) {
   require is_filled(name.trim()) and is_filled(address.trim())
   claim never panics
   claim @signatures.size == old @signatures.size + 1
   claim every i, signature in old @signatures { @signatures[i] == signature }
+  claim @signatures[old @signatures.size].signed_for == occasion
   claim identical(self, Petition { ..old self, signatures: @signatures })
 
   id = unused_id(@signatures.map(it => it.id))
-  @signatures.push(Signature { id, name: name.trim(), address: address.trim() })
+  @signatures.push(Signature {
+    id,
+    name: name.trim(),
+    address: address.trim(),
+    signed_for: occasion,
+  })
 }
 
 fn unused_id(ids: [Int]) -> Int {
@@ -141,7 +155,7 @@ pub fn Petition.correct(edit self, seen: Signature, name: Str, address: Str) {
 }
 
 fn corrected(seen: Signature, name: Str, address: Str) -> Signature {
-  Signature { id: seen.id, name: name.trim(), address: address.trim() }
+  Signature { ..seen, name: name.trim(), address: address.trim() }
 }
 
 pub fn Petition.strike(edit self, seen: Signature) {

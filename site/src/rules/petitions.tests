@@ -1,4 +1,4 @@
-import ./helpers { east_of, south_of }
+import ./helpers { april_10, april_3, east_of, south_of }
 
 test "a spot holds one barricade" {
   (first, second, free) = (east_of(1, 7), east_of(2, 7), east_of(3, 7))
@@ -12,12 +12,24 @@ test "a spot holds one barricade" {
 
 test "correcting or striking a signature leaves the others alone" {
   var petition = Petition {}
-  petition.sign("Ada", "1 Wren")
-  petition.sign("Bo", "2 Wren")
+  petition.sign("Ada", "1 Wren", april_3)
+  petition.sign("Bo", "2 Wren", april_3)
   petition.strike(petition.signatures[0])
-  petition.sign("Cy", "3 Wren")
+  petition.sign("Cy", "3 Wren", april_3)
   petition.correct(petition.signatures[0], " Bob ", "4 Wren")
   expect petition.signatures.map(it => "{it.name}, {it.address}") == ["Bob, 4 Wren", "Cy, 3 Wren"]
+}
+
+test "a signature keeps its date and hours through a correction and a save" {
+  var petition = Petition()
+  given: List<Occasion?> = [april_3, none, april_10]
+  for i, occasion in given {
+    petition.sign("Ada", "1 Wern", occasion)
+    petition.correct(petition.signatures[i], "Bo", "2 Wren")
+  }
+
+  opened = json.decode<Petition>(json.encode(petition))
+  expect opened.signatures.map(it => it.signed_for) == given
 }
 
 test "a barricade can't be put up or moved anywhere but on a spot" {
@@ -71,8 +83,8 @@ test "a saved signature is opened just if its name and address are more than spa
 test "whatever the forms accept can be saved and opened again" (name: Text, address: Text) {
   if not is_filled(name) or not is_filled(address) { return }
   var petition = Petition()
-  petition.sign(name, address)
-  petition.sign("Ada", "1 Wren")
+  petition.sign(name, address, april_3)
+  petition.sign("Ada", "1 Wren", april_3)
   petition.correct(petition.signatures[1], address, name)
   expect json.try_decode<Petition>(json.encode(petition)) == petition
 }
@@ -83,7 +95,7 @@ test "a petition that opens takes more signatures, and opens again after each" (
   ids = Set.of(others.map(id => Int(id)) + extremes).keys().sorted()
   var petition = open([], ids) else panic("the page has always opened ids that ascend")
   for _ in 0..3 {
-    petition.sign("Ben", "2 Wren")
+    petition.sign("Ben", "2 Wren", april_3)
     expect json.try_decode<Petition>(json.encode(petition)) == petition
   }
 
