@@ -110,7 +110,7 @@ test "saved work that's cut short is always reported, and its text is kept" {
 
 // Closes Wren Court, and has four of its five households sign.
 fn sign_for_wren_court() -> BrowserTab {
-  tab = open_tab("/")
+  tab = steps.open_with_party()
   steps.close_wren_court(tab)
   for i, name in ["Ada", "Ben", "Cy", "Di"] { steps.sign(tab, name, "{i + 1} Wren Court") }
   tab
@@ -150,12 +150,13 @@ test "a saved petition with the largest id takes more signatures, and opens agai
 
 test "a saved petition with odd values that can be read works in every part of the form" {
   set_time_limit(120s)
-  tab = open_tab("/")
+  tab = steps.open_with_party()
   tab.store(
     :local,
     "petition",
     `{"barricades":[{"from":{"x":9,"y":7},"to":{"x":9,"y":6}}],"signatures":[`
-      + `{"id":9223372036854775807,"name":"<b>\u0000","address":"1 Wren"},`
+      + `{"id":9223372036854775807,"name":"<b>\u0000","address":"1 Wren","signed_for":`
+      + `{"date":"2027-04-03","closes":"00:00:00","reopens":"23:59:59.999"}},`
       + `{"id":-9223372036854775808,"name":"Ben","address":"99999999999999999999 Wren"},`
       + `{"id":9223372036854775806,"name":"Cy","address":"9223372036854775807, ,-"},`
       + `{"id":1,"name":"Di","address":"No."}],"visits":[`

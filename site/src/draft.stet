@@ -35,8 +35,8 @@ pub live gaps = @closed.gaps(town, @barricades)
 pub live idle = closure.idle_barricades(town, @barricades)
 pub live diversions = detours.find(town, @barricades)
 pub live traps = detours.trap_entrances(town, @barricades, @closed.access)
-pub live tally = consent.count(town, @petition)
-pub live entries = consent.explain(town, @petition.signatures, @tally.affected)
+pub live tally = consent.count(town, @petition, details.occasion)
+pub live entries = consent.explain(town, @petition.signatures, details.occasion, @tally.affected)
 pub live with_namesakes = namesakes.find(@entries)
 pub live review = permit.review(town, @petition, details.party, details.today)
 

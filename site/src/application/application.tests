@@ -1,6 +1,6 @@
 import test_tabs { BrowserTab, css, open_tab, role }
 import ../rules/larkfield { town }
-import ../steps { close_middle_of_maple, close_wren_court, days_from_now, figures }
+import ../steps { close_middle_of_maple, close_wren_court, days_from_now, figures, paste, stamp }
 
 with test_tabs
 
@@ -33,6 +33,7 @@ test "a finished application has what was entered, and is a draft again when the
   set_time_limit(120s)
   tab = open_tab("/")
   close_wren_court(tab)
+  fill_in_the_party(tab)
   tab.click("Signatures")
   tab.click("Paste a list")
   tab.type(
@@ -40,7 +41,6 @@ test "a finished application has what was entered, and is a draft again when the
     "Ada, 1 Wren\nAl, 1 Wren\nBen, 2 Wren\nCy, 3 Wren\nDi, 5 Wren\nEd, 1 Birch",
   )
   tab.click("Add them all")
-  fill_in_the_party(tab)
   tab.click("Application")
 
   expect tab.texts(css(".stamp")) == ["Ready to file"] and tab.count(css(".to-do")) == 0
@@ -140,29 +140,17 @@ test "the checklist names just the detail that's missing" {
   expect tab.texts(css(".to-do button")) == ["Neighbors agree", check]
 }
 
-fn paste(tab: BrowserTab, lines: Str) {
-  tab.click("Signatures")
-  tab.click("Paste a list")
-  tab.type(css("textarea"), lines)
-  tab.click("Add them all")
-}
-
 fn ready_for_wren_court() -> BrowserTab {
   tab = open_tab("/")
   close_wren_court(tab)
-  paste(tab, "Ada, 1 Wren Court\nBen, 2 Wren Court\nCy, 3 Wren Court\nDi, 4 Wren Court")
   fill_in_the_party(tab)
+  paste(tab, "Ada, 1 Wren Court\nBen, 2 Wren Court\nCy, 3 Wren Court\nDi, 4 Wren Court")
   tab
 }
 
 fn put_up(tab: BrowserTab, places: [Text]) {
   tab.click("Barricades")
   for place in places { tab.click(steps.spot(place)) }
-}
-
-fn stamp(tab: BrowserTab) -> Text {
-  tab.click("Application")
-  tab.texts(css(".stamp")).join(" ")
 }
 
 test "a stray barricade keeps an application a draft until it's taken down" {
@@ -215,8 +203,8 @@ test "barricades that are needed far from a closure don't hold it back, and nor 
   ])
   expect tab.has_text(css(".gaps"), "The road between your barricades is still open")
 
-  paste(tab, town.homes.map(home => "Neighbor, {home.address.text()}").join("\n"))
   fill_in_the_party(tab)
+  paste(tab, town.homes.map(home => "Neighbor, {home.address.text()}").join("\n"))
   expect figures(tab) == "82 62 82" and stamp(tab) == "Ready to file"
 
   put_up(tab, ["Chapel Lane, 10 m east of Station Road"])
@@ -235,9 +223,9 @@ test "one name at every address is enough, and the application doesn't remark on
   set_time_limit(120s)
   tab = open_tab("/")
   close_wren_court(tab)
+  fill_in_the_party(tab)
   paste(tab, "Ada, 1 Wren\nAda, 2 Wren\nAda, 3 Wren\nAda, 4 Wren")
   expect tab.has_text(css("main"), "Same name at another address")
-  fill_in_the_party(tab)
   expect figures(tab) == "5 4 4" and stamp(tab) == "Ready to file"
   expect not tab.has_text(css("main"), "Same name at another address")
 }

@@ -11,7 +11,7 @@ fn answer(tab: BrowserTab, address: Str, button: Str) {
 }
 
 test "every affected door that hasn't signed is listed under its street" {
-  tab = open_tab("/")
+  tab = steps.open_with_party()
   close_middle_of_maple(tab)
   steps.sign(tab, "Ada", "11b maple")
   tab.click("Doors")
@@ -22,7 +22,7 @@ test "every affected door that hasn't signed is listed under its street" {
 }
 
 test "a yes or a no takes a door off the list, and each answer is marked on the map" {
-  tab = open_tab("/")
+  tab = steps.open_with_party()
   close_wren_court(tab)
   tab.click("Doors")
   tab.click(house("1 Wren Court"))

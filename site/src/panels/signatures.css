@@ -1,5 +1,5 @@
 .signer { overflow-wrap: anywhere }
-.signer small { display: block; color: var(--muted-foreground) }
+.signer small, .signed-for { display: block; color: var(--muted-foreground) }
 .namesake { display: block }
 
 @media print {

@@ -24,7 +24,7 @@ pub view Signatures() {
   <section class="stack" tabindex="-1">
     <h2>"Who has signed?"</h2>
     <p class="muted">
-      "Copy each line of your petition as it was written. A household counts once, and only while the barricades affect it."
+      "Copy each line of your petition as it was written. A household counts once, and only while the barricades affect it and the party keeps to the time that it signed for."
     </p>
     <SigningFor/>
     <SignatureForm name_id="new-name" on.save={add(value.0, value.1)}>
@@ -53,7 +53,7 @@ view Entries() {
 
   live columns = [
     data_table.column("signature.name", "Signature", cell_class: "wrap", also_shows: ["reading"]),
-    data_table.column("verdict", "Result", searchable: false),
+    data_table.column("verdict", "Result", cell_class: "wrap", searchable: false),
     data_table.actions_column("Actions", width: 88),
   ]
 
@@ -65,7 +65,7 @@ view Entries() {
   <data_table.Table table={@table} label="Signatures" cards={false}>
     view cell(entry, field) {
       match field {
-        "verdict" => <span class="badge {tone(entry.verdict)}">{entry.verdict.label}</span>
+        "verdict" => <Result row={entry}/>
         "actions" => <Actions
           signature={entry.signature}
           on.correct={@correcting = entry.signature}
@@ -87,11 +87,18 @@ view Signer(row: Row) {
   }
 }
 
+view Result(row: Row) {
+  <span class="badge {tone(row.verdict)}">{row.verdict.label}</span>
+  if row.verdict == :another_time and row.signature.signed_for is some(occasion) {
+    <small class="signed-for">{occasions.describe(occasion)}</small>
+  }
+}
+
 table tone(verdict: Verdict) -> Literal {
-  :counts                          => "success"
-  :same_household or :not_affected => "neutral"
-  :ambiguous                       => "warning"
-  :unknown                         => "danger"
+  :counts                                 => "success"
+  :same_household or :not_affected        => "neutral"
+  :ambiguous or :undated or :another_time => "warning"
+  :unknown                                => "danger"
 }
 
 // The address as it was written, and what it was taken to mean.

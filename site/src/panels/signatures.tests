@@ -1,11 +1,11 @@
 import test_tabs { BrowserTab, css, open_tab, role }
-import ../steps { close_wren_court, figures, sign }
+import ../steps { close_wren_court, figures, paste, sign }
 
 with test_tabs
 
 test "each signature says whether it counts, and why not" {
   set_time_limit(120s)
-  tab = open_tab("/")
+  tab = steps.open_with_party()
   close_wren_court(tab)
   sign(tab, "Ada", "1 Wren Court")
   sign(tab, "Ben", "1 wren ct.")
@@ -20,7 +20,7 @@ test "each signature says whether it counts, and why not" {
 
 test "a signature stops counting when the barricade moves past its home" {
   set_time_limit(120s)
-  tab = open_tab("/")
+  tab = steps.open_with_party()
   close_wren_court(tab)
   for number in 1..=4 { sign(tab, "Neighbor {number}", "{number} Wren") }
   expect figures(tab) == "5 4 4" and tab.is_visible("Enough households have agreed.")
@@ -30,7 +30,7 @@ test "a signature stops counting when the barricade moves past its home" {
 }
 
 test "a household still counts when one of its two signatures is removed" {
-  tab = open_tab("/")
+  tab = steps.open_with_party()
   close_wren_court(tab)
   sign(tab, "Ada", "1 Wren")
   sign(tab, "Ben", "1 Wren")
@@ -40,7 +40,7 @@ test "a household still counts when one of its two signatures is removed" {
 
 test "a misspelled address counts once it's corrected" {
   set_time_limit(120s)
-  tab = open_tab("/")
+  tab = steps.open_with_party()
   close_wren_court(tab)
   sign(tab, "Ada", "1 Wern Court")
   for button in ["Cancel", "Save"] {
@@ -63,7 +63,7 @@ test "half a signature is refused, and what was typed stays" {
 
 test "a pasted list is added whole or not at all, and is one step to undo" {
   set_time_limit(120s)
-  tab = open_tab("/")
+  tab = steps.open_with_party()
   close_wren_court(tab)
   tab.click("Signatures")
   tab.click("Paste a list")
@@ -125,17 +125,10 @@ test "a search finds exactly the rows whose name and address show its words" {
   }
 }
 
-fn paste(tab: BrowserTab, lines: Str) {
-  tab.click("Paste a list")
-  tab.type(css("textarea"), lines)
-  tab.click("Add them all")
-}
-
 test "a pasted line may end in a tab, but not start with one" {
   set_time_limit(120s)
-  tab = open_tab("/")
+  tab = steps.open_with_party()
   close_wren_court(tab)
-  tab.click("Signatures")
   paste(tab, "Ada, 1 Wren Court\t\nBo\t2 Wren Ct\t\t\nOkafor, Ada\t")
   expect tab.texts(css(".signer"))
     == ["Okafor Ada", "Bo “2 Wren Ct” → 2 Wren Court", "Ada 1 Wren Court"]
@@ -158,7 +151,7 @@ fn button_in(row: Int, verb: Str) -> Text { css("tbody tr:nth-child({row}) [aria
 
 test "a name at two addresses counts at both, with a warning that follows every change" {
   set_time_limit(120s)
-  tab = open_tab("/")
+  tab = steps.open_with_party()
   close_wren_court(tab)
   sign(tab, "Otis Bell", "1 Wren Court")
   sign(tab, "otis  BELL", "2 Wren Ct")
@@ -186,7 +179,6 @@ test "a name at two addresses counts at both, with a warning that follows every 
 test "the warning about a name isn't searched or printed" {
   set_time_limit(120s)
   tab = open_tab("/")
-  tab.click("Signatures")
   paste(tab, "Ada, 1 Wren Court\nAda, 2 Wren Court")
   expect found_by(tab, "another").is_empty()
 

@@ -2,6 +2,7 @@
 import ./access
 import ./addresses
 import ./geography { Address, Town }
+import ./parties { Occasion }
 import ./petitions { Petition, Signature, Visit }
 
 part proofs/consent
@@ -53,11 +54,27 @@ pub fn Tally.is_within_reach(self) -> Bool {
   @missing() <= @to_ask.size
 }
 
-pub spec fn has_signed(town: Town, signatures: [Signature], address: Address) -> Bool {
-  any signature in signatures { addresses.is_meant(town, signature.address, address) }
+// It was signed for the party's date, and for at least its hours.
+pub spec fn is_for(signature: Signature, occasion: Occasion?) -> Bool {
+  signature.signed_for is some(signed)
+    and occasion is some(party)
+    and party.date == signed.date
+    and party.closes >= signed.closes
+    and party.reopens <= signed.reopens
 }
 
-pub fn count(town: Town, petition: Petition) -> Tally {
+pub spec fn has_signed(
+  town: Town,
+  signatures: [Signature],
+  occasion: Occasion?,
+  address: Address,
+) -> Bool {
+  any signature in signatures {
+    addresses.is_meant(town, signature.address, address) and is_for(signature, occasion)
+  }
+}
+
+pub fn count(town: Town, petition: Petition, occasion: Occasion?) -> Tally {
   claim every address: Address {
     result.affected.has(address) == access.is_affected(town, petition.barricades, address)
   }
@@ -65,7 +82,7 @@ pub fn count(town: Town, petition: Petition) -> Tally {
   // It's a set of households that has agreed, so none is in it twice.
   claim every address: Address {
     result.agreed.has(address)
-      == (result.affected.has(address) and has_signed(town, petition.signatures, address))
+      == (result.affected.has(address) and has_signed(town, petition.signatures, occasion, address))
   }
 
   claim every address: Address {
@@ -76,7 +93,7 @@ pub fn count(town: Town, petition: Petition) -> Tally {
   }
 
   affected = access.affected(town, petition.barricades)
-  signed = signed_households(town, petition.signatures)
+  signed = signed_households(town, petition.signatures, occasion)
   Tally {
     affected,
     agreed: affected.filter(address => signed.has(address)),
@@ -87,26 +104,48 @@ pub fn count(town: Town, petition: Petition) -> Tally {
   }
 }
 
-fn signed_households(town: Town, signatures: [Signature]) -> Set<Address> {
-  claim every address: Address { result.has(address) == has_signed(town, signatures, address) }
+fn signed_households(town: Town, signatures: [Signature], occasion: Occasion?) -> Set<Address> {
+  claim every address: Address {
+    result.has(address) == has_signed(town, signatures, occasion, address)
+  }
 
-  Set.of(signatures.filter_map(signature => addresses.household(town, signature.address)))
+  Set.of(signatures.filter_map(signature => {
+    address = try addresses.household(town, signature.address)
+    if flaw(signature, occasion) is none { address } else { none }
+  }))
 }
 
-// Nobody can pad a petition. A signature adds nothing unless it's the first from an affected home.
-pub proof fn padding_never_helps(town: Town, honest: Petition, padded: Petition, extra: Signature) {
+// The first reason, if there is one, that a signature isn't its household's consent.
+fn flaw(signature: Signature, occasion: Occasion?) -> Verdict? {
+  signed = signature.signed_for else return :undated
+  party = occasion else return :another_time
+  is_within =
+    party.date == signed.date and signed.closes <= party.closes and party.reopens <= signed.reopens
+  if is_within { none } else { :another_time }
+}
+
+// Nobody can pad a petition. A signature adds nothing unless it's an affected home's first for this
+// date and these hours.
+pub proof fn padding_never_helps(
+  town: Town,
+  honest: Petition,
+  padded: Petition,
+  extra: Signature,
+  occasion: Occasion?,
+) {
   require padded.barricades == honest.barricades
   require padded.signatures == honest.signatures + [extra]
   require if addresses.household(town, extra.address) is some(address) {
-    has_signed(town, honest.signatures, address)
+    has_signed(town, honest.signatures, occasion, address)
+      or not is_for(extra, occasion)
       or not access.is_affected(town, honest.barricades, address)
   }
 
-  claim count(town, padded).agreed.size == count(town, honest).agreed.size
-  claim count(town, padded).required == count(town, honest).required
+  claim count(town, padded, occasion).agreed.size == count(town, honest, occasion).agreed.size
+  claim count(town, padded, occasion).required == count(town, honest, occasion).required
 
-  spec before = count(town, honest)
-  spec after = count(town, padded)
+  spec before = count(town, honest, occasion)
+  spec after = count(town, padded, occasion)
   prove every address: Address { after.affected.has(address) == before.affected.has(address) }
   prove every address: Address { after.agreed.has(address) == before.agreed.has(address) }
   prove after.affected == before.affected and after.agreed == before.agreed
@@ -116,6 +155,8 @@ pub proof fn padding_never_helps(town: Town, honest: Petition, padded: Petition,
 pub table Verdict | label: Str {
   counts          | "Counts"
   same_household  | "Same household"
+  another_time    | "Signed for another time"
+  undated         | "No date given"
   not_affected    | "Not affected"
   ambiguous       | "Which home?"
   unknown         | "No such address"
@@ -128,13 +169,22 @@ pub spec fn is_true(
   entry: Entry,
   town: Town,
   earlier: [Signature],
+  occasion: Occasion?,
   affected: Set<Address>,
 ) -> Bool {
   written = entry.signature.address
   match entry.household {
     some(address) => addresses.is_meant(town, written, address) and match entry.verdict {
-      :counts => affected.has(address) and not has_signed(town, earlier, address)
-      :same_household => affected.has(address) and has_signed(town, earlier, address)
+      :counts => affected.has(address)
+        and is_for(entry.signature, occasion)
+        and not has_signed(town, earlier, occasion, address)
+      :same_household => affected.has(address)
+        and is_for(entry.signature, occasion)
+        and has_signed(town, earlier, occasion, address)
+      :another_time => affected.has(address)
+        and entry.signature.signed_for is not none
+        and not is_for(entry.signature, occasion)
+      :undated => affected.has(address) and entry.signature.signed_for is none
       :not_affected => not affected.has(address)
       :ambiguous | :unknown => false
     }
@@ -146,31 +196,37 @@ pub spec fn is_true(
   }
 }
 
-// The first signature from a household is the one that's said to count.
-pub fn explain(town: Town, signatures: [Signature], affected: Set<Address>) -> List<Entry> {
+// A household's first signature that has no flaw is the one that's said to count.
+pub fn explain(
+  town: Town,
+  signatures: [Signature],
+  occasion: Occasion?,
+  affected: Set<Address>,
+) -> List<Entry> {
   claim result.size == signatures.size
   claim every i, entry in result {
-    entry.signature == signatures[i] and is_true(entry, town, signatures[..i], affected)
+    entry.signature == signatures[i] and is_true(entry, town, signatures[..i], occasion, affected)
   }
 
   claim result.count(entry => entry.verdict == :counts)
-    == affected.keys().count(address => has_signed(town, signatures, address))
+    == affected.keys().count(address => has_signed(town, signatures, occasion, address))
 
   var entries = List<Entry>(), counted = Set<Address>()
   for at, signature in signatures {
     invariant entries.size == at and entries.count(it => it.verdict == :counts) == counted.size
     invariant every i, entry in entries {
-      entry.signature == signatures[i] and is_true(entry, town, signatures[..i], affected)
+      entry.signature == signatures[i] and is_true(entry, town, signatures[..i], occasion, affected)
     }
 
     invariant every address: Address {
       counted.has(address)
-        == (affected.has(address) and has_signed(town, signatures[..at], address))
+        == (affected.has(address) and has_signed(town, signatures[..at], occasion, address))
     }
 
     household = addresses.household(town, signature.address)
     verdict: Verdict = match household {
       some(address) if not affected.has(address) => :not_affected
+      some(_) if flaw(signature, occasion) is some(reason) => reason
       some(address) => if counted.add(address) { :counts } else { :same_household }
       none => if addresses.candidates(town, signature.address).is_empty() {
         :unknown
@@ -206,15 +262,28 @@ pub fn Tally.standing(self, visits: Map<Address, Visit>, address: Address) -> St
   }
 }
 
-pub fn signers(entries: [Entry], address: Address) -> List<Text> {
-  claim result == entries.filter(it => it.household == address).map(it => it.signature.name)
+fn Entry.is_consent_of(self, address: Address) -> Bool {
+  @household == address and @verdict is :counts | :same_household
+}
 
-  entries.filter_map(entry => if entry.household == address { entry.signature.name } else { none })
+pub fn signers(entries: [Entry], address: Address) -> List<Text> {
+  claim result == entries.filter(it => it.is_consent_of(address)).map(it => it.signature.name)
+
+  entries.filter_map(entry => if entry.is_consent_of(address) {
+    entry.signature.name
+  } else {
+    none
+  })
 }
 
 // What the organizer and the council read about each household is what was counted.
-pub proof fn households_match_the_tally(town: Town, petition: Petition, address: Address) {
-  spec tally = count(town, petition)
+pub proof fn households_match_the_tally(
+  town: Town,
+  petition: Petition,
+  occasion: Occasion?,
+  address: Address,
+) {
+  spec tally = count(town, petition, occasion)
   spec standing = tally.standing(petition.visits, address)
   claim (standing == :not_needed) == not tally.affected.has(address)
   claim (standing == :agreed) == tally.agreed.has(address)
@@ -224,30 +293,36 @@ pub proof fn households_match_the_tally(town: Town, petition: Petition, address:
     (standing == :not_home) == (petition.visits.get(address) == :not_home)
   }
 
-  // A household's signers are those who gave its address, so one that has agreed has some.
-  spec names = signers(explain(town, petition.signatures, tally.affected), address)
+  // A household's signers are those whose consent stands, so it has some just if it has agreed.
+  spec names = signers(explain(town, petition.signatures, occasion, tally.affected), address)
   claim names
     == petition.signatures
-      .filter(it => addresses.is_meant(town, it.address, address))
+      .filter(
+        it => tally.affected.has(address)
+          and addresses.is_meant(town, it.address, address)
+          and is_for(it, occasion)
+      )
       .map(it => it.name)
-  claim if standing == :agreed { names.size > 0 }
+  claim (standing == :agreed) == (names.size > 0)
 
   signers_gave_the_address(
     town,
     petition.signatures,
-    explain(town, petition.signatures, tally.affected),
+    explain(town, petition.signatures, occasion, tally.affected),
+    occasion,
+    tally.affected,
     address,
   )
 }
 
 // And the lists add up to the figures above them.
-pub proof fn totals_match_the_tally(town: Town, petition: Petition) {
-  spec tally = count(town, petition)
-  spec entries = explain(town, petition.signatures, tally.affected)
+pub proof fn totals_match_the_tally(town: Town, petition: Petition, occasion: Occasion?) {
+  spec tally = count(town, petition, occasion)
+  spec entries = explain(town, petition.signatures, occasion, tally.affected)
   claim entries.count(entry => entry.verdict == :counts) == tally.agreed.size
   claim tally.affected.keys().count(it => tally.standing(petition.visits, it) == :refused)
     == tally.refusals()
 
-  signed_homes_are_counted(town, petition.signatures, tally)
+  signed_homes_are_counted(town, petition.signatures, occasion, tally)
   refusals_are_counted(tally, petition.visits)
 }

@@ -1,5 +1,7 @@
 import ./grid { Step, at }
-import ./helpers { SpotNumber, april_3, barricades_at, middle_of_maple, mouth_of_wren_court, wren }
+import ./helpers {
+  SpotNumber, april_10, april_3, barricades_at, middle_of_maple, mouth_of_wren_court, o_clock, wren,
+}
 import ./larkfield { town }
 import ./sheet
 
@@ -10,23 +12,43 @@ fn wren_court_signed_by(written: [Text]) -> Petition {
 }
 
 test "three quarters of five households is four" {
-  three = count(town, wren_court_signed_by(["1 Wren", "2 Wren", "3 Wren"]))
+  three = count(town, wren_court_signed_by(["1 Wren", "2 Wren", "3 Wren"]), april_3)
   expect three.required == 4 and three.missing() == 1 and not three.is_met()
-  expect count(town, wren_court_signed_by(["1 Wren", "2 Wren", "3 Wren", "5 Wren"])).is_met()
+  expect count(town, wren_court_signed_by(["1 Wren", "2 Wren", "3 Wren", "5 Wren"]), april_3)
+    .is_met()
 }
 
 test "only the first signature from an affected household counts" {
   petition = wren_court_signed_by(["1 Wren Court", "wren ct 1", "14 Maple", "3 Maple", "9 Wren"])
-  tally = count(town, petition)
+  tally = count(town, petition, april_3)
   expect tally.agreed.keys() == [wren(1)]
-  verdicts = explain(town, petition.signatures, tally.affected).map(entry => entry.verdict)
+  verdicts = explain(town, petition.signatures, april_3, tally.affected).map(entry => entry.verdict)
   expect verdicts == [:counts, :same_household, :not_affected, :ambiguous, :unknown]
+}
+
+test "a signature counts on its own date, for its own hours or fewer" {
+  (party, verdict) = each<(Occasion?, Verdict)>(
+    (april_3, :counts),
+    (Occasion { ..april_3, closes: o_clock(15), reopens: o_clock(19) }, :counts),
+    (Occasion { ..april_3, closes: o_clock(13) }, :another_time),
+    (Occasion { ..april_3, reopens: o_clock(21) }, :another_time),
+    (Occasion { ..april_3, closes: o_clock(15), reopens: o_clock(21) }, :another_time),
+    (april_10, :another_time),
+    (none, :another_time),
+  )
+
+  var petition = wren_court_signed_by(["1 Wren"])
+  petition.sign("Someone", "2 Wren", none)
+  tally = count(town, petition, party)
+  entries = explain(town, petition.signatures, party, tally.affected)
+  expect entries.map(entry => entry.verdict) == [verdict, :undated]
+  expect tally.agreed.size == if verdict == :counts { 1 } else { 0 }
 }
 
 test "moving a barricade changes what's required and whose signature helps" {
   var petition = wren_court_signed_by(["1 Wren", "2 Wren", "3 Wren", "4 Wren"])
   petition.move(mouth_of_wren_court, Step { from: at(9, 5), to: at(9, 4) })
-  tally = count(town, petition)
+  tally = count(town, petition, april_3)
   expect (tally.affected.size, tally.required, tally.agreed.size) == (3, 3, 2)
   expect tally.to_ask.keys() == [wren(5)]
 }
@@ -35,17 +57,17 @@ test "a refusal takes a door off the list, but doesn't lower what's required" {
   var petition = wren_court_signed_by(["1 Wren"])
   petition.note(wren(2), :refused)
   petition.note(wren(3), :not_home)
-  tally = count(town, petition)
+  tally = count(town, petition, april_3)
   expect tally.to_ask.keys() == [wren(3), wren(4), wren(5)]
   expect tally.required == 4 and tally.refusals() == 1 and tally.is_within_reach()
   petition.note(wren(4), :refused)
-  expect not count(town, petition).is_within_reach()
+  expect not count(town, petition, april_3).is_within_reach()
 }
 
 test "a signature outweighs a refusal at the same door" {
   var petition = wren_court_signed_by(["1 Wren"])
   petition.note(wren(1), :refused)
-  tally = count(town, petition)
+  tally = count(town, petition, april_3)
   expect tally.agreed.size == 1 and tally.refusals() == 0
 }
 
@@ -58,8 +80,8 @@ test "as many signatures are said to count as households have agreed" (
     petition.sign("Someone", town.homes[i % town.homes.size].address.text(), april_3)
   }
 
-  tally = count(town, petition)
-  entries = explain(town, petition.signatures, tally.affected)
+  tally = count(town, petition, april_3)
+  entries = explain(town, petition.signatures, april_3, tally.affected)
   expect entries.count(entry => entry.verdict == :counts) == tally.agreed.size
 }
 
@@ -67,7 +89,7 @@ test "as many signatures are said to count as households have agreed" (
 fn agreed_in(pasted: Str) -> List<Text> {
   var petition = Petition(barricades: middle_of_maple)
   for line in sheet.parse(pasted) { petition.sign(line.name, line.address, april_3) }
-  count(town, petition).agreed.keys().map(address => address.text())
+  count(town, petition, april_3).agreed.keys().map(address => address.text())
 }
 
 test "a “No” beside a pasted address isn't consent" {

@@ -37,7 +37,7 @@ pub fn Review.is_ready(self) -> Bool {
 
 pub fn review(town: Town, petition: Petition, party: Party, today: Date) -> Review {
   // No street is closed without the agreement of three in four of the households that it affects.
-  spec tally = consent.count(town, petition)
+  spec tally = consent.count(town, petition, party.occasion())
   claim if result.is_ready() { 4 * tally.agreed.size >= 3 * tally.affected.size }
 
   // And no organizer who has that is told to get more.
@@ -76,7 +76,7 @@ pub fn review(town: Town, petition: Petition, party: Party, today: Date) -> Revi
     closes_a_street,
     uses_every_barricade: closes_a_street
       and closure.idle_barricades(town, petition.barricades).is_empty(),
-    has_consent: consent.count(town, petition).is_met(),
+    has_consent: consent.count(town, petition, party.occasion()).is_met(),
     has_organizer: party.has_organizer(),
     has_date: party.date_problem(today) is none,
     has_hours: party.hours_problem() is none,

@@ -13,30 +13,46 @@ proof fn signers_gave_the_address(
   town: Town,
   signatures: [Signature],
   entries: [Entry],
+  occasion: Occasion?,
+  affected: Set<Address>,
   address: Address,
 ) {
   require entries.size == signatures.size
   require every i, entry in entries {
     entry.signature == signatures[i]
-      and (entry.household == address) == addresses.is_meant(town, entry.signature.address, address)
+      and entry.is_consent_of(address)
+        == (affected.has(address)
+          and addresses.is_meant(town, entry.signature.address, address)
+          and is_for(entry.signature, occasion))
   }
 
-  claim entries.filter(it => it.household == address).map(it => it.signature.name)
-    == signatures.filter(it => addresses.is_meant(town, it.address, address)).map(it => it.name)
+  claim entries.filter(it => it.is_consent_of(address)).map(it => it.signature.name)
+    == signatures
+      .filter(
+        it => affected.has(address)
+          and addresses.is_meant(town, it.address, address)
+          and is_for(it, occasion)
+      )
+      .map(it => it.name)
 
   if entries.size > 0 {
-    signers_gave_the_address(town, signatures[1..], entries[1..], address)
+    signers_gave_the_address(town, signatures[1..], entries[1..], occasion, affected, address)
   }
 }
 
-proof fn signed_homes_are_counted(town: Town, signatures: [Signature], tally: Tally) {
+proof fn signed_homes_are_counted(
+  town: Town,
+  signatures: [Signature],
+  occasion: Occasion?,
+  tally: Tally,
+) {
   spec homes = tally.affected.keys()
 
   require every address in homes {
-    has_signed(town, signatures, address) == tally.agreed.has(address)
+    has_signed(town, signatures, occasion, address) == tally.agreed.has(address)
   }
 
-  claim homes.count(it => has_signed(town, signatures, it)) == tally.agreed.size
+  claim homes.count(it => has_signed(town, signatures, occasion, it)) == tally.agreed.size
 
   subset_is_counted(tally.agreed, tally.affected)
 }

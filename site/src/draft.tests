@@ -1,0 +1,94 @@
+// What a signature is for, and what takes it back, as the organizer sees it in every part of the
+// form.
+import test_tabs { BrowserTab, css, role }
+import ./steps { close_wren_court, figures, house, open_with_party, paste, set_time, stamp }
+
+with test_tabs
+
+const four_lines = "Ada, 1 Wren Court\nBo, 2 Wren Court\nCy, 3 Wren Court\nDi, 4 Wren Court"
+
+fn four_have_signed() -> BrowserTab {
+  tab = open_with_party()
+  close_wren_court(tab)
+  paste(tab, four_lines)
+  tab
+}
+
+// Each signature's result, oldest first.
+fn results(tab: BrowserTab) -> List<Text> {
+  tab.click(role(:tab, "Signatures"))
+  tab.texts(css("td:nth-child(2)")).reversed()
+}
+
+// What the application says of each household.
+fn printed_answers(tab: BrowserTab) -> List<Text> {
+  tab.click("Application")
+  tab.texts(css(".consent td:last-child"))
+}
+
+fn retype(tab: BrowserTab, name: Str, field: Str, text: Str) {
+  tab.click(role(:tab, "Signatures"))
+  tab.click("Correct {name}")
+  tab.type(field, text)
+  tab.press("enter")
+}
+
+const name_field = css("dialog input:not([role])")
+
+const for_april_3: Text = "Signed for another time April 3, 2027, 2:00 PM to 8:00 PM"
+const for_april_10: Text = "Signed for another time April 10, 2027, 2:00 PM to 8:00 PM"
+
+test "shorter hours keep the neighbors' consent" {
+  set_time_limit(120s)
+  tab = four_have_signed()
+  expect figures(tab) == "5 4 4" and stamp(tab) == "Ready to file"
+  set_time(tab, closes: "15:00")
+  expect figures(tab) == "5 4 4" and stamp(tab) == "Ready to file"
+}
+
+test "longer hours or another date have nobody's consent, and changing back loses nothing" {
+  set_time_limit(120s)
+  (field, changed) =
+    each(("Street reopens", "20:01"), ("Street closes", "13:59"), ("Date", "2027-04-10"))
+  tab = four_have_signed()
+  before = tab.stored(:local, "petition")
+  tab.click("Party")
+  tab.type(field, changed)
+  expect figures(tab) == "5 4 0" and stamp(tab) == "Draft"
+  expect not tab.has_text(css(".paper"), "Signed by")
+  expect results(tab) == List.filled(4, for_april_3)
+
+  tab.reload()
+  set_time(tab)
+  expect figures(tab) == "5 4 4" and stamp(tab) == "Ready to file"
+  expect tab.stored(:local, "petition") == before
+}
+
+test "signatures for two dates each count on their own" {
+  set_time_limit(120s)
+  tab = four_have_signed()
+  set_time(tab, date: "2027-04-10")
+  tab.click(house("1 Wren Court"))
+  tab.type("Who's signing?", "Eve")
+  tab.click("Sign")
+  paste(tab, "Finn, 1 Wren Ct")
+  retype(tab, "Bo", name_field, "Bob")
+  expect tab.is_visible("Correct Bob") and figures(tab) == "5 4 1"
+  expect results(tab) == List.filled(4, for_april_3) + ["Counts", "Same household"]
+  expect printed_answers(tab)[0] == "Signed by Eve and Finn"
+
+  set_time(tab)
+  expect figures(tab) == "5 4 4" and printed_answers(tab)[0] == "Signed by Ada"
+  expect results(tab)[4..] == [for_april_10, for_april_10]
+}
+
+test "a signature is for the time that another tab has just set" {
+  set_time_limit(120s)
+  (first, second) = (four_have_signed(), test_tabs.open_tab("/"))
+  first.click(house("5 Wren Court"))
+  first.type("Who's signing?", "Eve")
+  set_time(second, date: "2027-04-10")
+  expect first.has_text(css("dialog"), "Signing for April 10, 2027")
+  first.click("Sign")
+  expect figures(second) == "5 4 1" and results(second)[4] == "Counts"
+}
