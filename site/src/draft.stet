@@ -10,6 +10,7 @@ import ./rules/geography { Address }
 import ./rules/grid { Step }
 import ./rules/larkfield { town }
 import ./rules/namesakes
+import ./rules/parties { Occasion }
 import ./rules/permit
 import ./rules/petitions { Petition, Signature, Visit }
 import ./rules/sheet
@@ -122,6 +123,8 @@ pub fn sign_all(lines: [sheet.Line]) {
   occasion = details.occasion
   change(it => for line in lines { it.sign(line.name, line.address, occasion) })
 }
+
+pub fn date_undated(occasion: Occasion) { change(it => it.date_undated(occasion)) }
 
 pub fn note(address: Address, visit: Visit?) { change(it => it.note(address, visit)) }
 

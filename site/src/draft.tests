@@ -92,3 +92,65 @@ test "a signature is for the time that another tab has just set" {
   first.click("Sign")
   expect figures(second) == "5 4 1" and results(second)[4] == "Counts"
 }
+
+const date_them = "These were signed for this date and these hours"
+
+test "signatures from before there was a date count once they're dated, which is one step to undo" {
+  set_time_limit(120s)
+  tab = open_with_party()
+  set_time(tab, date: "")
+  close_wren_court(tab)
+  paste(tab, four_lines)
+  undated = List.filled(4, Text("No date given"))
+  expect results(tab) == undated and figures(tab) == "5 4 0" and not tab.is_visible(date_them)
+
+  set_time(tab, reopens: "14:00")
+  expect not tab.is_visible(date_them)
+  set_time(tab)
+  expect figures(tab) == "5 4 0"
+  expect tab.is_visible(
+    "4 signatures have no date. The party is on April 3, 2027, 2:00 PM to 8:00 PM."
+  )
+  tab.click(date_them)
+  expect figures(tab) == "5 4 4" and stamp(tab) == "Ready to file"
+
+  set_time(tab, date: "2027-04-10")
+  expect figures(tab) == "5 4 0" and not tab.is_visible(date_them)
+  tab.click("Undo")
+  expect results(tab) == undated
+}
+
+test "dating leaves alone a signature that's for another time" {
+  set_time_limit(120s)
+  tab = four_have_signed()
+  set_time(tab, date: "")
+  paste(tab, "Eve, 5 Wren Court")
+  expect results(tab) == List.filled(4, for_april_3) + ["No date given"]
+  set_time(tab, date: "2027-04-10")
+  tab.click(date_them)
+  expect results(tab) == List.filled(4, for_april_3) + ["Counts"]
+}
+
+// This is as the page wrote it before signatures had dates.
+const older_save = `{"barricades":[{"from":{"x":9,"y":7},"to":{"x":9,"y":6}}],"signatures":[`
+  + `{"id":1,"name":"Ada","address":"1 Wren Court"},{"id":2,"name":"Bo","address":"2 Wren Court"},`
+  + `{"id":3,"name":"Cy","address":"3 Wren Court"},{"id":4,"name":"Di","address":"4 Wren Court"}],`
+  + `"visits":[[{"street":"Wren Court","number":4,"unit":""},"refused"],`
+  + `[{"street":"Wren Court","number":5,"unit":""},"refused"]]}`
+
+fn open_older_save() -> BrowserTab {
+  tab = open_with_party()
+  tab.store(:local, "petition", older_save)
+  tab.reload()
+  tab
+}
+
+test "an older save opens with undated signatures, which come after its refusals" {
+  set_time_limit(120s)
+  tab = open_older_save()
+  expect tab.count(role(:alert)) == 0 and results(tab) == List.filled(4, Text("No date given"))
+  tab.click(date_them)
+  expect figures(tab) == "5 4 4" and stamp(tab) == "Ready to file"
+  expect printed_answers(tab)
+    == ["Signed by Ada", "Signed by Bo", "Signed by Cy", "Signed by Di", "Said no"]
+}

@@ -7,6 +7,10 @@ dt { color: var(--muted-foreground); font-size: .8125rem; font-weight: 400 }
 dd { margin: 0; font: 700 2.1rem/1.1 var(--font-heading); font-variant-numeric: lining-nums }
 p { margin: 0; font-weight: 600 }
 
+.undated { display: grid; justify-items: start; gap: .5rem; padding-top: .7rem; border-top: 1px solid var(--border) }
+.undated p { font-size: .8125rem; font-weight: 400 }
+.undated button { height: auto; padding-block: .35rem; white-space: normal }
+
 .squares { display: flex; gap: 2px; height: .9rem }
 .squares:empty, span { border-radius: 3px; background: var(--border) }
 span { position: relative; flex: 1; transition: background .3s }

@@ -1,6 +1,8 @@
 // How consent stands, with a square for each affected household.
+import ../details
 import ../draft
 import ../rules/consent { Tally }
+import ./occasions
 
 pub view Meter() {
   tally = draft.tally
@@ -25,7 +27,29 @@ pub view Meter() {
       }
     </div>
     <p role="status">{summary(tally)}</p>
+    <Undated/>
   </section>
+}
+
+view Undated() {
+  live count = draft.petition.signatures.count(it => it.signed_for is none)
+
+  if @count == 0 { return }
+  <div class="undated">
+    <p>
+      "{@count.with_noun("signature has", "signatures have")} no date. "
+      if details.occasion is some(occasion) {
+        "The party is on {occasions.describe(occasion)}."
+      } else {
+        "Give the party its date and hours first."
+      }
+    </p>
+    if details.occasion is some(occasion) {
+      <button class="small" on.click={draft.date_undated(occasion)}>
+        "These were signed for this date and these hours"
+      </button>
+    }
+  </div>
 }
 
 pub fn summary(tally: Tally) -> Text {

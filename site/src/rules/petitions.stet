@@ -158,6 +158,19 @@ fn corrected(seen: Signature, name: Str, address: Str) -> Signature {
   Signature { ..seen, name: name.trim(), address: address.trim() }
 }
 
+// A signature that has a date and hours keeps them.
+pub fn Petition.date_undated(edit self, occasion: Occasion) {
+  claim never panics
+  claim @signatures.size == old @signatures.size
+  claim every i, signature in old @signatures {
+    @signatures[i] == if signature.signed_for is none { Signature { ..signature, signed_for: occasion } } else { signature }
+  }
+
+  claim identical(self, Petition { ..old self, signatures: @signatures })
+
+  @signatures = @signatures.map(it => Signature { ..it, signed_for: it.signed_for else occasion })
+}
+
 pub fn Petition.strike(edit self, seen: Signature) {
   claim never panics
   claim @signatures == (old @signatures).filter(it => it != seen)
