@@ -37,7 +37,10 @@ pub live idle = closure.idle_barricades(town, @barricades)
 pub live diversions = detours.find(town, @barricades)
 pub live traps = detours.trap_entrances(town, @barricades, @closed.access)
 pub live tally = consent.count(town, @petition, details.occasion)
-pub live entries = consent.explain(town, @petition.signatures, details.occasion, @tally.affected)
+
+pub live entries =
+  consent.explain(town, @petition.signatures, @petition.knocks, details.occasion, @tally.affected)
+
 pub live with_namesakes = namesakes.find(@entries)
 pub live review = permit.review(town, @petition, details.party, details.today)
 

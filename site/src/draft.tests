@@ -34,6 +34,7 @@ fn retype(tab: BrowserTab, name: Str, field: Str, text: Str) {
 }
 
 const name_field = css("dialog input:not([role])")
+const address_field = css("dialog [role=combobox]")
 
 const for_april_3: Text = "Signed for another time April 3, 2027, 2:00 PM to 8:00 PM"
 const for_april_10: Text = "Signed for another time April 10, 2027, 2:00 PM to 8:00 PM"
@@ -153,4 +154,74 @@ test "an older save opens with undated signatures, which come after its refusals
   expect figures(tab) == "5 4 4" and stamp(tab) == "Ready to file"
   expect printed_answers(tab)
     == ["Signed by Ada", "Signed by Bo", "Signed by Cy", "Signed by Di", "Said no"]
+}
+
+fn answer_at(tab: BrowserTab, number: Int, button: Str) {
+  tab.click(role(:tab, "Doors"))
+  tab.click(house("{number} Wren Court"))
+  tab.click(button)
+}
+
+// What's said of each door that's worth knocking on.
+fn listed_doors(tab: BrowserTab) -> List<Text> {
+  tab.click(role(:tab, "Doors"))
+  tab.texts(css(".to-ask .door")).map(number => {
+    tip = tab.attribute(role(:button, "{number} Wren Court"), "data-tip") else panic("it has one")
+    "{number}: {tip.replace("Inside the closure. ", "")}"
+  })
+}
+
+test "a refusal withdraws a signature until it's undone, and a later signature counts" {
+  set_time_limit(120s)
+  tab = four_have_signed()
+  answer_at(tab, 4, "They said no")
+  expect figures(tab) == "5 4 3" and results(tab)[3] == "Withdrawn"
+  expect stamp(tab) == "Draft" and printed_answers(tab)[3] == "Said no"
+
+  answer_at(tab, 4, "Ask again")
+  expect listed_doors(tab) == ["4: Not asked yet.", "5: Not asked yet."]
+  expect results(tab)[3] == "Withdrawn"
+  tab.click("Undo")
+  tab.click("Undo")
+  expect figures(tab) == "5 4 4"
+
+  tab.click("Redo")
+  tab.click("Remove Di")
+  steps.sign(tab, "Gus", "4 Wren Court")
+  expect results(tab)[3] == "Counts" and figures(tab) == "5 4 4"
+  tab.reload()
+  expect figures(tab) == "5 4 4"
+}
+
+test "a correction doesn't make a signature newer than a refusal" {
+  set_time_limit(120s)
+  tab = four_have_signed()
+  steps.sign(tab, "Eve", "5 Wern Court")
+  expect results(tab)[4] == "No such address"
+  answer_at(tab, 5, "They said no")
+  retype(tab, "Eve", address_field, "5 Wren Court")
+  expect results(tab)[4] == "Withdrawn" and figures(tab) == "5 4 4"
+  retype(tab, "Eve", address_field, "9 Birch Street")
+  expect results(tab)[4] == "Not affected"
+}
+
+test "a new refusal withdraws an older save's signature, and dating it doesn't bring it back" {
+  set_time_limit(120s)
+  tab = open_older_save()
+  answer_at(tab, 4, "They said no")
+  tab.click(date_them)
+  expect results(tab) == ["Counts", "Counts", "Counts", "Withdrawn"] and figures(tab) == "5 4 3"
+}
+
+test "two tabs put their signatures and refusals in one order" {
+  set_time_limit(120s)
+  (first, second) = (four_have_signed(), test_tabs.open_tab("/"))
+  first.click(house("4 Wren Court"))
+  first.type("Who's signing?", "Gus")
+  answer_at(second, 4, "They said no")
+  expect figures(first) == "5 4 3"
+  first.click("Sign")
+  expect results(second)[3..] == ["Withdrawn", "Counts"]
+  answer_at(second, 4, "They said no")
+  expect results(first)[3..] == ["Withdrawn", "Withdrawn"]
 }

@@ -1,5 +1,5 @@
 .street { display: grid; grid-template-columns: 7.5rem 1fr; align-items: baseline; padding-top: .9rem; border-top: 1px solid var(--border) }
-.street div { display: flex; flex-wrap: wrap; gap: .4rem }
+.street div, details div { display: flex; flex-wrap: wrap; gap: .4rem }
 h3 { margin: 0 }
 
 .to-ask .door {

@@ -22,16 +22,23 @@ pub view Doors() {
       </div>
     }
     if not @refused.is_empty() {
-      <div class="street refused">
-        <h3>"Said no"</h3>
-        <div>
-          for address in @refused key address.text() {
-            <Door address={address} label={address.text()}/>
-          }
-        </div>
-      </div>
+      <div class="street refused"><h3>"Said no"</h3><Answered addresses={@refused}/></div>
+    }
+
+    // A household can change its mind, and a keyboard can't reach its door on the map.
+    if not draft.tally.agreed.is_empty() {
+      <details>
+        <summary>"Doors that have agreed"</summary>
+        <Answered addresses={draft.tally.agreed.keys()}/>
+      </details>
     }
   </section>
+}
+
+view Answered(addresses: [Address]) {
+  <div>
+    for address in addresses key address.text() { <Door address={address} label={address.text()}/> }
+  </div>
 }
 
 fn advice(tally: Tally) -> Text {

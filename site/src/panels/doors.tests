@@ -67,3 +67,19 @@ test "a door says why it's affected and who has signed there" {
     "Signing for April 3, 2027, 2:00 PM to 8:00 PM",
   ]
 }
+
+test "a door that has agreed can say no from the list, and one that has said no can say it again" {
+  set_time_limit(120s)
+  tab = steps.open_with_party()
+  close_wren_court(tab)
+  steps.sign(tab, "Ada", "1 Wren")
+  tab.click("Doors")
+  tab.click(css("summary", text: "Doors that have agreed"))
+  tab.click(role(:button, "1 Wren Court"))
+  expect tab.texts(css("dialog .row button")) == ["They said no", "Close"]
+  tab.click("They said no")
+  expect figures(tab) == "5 4 0" and tab.texts(css(".refused .door")) == ["1 Wren Court"]
+  tab.click(role(:button, "1 Wren Court"))
+  expect tab.texts(css("dialog .row button"))
+    == ["Nobody's home", "They said no", "Ask again", "Close"]
+}

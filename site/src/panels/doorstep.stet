@@ -33,7 +33,7 @@ pub view Doorstep() {
       </p>
       if standing != :not_needed { <SignHere address={address}/> }
       <div class="row">
-        if standing is :not_asked | :not_home | :refused { <Outcomes address={address}/> }
+        if standing != :not_needed { <Outcomes address={address}/> }
         <button class="ghost end" on.click={leave()}>"Close"</button>
       </div>
     </div>
@@ -61,10 +61,9 @@ view Outcomes(address: Address) {
     leave()
   }
 
-  <button on.click={note(:not_home)}>"Nobody's home"</button>
-  if draft.standing(address) == :refused {
-    <button on.click={note(none)}>"Ask again"</button>
-  } else {
-    <button on.click={note(:refused)}>"They said no"</button>
-  }
+  standing = draft.standing(address)
+
+  if standing != :agreed { <button on.click={note(:not_home)}>"Nobody's home"</button> }
+  <button on.click={note(:refused)}>"They said no"</button>
+  if standing == :refused { <button on.click={note(none)}>"Ask again"</button> }
 }

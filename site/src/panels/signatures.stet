@@ -98,7 +98,7 @@ table tone(verdict: Verdict) -> Literal {
   :counts                                 => "success"
   :same_household or :not_affected        => "neutral"
   :ambiguous or :undated or :another_time => "warning"
-  :unknown                                => "danger"
+  :unknown or :withdrawn                              => "danger"
 }
 
 // The address as it was written, and what it was taken to mean.

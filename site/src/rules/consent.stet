@@ -3,7 +3,7 @@ import ./access
 import ./addresses
 import ./geography { Address, Town }
 import ./parties { Occasion }
-import ./petitions { Petition, Signature, Visit }
+import ./petitions { Knock, Petition, Signature, Visit }
 
 part proofs/consent
 
@@ -63,15 +63,31 @@ pub spec fn is_for(signature: Signature, occasion: Occasion?) -> Bool {
     and party.reopens <= signed.reopens
 }
 
-pub spec fn has_signed(
+pub spec fn is_withdrawn(signature: Signature, knocks: [Knock], address: Address) -> Bool {
+  signature.is_followed_by(:refused, address, knocks)
+}
+
+// The signature is this household's, it's for this party, and they haven't said no since.
+pub spec fn is_consent(
   town: Town,
-  signatures: [Signature],
+  signature: Signature,
+  knocks: [Knock],
   occasion: Occasion?,
   address: Address,
 ) -> Bool {
-  any signature in signatures {
-    addresses.is_meant(town, signature.address, address) and is_for(signature, occasion)
-  }
+  addresses.is_meant(town, signature.address, address)
+    and is_for(signature, occasion)
+    and not is_withdrawn(signature, knocks, address)
+}
+
+pub spec fn has_signed(
+  town: Town,
+  signatures: [Signature],
+  knocks: [Knock],
+  occasion: Occasion?,
+  address: Address,
+) -> Bool {
+  any signature in signatures { is_consent(town, signature, knocks, occasion, address) }
 }
 
 pub fn count(town: Town, petition: Petition, occasion: Occasion?) -> Tally {
@@ -82,7 +98,8 @@ pub fn count(town: Town, petition: Petition, occasion: Occasion?) -> Tally {
   // It's a set of households that has agreed, so none is in it twice.
   claim every address: Address {
     result.agreed.has(address)
-      == (result.affected.has(address) and has_signed(town, petition.signatures, occasion, address))
+      == (result.affected.has(address)
+        and has_signed(town, petition.signatures, petition.knocks, occasion, address))
   }
 
   claim every address: Address {
@@ -93,7 +110,7 @@ pub fn count(town: Town, petition: Petition, occasion: Occasion?) -> Tally {
   }
 
   affected = access.affected(town, petition.barricades)
-  signed = signed_households(town, petition.signatures, occasion)
+  signed = signed_households(town, petition.signatures, petition.knocks, occasion)
   Tally {
     affected,
     agreed: affected.filter(address => signed.has(address)),
@@ -104,19 +121,25 @@ pub fn count(town: Town, petition: Petition, occasion: Occasion?) -> Tally {
   }
 }
 
-fn signed_households(town: Town, signatures: [Signature], occasion: Occasion?) -> Set<Address> {
+fn signed_households(
+  town: Town,
+  signatures: [Signature],
+  knocks: [Knock],
+  occasion: Occasion?,
+) -> Set<Address> {
   claim every address: Address {
-    result.has(address) == has_signed(town, signatures, occasion, address)
+    result.has(address) == has_signed(town, signatures, knocks, occasion, address)
   }
 
   Set.of(signatures.filter_map(signature => {
     address = try addresses.household(town, signature.address)
-    if flaw(signature, occasion) is none { address } else { none }
+    if flaw(signature, knocks, occasion, address) is none { address } else { none }
   }))
 }
 
 // The first reason, if there is one, that a signature isn't its household's consent.
-fn flaw(signature: Signature, occasion: Occasion?) -> Verdict? {
+fn flaw(signature: Signature, knocks: [Knock], occasion: Occasion?, address: Address) -> Verdict? {
+  if signature.is_followed_by(:refused, address, knocks) { return :withdrawn }
   signed = signature.signed_for else return :undated
   party = occasion else return :another_time
   is_within =
@@ -133,10 +156,10 @@ pub proof fn padding_never_helps(
   extra: Signature,
   occasion: Occasion?,
 ) {
-  require padded.barricades == honest.barricades
+  require padded.barricades == honest.barricades and padded.knocks == honest.knocks
   require padded.signatures == honest.signatures + [extra]
   require if addresses.household(town, extra.address) is some(address) {
-    has_signed(town, honest.signatures, occasion, address)
+    has_signed(town, honest.signatures, honest.knocks, occasion, address)
       or not is_for(extra, occasion)
       or not access.is_affected(town, honest.barricades, address)
   }
@@ -157,6 +180,7 @@ pub table Verdict | label: Str {
   same_household  | "Same household"
   another_time    | "Signed for another time"
   undated         | "No date given"
+  withdrawn       | "Withdrawn"
   not_affected    | "Not affected"
   ambiguous       | "Which home?"
   unknown         | "No such address"
@@ -169,24 +193,25 @@ pub spec fn is_true(
   entry: Entry,
   town: Town,
   earlier: [Signature],
+  knocks: [Knock],
   occasion: Occasion?,
   affected: Set<Address>,
 ) -> Bool {
-  written = entry.signature.address
+  (signature, written) = (entry.signature, entry.signature.address)
   match entry.household {
-    some(address) => addresses.is_meant(town, written, address) and match entry.verdict {
-      :counts => affected.has(address)
-        and is_for(entry.signature, occasion)
-        and not has_signed(town, earlier, occasion, address)
-      :same_household => affected.has(address)
-        and is_for(entry.signature, occasion)
-        and has_signed(town, earlier, occasion, address)
-      :another_time => affected.has(address)
-        and entry.signature.signed_for is not none
-        and not is_for(entry.signature, occasion)
-      :undated => affected.has(address) and entry.signature.signed_for is none
-      :not_affected => not affected.has(address)
-      :ambiguous | :unknown => false
+    some(address) => {
+      remains = affected.has(address) and not is_withdrawn(signature, knocks, address)
+      is_first = not has_signed(town, earlier, knocks, occasion, address)
+      addresses.is_meant(town, written, address) and match entry.verdict {
+        :counts => remains and is_for(signature, occasion) and is_first
+        :same_household => remains and is_for(signature, occasion) and not is_first
+        :another_time =>
+          remains and signature.signed_for is not none and not is_for(signature, occasion)
+        :undated => remains and signature.signed_for is none
+        :withdrawn => affected.has(address) and is_withdrawn(signature, knocks, address)
+        :not_affected => not affected.has(address)
+        :ambiguous | :unknown => false
+      }
     }
     none => match entry.verdict {
       :ambiguous => addresses.homes_that_fit(town, written) > 1
@@ -200,33 +225,36 @@ pub spec fn is_true(
 pub fn explain(
   town: Town,
   signatures: [Signature],
+  knocks: [Knock],
   occasion: Occasion?,
   affected: Set<Address>,
 ) -> List<Entry> {
   claim result.size == signatures.size
   claim every i, entry in result {
-    entry.signature == signatures[i] and is_true(entry, town, signatures[..i], occasion, affected)
+    entry.signature == signatures[i]
+      and is_true(entry, town, signatures[..i], knocks, occasion, affected)
   }
 
   claim result.count(entry => entry.verdict == :counts)
-    == affected.keys().count(address => has_signed(town, signatures, occasion, address))
+    == affected.keys().count(address => has_signed(town, signatures, knocks, occasion, address))
 
   var entries = List<Entry>(), counted = Set<Address>()
   for at, signature in signatures {
     invariant entries.size == at and entries.count(it => it.verdict == :counts) == counted.size
     invariant every i, entry in entries {
-      entry.signature == signatures[i] and is_true(entry, town, signatures[..i], occasion, affected)
+      entry.signature == signatures[i]
+        and is_true(entry, town, signatures[..i], knocks, occasion, affected)
     }
 
     invariant every address: Address {
       counted.has(address)
-        == (affected.has(address) and has_signed(town, signatures[..at], occasion, address))
+        == (affected.has(address) and has_signed(town, signatures[..at], knocks, occasion, address))
     }
 
     household = addresses.household(town, signature.address)
     verdict: Verdict = match household {
       some(address) if not affected.has(address) => :not_affected
-      some(_) if flaw(signature, occasion) is some(reason) => reason
+      some(address) if flaw(signature, knocks, occasion, address) is some(reason) => reason
       some(address) => if counted.add(address) { :counts } else { :same_household }
       none => if addresses.candidates(town, signature.address).is_empty() {
         :unknown
@@ -269,11 +297,7 @@ fn Entry.is_consent_of(self, address: Address) -> Bool {
 pub fn signers(entries: [Entry], address: Address) -> List<Text> {
   claim result == entries.filter(it => it.is_consent_of(address)).map(it => it.signature.name)
 
-  entries.filter_map(entry => if entry.is_consent_of(address) {
-    entry.signature.name
-  } else {
-    none
-  })
+  entries.filter_map(it => if it.is_consent_of(address) { it.signature.name } else { none })
 }
 
 // What the organizer and the council read about each household is what was counted.
@@ -294,13 +318,13 @@ pub proof fn households_match_the_tally(
   }
 
   // A household's signers are those whose consent stands, so it has some just if it has agreed.
-  spec names = signers(explain(town, petition.signatures, occasion, tally.affected), address)
+  spec names =
+    signers(explain(town, petition.signatures, petition.knocks, occasion, tally.affected), address)
   claim names
     == petition.signatures
       .filter(
         it => tally.affected.has(address)
-          and addresses.is_meant(town, it.address, address)
-          and is_for(it, occasion)
+          and is_consent(town, it, petition.knocks, occasion, address)
       )
       .map(it => it.name)
   claim (standing == :agreed) == (names.size > 0)
@@ -308,7 +332,8 @@ pub proof fn households_match_the_tally(
   signers_gave_the_address(
     town,
     petition.signatures,
-    explain(town, petition.signatures, occasion, tally.affected),
+    explain(town, petition.signatures, petition.knocks, occasion, tally.affected),
+    petition.knocks,
     occasion,
     tally.affected,
     address,
@@ -318,11 +343,11 @@ pub proof fn households_match_the_tally(
 // And the lists add up to the figures above them.
 pub proof fn totals_match_the_tally(town: Town, petition: Petition, occasion: Occasion?) {
   spec tally = count(town, petition, occasion)
-  spec entries = explain(town, petition.signatures, occasion, tally.affected)
+  spec entries = explain(town, petition.signatures, petition.knocks, occasion, tally.affected)
   claim entries.count(entry => entry.verdict == :counts) == tally.agreed.size
   claim tally.affected.keys().count(it => tally.standing(petition.visits, it) == :refused)
     == tally.refusals()
 
-  signed_homes_are_counted(town, petition.signatures, occasion, tally)
+  signed_homes_are_counted(town, petition.signatures, petition.knocks, occasion, tally)
   refusals_are_counted(tally, petition.visits)
 }

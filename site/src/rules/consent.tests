@@ -22,7 +22,8 @@ test "only the first signature from an affected household counts" {
   petition = wren_court_signed_by(["1 Wren Court", "wren ct 1", "14 Maple", "3 Maple", "9 Wren"])
   tally = count(town, petition, april_3)
   expect tally.agreed.keys() == [wren(1)]
-  verdicts = explain(town, petition.signatures, april_3, tally.affected).map(entry => entry.verdict)
+  verdicts = explain(town, petition.signatures, petition.knocks, april_3, tally.affected)
+    .map(entry => entry.verdict)
   expect verdicts == [:counts, :same_household, :not_affected, :ambiguous, :unknown]
 }
 
@@ -40,7 +41,7 @@ test "a signature counts on its own date, for its own hours or fewer" {
   var petition = wren_court_signed_by(["1 Wren"])
   petition.sign("Someone", "2 Wren", none)
   tally = count(town, petition, party)
-  entries = explain(town, petition.signatures, party, tally.affected)
+  entries = explain(town, petition.signatures, petition.knocks, party, tally.affected)
   expect entries.map(entry => entry.verdict) == [verdict, :undated]
   expect tally.agreed.size == if verdict == :counts { 1 } else { 0 }
 }
@@ -64,11 +65,18 @@ test "a refusal takes a door off the list, but doesn't lower what's required" {
   expect not count(town, petition, april_3).is_within_reach()
 }
 
-test "a signature outweighs a refusal at the same door" {
-  var petition = wren_court_signed_by(["1 Wren"])
+test "a refusal withdraws the signatures before it, and not those after it" {
+  var petition = wren_court_signed_by(["1 Wren", "1 Wren", "2 Wren"])
   petition.note(wren(1), :refused)
+  expect count(town, petition, april_3).agreed.keys() == [wren(2)]
+  petition.sign("Someone", "1 Wren", april_3)
   tally = count(town, petition, april_3)
-  expect tally.agreed.size == 1 and tally.refusals() == 0
+  expect tally.agreed.size == 2 and tally.refusals() == 0
+  entries = explain(town, petition.signatures, petition.knocks, april_3, tally.affected)
+  expect entries.map(it => it.verdict) == [:withdrawn, :withdrawn, :counts, :counts]
+
+  petition.note(wren(1), :refused)
+  expect count(town, petition, april_3).agreed.keys() == [wren(2)]
 }
 
 test "as many signatures are said to count as households have agreed" (
@@ -81,7 +89,7 @@ test "as many signatures are said to count as households have agreed" (
   }
 
   tally = count(town, petition, april_3)
-  entries = explain(town, petition.signatures, april_3, tally.affected)
+  entries = explain(town, petition.signatures, petition.knocks, april_3, tally.affected)
   expect entries.count(entry => entry.verdict == :counts) == tally.agreed.size
 }
 

@@ -15,15 +15,36 @@ pub data Signature {
 
   // This is none if the party had no date and hours yet, or if the save is older than this field.
   signed_for: Occasion? = none,
+
+  // How many of the petition's knocks came before it was added.
+  knocks_before: Int = 0,
 }
 
 // How a knock ended, if it wasn't with a signature.
 pub type Visit = not_home | refused
 
+pub data Knock { address: Address, visit: Visit }
+
+// A knock at this door has ended in this way since the signature was added.
+pub fn Signature.is_followed_by(self, visit: Visit, address: Address, knocks: [Knock]) -> Bool {
+  claim result == any i, knock in knocks {
+    i >= @knocks_before and knock.address == address and knock.visit == visit
+  }
+
+  knocks.find_last_where(it => it.address == address and it.visit == visit) is some(last)
+    and last >= @knocks_before
+}
+
 pub type Petition {
   pub readonly barricades: List<Step> = [],
   pub readonly signatures: List<Signature> = [],
+
+  // The latest note from each door, unless the organizer means to ask there again.
   pub readonly visits: Map<Address, Visit> = Map(),
+
+  // The knocks in their order, which tell whether a signature came before a refusal or after it.
+  // Older saves have none, so their notes come before every signature.
+  pub readonly knocks: List<Knock> = [],
 }
   // Every change has to keep these claims, and a saved petition that breaks one isn't opened.
   claim every spot in @barricades { larkfield.spots.has(spot) }
@@ -44,6 +65,9 @@ pub type Petition {
   claim every signature in @signatures {
     is_filled(signature.name) and is_filled(signature.address)
   }
+
+  // Every signature comes before the next knock, so none is out of a refusal's reach.
+  claim every signature in @signatures { 0 <= signature.knocks_before <= @knocks.size }
 
 pub Petition is Json
 
@@ -111,6 +135,7 @@ pub fn Petition.sign(edit self, name: Str, address: Str, occasion: Occasion?) {
   claim @signatures.size == old @signatures.size + 1
   claim every i, signature in old @signatures { @signatures[i] == signature }
   claim @signatures[old @signatures.size].signed_for == occasion
+  claim @signatures[old @signatures.size].knocks_before == @knocks.size
   claim identical(self, Petition { ..old self, signatures: @signatures })
 
   id = unused_id(@signatures.map(it => it.id))
@@ -119,6 +144,7 @@ pub fn Petition.sign(edit self, name: Str, address: Str, occasion: Occasion?) {
     name: name.trim(),
     address: address.trim(),
     signed_for: occasion,
+    knocks_before: @knocks.size,
   })
 }
 
@@ -163,7 +189,12 @@ pub fn Petition.date_undated(edit self, occasion: Occasion) {
   claim never panics
   claim @signatures.size == old @signatures.size
   claim every i, signature in old @signatures {
-    @signatures[i] == if signature.signed_for is none { Signature { ..signature, signed_for: occasion } } else { signature }
+    @signatures[i]
+      == if signature.signed_for is none {
+        Signature { ..signature, signed_for: occasion }
+      } else {
+        signature
+      }
   }
 
   claim identical(self, Petition { ..old self, signatures: @signatures })
@@ -182,6 +213,32 @@ pub fn Petition.strike(edit self, seen: Signature) {
 
 proof fn ids_differ(petition: Petition) { claim petition.signatures.all_distinct(it => it.id) }
 
+// A visit of none means that the organizer will ask again.
 pub fn Petition.note(edit self, address: Address, visit: Visit?) {
-  if visit is some(outcome) { @visits[address] = outcome } else { _ = @visits.swap_remove(address) }
+  claim @visits.get(address) == visit
+  claim every other: Address {
+    other == address or @visits.get(other) == (old @visits).get(other)
+  }
+
+  // It comes after every signature so far, and no earlier knock is forgotten.
+  claim if visit is some(outcome) {
+    every signature in @signatures { signature.is_followed_by(outcome, address, @knocks) }
+  }
+
+  claim @knocks == old @knocks
+    or (visit is some(outcome) and @knocks == old @knocks + [Knock { address, visit: outcome }])
+  claim identical(self, Petition { ..old self, visits: @visits, knocks: @knocks })
+
+  outcome = visit else {
+    _ = @visits.swap_remove(address)
+    return
+  }
+
+  // A note that tells nothing new changes nothing, and so isn't a step for Undo.
+  is_repeat = @visits.get(address) == outcome
+    and @signatures.all(it => it.is_followed_by(outcome, address, @knocks))
+  if is_repeat { return }
+
+  @visits[address] = outcome
+  @knocks.push(Knock { address, visit: outcome })
 }

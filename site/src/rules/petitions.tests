@@ -1,4 +1,4 @@
-import ./helpers { april_10, april_3, east_of, south_of }
+import ./helpers { april_10, april_3, east_of, south_of, wren }
 
 test "a spot holds one barricade" {
   (first, second, free) = (east_of(1, 7), east_of(2, 7), east_of(3, 7))
@@ -57,6 +57,27 @@ test "a saved petition is only opened if the page could have made it" {
   expect not can_open([first, south_of(0, 3)], [1, 2])
   expect not can_open([first, second], [1, 1])
   expect not can_open([first, second], [1, 2, 1])
+}
+
+test "a saved signature can't come after knocks that the petition doesn't have" {
+  (knocks_before, opens) = each((-1, false), (0, true), (1, true), (2, false))
+  var petition = Petition()
+  petition.note(wren(1), :refused)
+  petition.sign("Ada", "1 Wren", april_3)
+  saved = json.encode(petition).replace(`"knocks_before":1`, "\"knocks_before\":{knocks_before}")
+  expect (json.try_decode<Petition>(saved) is not none) == opens
+}
+
+test "the same note twice changes nothing, unless someone has signed in between" {
+  var petition = Petition()
+  petition.sign("Ada", "1 Wren", april_3)
+  petition.note(wren(1), :not_home)
+  once = copy petition
+  petition.note(wren(1), :not_home)
+  expect petition == once
+  petition.sign("Bo", "1 Wren", april_3)
+  petition.note(wren(1), :not_home)
+  expect petition.knocks.size == 2
 }
 
 // The forms take a zero-width space for a letter, so the page may have saved one as a name.

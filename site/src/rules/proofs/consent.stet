@@ -13,6 +13,7 @@ proof fn signers_gave_the_address(
   town: Town,
   signatures: [Signature],
   entries: [Entry],
+  knocks: [Knock],
   occasion: Occasion?,
   affected: Set<Address>,
   address: Address,
@@ -21,38 +22,41 @@ proof fn signers_gave_the_address(
   require every i, entry in entries {
     entry.signature == signatures[i]
       and entry.is_consent_of(address)
-        == (affected.has(address)
-          and addresses.is_meant(town, entry.signature.address, address)
-          and is_for(entry.signature, occasion))
+        == (affected.has(address) and is_consent(town, entry.signature, knocks, occasion, address))
   }
 
   claim entries.filter(it => it.is_consent_of(address)).map(it => it.signature.name)
     == signatures
-      .filter(
-        it => affected.has(address)
-          and addresses.is_meant(town, it.address, address)
-          and is_for(it, occasion)
-      )
+      .filter(it => affected.has(address) and is_consent(town, it, knocks, occasion, address))
       .map(it => it.name)
 
   if entries.size > 0 {
-    signers_gave_the_address(town, signatures[1..], entries[1..], occasion, affected, address)
+    signers_gave_the_address(
+      town,
+      signatures[1..],
+      entries[1..],
+      knocks,
+      occasion,
+      affected,
+      address,
+    )
   }
 }
 
 proof fn signed_homes_are_counted(
   town: Town,
   signatures: [Signature],
+  knocks: [Knock],
   occasion: Occasion?,
   tally: Tally,
 ) {
   spec homes = tally.affected.keys()
 
   require every address in homes {
-    has_signed(town, signatures, occasion, address) == tally.agreed.has(address)
+    has_signed(town, signatures, knocks, occasion, address) == tally.agreed.has(address)
   }
 
-  claim homes.count(it => has_signed(town, signatures, occasion, it)) == tally.agreed.size
+  claim homes.count(it => has_signed(town, signatures, knocks, occasion, it)) == tally.agreed.size
 
   subset_is_counted(tally.agreed, tally.affected)
 }
