@@ -70,7 +70,7 @@ view OpenSection() {
       <Meter/>
       match sections.current {
         :barricades => <Barricades/>
-        :party => <Details/>
+        :party => <Details to_sign_again={draft.tally.to_sign_again.size}/>
         :signatures => <Signatures/>
         :doors => <Doors/>
         :application => {}

@@ -32,4 +32,6 @@ task follow_the_calendar {
 
 fn local_date() -> time.Date { locale.local_date(Clock.now()) else time.date(Clock.now()) }
 
-pub view Details() { <PartyForm party={edit @party} today={@today}/> }
+pub view Details(to_sign_again: Int) {
+  <PartyForm party={edit @party} today={@today} to_sign_again={to_sign_again}/>
+}

@@ -55,12 +55,17 @@ test "longer hours or another date have nobody's consent, and changing back lose
   before = tab.stored(:local, "petition")
   tab.click("Party")
   tab.type(field, changed)
+  expect tab.is_visible("4 households need to sign again.")
   expect figures(tab) == "5 4 0" and stamp(tab) == "Draft"
-  expect not tab.has_text(css(".paper"), "Signed by")
+  expect printed_answers(tab) == List.filled(4, Text("Needs to sign again")) + ["Not asked yet"]
+  expect listed_doors(tab)
+    == List.filled_by(4, i => "{i + 1}: Needs to sign again.") + ["5: Not asked yet."]
+  expect tab.texts(css(".marks span")) == ["Needs to sign again"]
   expect results(tab) == List.filled(4, for_april_3)
 
   tab.reload()
   set_time(tab)
+  expect tab.count(css(".to-sign-again")) == 0
   expect figures(tab) == "5 4 4" and stamp(tab) == "Ready to file"
   expect tab.stored(:local, "petition") == before
 }
@@ -77,6 +82,16 @@ test "signatures for two dates each count on their own" {
   expect tab.is_visible("Correct Bob") and figures(tab) == "5 4 1"
   expect results(tab) == List.filled(4, for_april_3) + ["Counts", "Same household"]
   expect printed_answers(tab)[0] == "Signed by Eve and Finn"
+
+  answer_at(tab, 3, "Nobody's home")
+  expect listed_doors(tab) == [
+    "2: Needs to sign again.",
+    "3: Nobody was home.",
+    "4: Needs to sign again.",
+    "5: Not asked yet.",
+  ]
+  tab.click("Party")
+  expect tab.is_visible("2 households need to sign again.")
 
   set_time(tab)
   expect figures(tab) == "5 4 4" and printed_answers(tab)[0] == "Signed by Ada"
@@ -191,6 +206,12 @@ test "a refusal withdraws a signature until it's undone, and a later signature c
   expect results(tab)[3] == "Counts" and figures(tab) == "5 4 4"
   tab.reload()
   expect figures(tab) == "5 4 4"
+
+  set_time(tab, date: "2027-04-10")
+  expect listed_doors(tab)[3] == "4: Needs to sign again."
+  tab.click("Signatures")
+  tab.click("Remove Gus")
+  expect printed_answers(tab)[3] == "Said no"
 }
 
 test "a correction doesn't make a signature newer than a refusal" {

@@ -58,5 +58,5 @@ table symbol(standing: Standing) -> Str? {
   :agreed                   => "M-3.5 0-1 2.5 3.5-2.5"
   :refused                  => "M-2.5-2.5l5 5m0-5-5 5"
   :not_home                 => "M0-4V0L3 2"
-  :not_asked or :not_needed => none
+  :to_sign_again or :not_asked or :not_needed => none
 }

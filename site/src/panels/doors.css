@@ -17,3 +17,7 @@ h3 { margin: 0 }
 }
 
 .to-ask .door:hover { translate: 0 -2px }
+
+.marks { display: flex; flex-wrap: wrap; gap: .25rem 1rem; color: var(--muted-foreground); font-size: .8125rem }
+.marks:empty { display: none }
+.marks span { display: flex; align-items: center; gap: .35rem }

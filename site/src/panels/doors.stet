@@ -1,7 +1,7 @@
 // The doors that are still worth knocking on, street by street.
 import icons { Icon }
 import ../draft
-import ../rules/consent { Tally }
+import ../rules/consent { Standing, Tally }
 import ../rules/geography { Address }
 import ./doorstep
 
@@ -11,6 +11,7 @@ pub view Doors() {
   <section class="stack" tabindex="-1">
     <h2>"Doors worth knocking on"</h2>
     <p class="muted">{advice(draft.tally)}</p>
+    <Marks/>
     for street, addresses in geography.by_street(draft.tally.to_ask.keys()) {
       <div class="street to-ask">
         <h3>{street}</h3>
@@ -70,6 +71,22 @@ view Door(address: Address, label: Str) {
     on.click={doorstep.knock(address)}
   >
     {label}
-    if standing == :not_home { <Icon name={icons.clock}/> }
+    <Mark standing={standing}/>
   </button>
+}
+
+view Mark(standing: Standing) {
+  if standing == :not_home { <Icon name={icons.clock}/> }
+  if standing == :to_sign_again { <Icon name={icons.pen_line}/> }
+}
+
+// Explains the marks that the listed doors have.
+view Marks() {
+  <div class="marks">
+    for standing in [Standing.to_sign_again, Standing.not_home] {
+      if draft.tally.to_ask.keys().any(address => draft.standing(address) == standing) {
+        <span><Mark standing={standing}/>{standing.label}</span>
+      }
+    }
+  </div>
 }

@@ -3,7 +3,7 @@ import locale
 import time { Date, TimeOfDay }
 import ../rules/parties { DateProblem, Duty, HoursProblem, Party }
 
-pub view PartyForm(edit party: Party, today: Date) {
+pub view PartyForm(edit party: Party, today: Date, to_sign_again: Int) {
   <section class="stack" tabindex="-1">
     <h2>"About the party"</h2>
     <label>"What's it called?" <input placeholder="Block party" value={edit @party.title}/></label>
@@ -25,6 +25,11 @@ pub view PartyForm(edit party: Party, today: Date) {
       if @party.hours_problem() is some(problem) {
         <p class={if problem == :missing { "muted" } else { "danger" }}>
           {hours_advice(problem)}
+        </p>
+      }
+      if to_sign_again > 0 {
+        <p class="warning to-sign-again">
+          "{to_sign_again.with_noun("household needs", "households need")} to sign again."
         </p>
       }
     </div>

@@ -13,10 +13,12 @@ pub type Tally {
   pub readonly affected: Set<Address>,
   pub readonly agreed: Set<Address>,
   pub readonly to_ask: Set<Address>,
+  pub readonly to_sign_again: Set<Address>,
   pub readonly required: Int,
 }
   claim every address in @agreed { @affected.has(address) }
   claim every address in @to_ask { @affected.has(address) and not @agreed.has(address) }
+  claim every address in @to_sign_again { @to_ask.has(address) }
 
   // What's required is the fewest households that make three quarters.
   claim is_enough(@required, @affected) and not is_enough(@required - 1, @affected)
@@ -90,6 +92,19 @@ pub spec fn has_signed(
   any signature in signatures { is_consent(town, signature, knocks, occasion, address) }
 }
 
+// The household's latest answer was a signature, whatever that was for.
+pub spec fn has_signed_last(
+  town: Town,
+  signatures: [Signature],
+  knocks: [Knock],
+  address: Address,
+) -> Bool {
+  any signature in signatures {
+    addresses.is_meant(town, signature.address, address)
+      and every visit: Visit { not signature.is_followed_by(visit, address, knocks) }
+  }
+}
+
 pub fn count(town: Town, petition: Petition, occasion: Occasion?) -> Tally {
   claim every address: Address {
     result.affected.has(address) == access.is_affected(town, petition.barricades, address)
@@ -103,38 +118,59 @@ pub fn count(town: Town, petition: Petition, occasion: Occasion?) -> Tally {
   }
 
   claim every address: Address {
+    result.to_sign_again.has(address)
+      == (result.affected.has(address)
+        and not result.agreed.has(address)
+        and has_signed_last(town, petition.signatures, petition.knocks, address))
+  }
+
+  claim every address: Address {
     result.to_ask.has(address)
       == (result.affected.has(address)
         and not result.agreed.has(address)
-        and petition.visits.get(address) != :refused)
+        and (result.to_sign_again.has(address) or petition.visits.get(address) != :refused))
   }
 
   affected = access.affected(town, petition.barricades)
-  signed = signed_households(town, petition.signatures, petition.knocks, occasion)
+  (signed, signed_last) = signed_households(town, petition.signatures, petition.knocks, occasion)
   Tally {
     affected,
     agreed: affected.filter(address => signed.has(address)),
     to_ask: affected.filter(
-      address => not signed.has(address) and petition.visits.get(address) != :refused
+      address => not signed.has(address)
+        and (signed_last.has(address) or petition.visits.get(address) != :refused)
     ),
+    to_sign_again: affected.filter(address => not signed.has(address) and signed_last.has(address)),
     required: (affected.size * percent_required).ceil_div(100),
   }
 }
 
+// Finds the households whose consent stands, and those whose latest answer was a signature.
 fn signed_households(
   town: Town,
   signatures: [Signature],
   knocks: [Knock],
   occasion: Occasion?,
-) -> Set<Address> {
+) -> (Set<Address>, Set<Address>) {
   claim every address: Address {
-    result.has(address) == has_signed(town, signatures, knocks, occasion, address)
+    result.0.has(address) == has_signed(town, signatures, knocks, occasion, address)
   }
 
-  Set.of(signatures.filter_map(signature => {
-    address = try addresses.household(town, signature.address)
-    if flaw(signature, knocks, occasion, address) is none { address } else { none }
-  }))
+  claim every address: Address {
+    result.1.has(address) == has_signed_last(town, signatures, knocks, address)
+  }
+
+  var signed = Set<Address>(), signed_last = Set<Address>()
+  for signature in signatures {
+    address = addresses.household(town, signature.address) else continue
+    if flaw(signature, knocks, occasion, address) is none { _ = signed.add(address) }
+    if not signature.is_followed_by(:refused, address, knocks)
+        and not signature.is_followed_by(:not_home, address, knocks) {
+      _ = signed_last.add(address)
+    }
+  }
+
+  (signed, signed_last)
 }
 
 // The first reason, if there is one, that a signature isn't its household's consent.
@@ -276,12 +312,14 @@ pub table Standing | label: Str {
   agreed           | "Agreed"
   refused          | "Said no"
   not_home         | "Nobody was home"
+  to_sign_again    | "Needs to sign again"
   not_asked        | "Not asked yet"
 }
 
 pub fn Tally.standing(self, visits: Map<Address, Visit>, address: Address) -> Standing {
   if not @affected.has(address) { return :not_needed }
   if @agreed.has(address) { return :agreed }
+  if @to_sign_again.has(address) { return :to_sign_again }
 
   match visits.get(address) {
     some(:refused) => :refused
@@ -311,9 +349,10 @@ pub proof fn households_match_the_tally(
   spec standing = tally.standing(petition.visits, address)
   claim (standing == :not_needed) == not tally.affected.has(address)
   claim (standing == :agreed) == tally.agreed.has(address)
-  claim (standing is :not_home | :not_asked) == tally.to_ask.has(address)
+  claim (standing is :not_home | :to_sign_again | :not_asked) == tally.to_ask.has(address)
+  claim (standing == :to_sign_again) == tally.to_sign_again.has(address)
   claim if standing == :refused { petition.visits.get(address) == :refused }
-  claim if tally.to_ask.has(address) {
+  claim if tally.to_ask.has(address) and not tally.to_sign_again.has(address) {
     (standing == :not_home) == (petition.visits.get(address) == :not_home)
   }
 

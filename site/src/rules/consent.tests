@@ -1,3 +1,4 @@
+import json
 import ./grid { Step, at }
 import ./helpers {
   SpotNumber, april_10, april_3, barricades_at, middle_of_maple, mouth_of_wren_court, o_clock, wren,
@@ -112,4 +113,147 @@ test "a flat's number isn't taken for a house's" {
 
 test "a couple's initials don't make them both halves of a duplex" {
   expect agreed_in("Duarte, A., 11 Maple St\nDuarte, B., 11 Maple St").is_empty()
+}
+
+// What can happen, mostly at the first three homes on Wren Court.
+type Door = Int where 1 <= it <= 3
+type Time = unset | afternoon | fewer_hours | later_hours | next_week
+
+type Deed =
+  | sign(Door)
+  | sign_illegibly
+  | refuse(Door)
+  | be_out(Door)
+  | ask_again(Door)
+  | correct(u8, Door)
+  | strike(u8)
+  | date_them
+  | set_time(Time)
+
+table occasion_at(time: Time) -> Occasion? {
+  :unset       => none
+  :afternoon   => april_3
+  :fewer_hours => Occasion { ..april_3, closes: o_clock(15) }
+  :later_hours => Occasion { ..april_3, closes: o_clock(15), reopens: o_clock(21) }
+  :next_week   => april_10
+}
+
+table covers(signed: Time, party: Time) -> Bool {
+  :afternoon   | :afternoon or :fewer_hours   => true
+  :fewer_hours | :fewer_hours                 => true
+  :later_hours | :later_hours or :fewer_hours => true
+  :next_week   | :next_week                   => true
+  _            | _                            => false
+}
+
+// The model is a diary of all that happened, in order. A door of 0 is an address that can't be
+// read.
+type Kind = signed | refused | out | asked_again
+data Event { kind: Kind, door: Int, time: Time = :unset }
+
+fn modeled_result(diary: [Event], at: Int, party: Time) -> Text {
+  event = diary[at]
+  if event.door == 0 { return "No such address" }
+  if diary[at..].has(Event { kind: :refused, door: event.door }) { return "Withdrawn" }
+  if event.time == :unset { return "No date given" }
+  if covers(event.time, party) { "Good" } else { "Signed for another time" }
+}
+
+fn modeled_standing(diary: [Event], door: Int, party: Time) -> Text {
+  var latest = "Not asked yet"
+  for at, event in diary {
+    if event.door != door { continue }
+    match event.kind {
+      :signed if modeled_result(diary, at, party) == "Good" => return "Agreed"
+      :signed => latest = "Needs to sign again"
+      :refused => latest = "Said no"
+      :out => latest = "Nobody was home"
+      :asked_again => if latest != "Needs to sign again" { latest = "Not asked yet" }
+    }
+  }
+
+  latest
+}
+
+fn signed_at(diary: [Event]) -> List<Int> {
+  List.filled_by(diary.size, at => at).filter(at => diary[at].kind == :signed)
+}
+
+fn expect_to_match(petition: Petition, diary: [Event], party: Time) {
+  occasion = occasion_at(party)
+  tally = count(town, petition, occasion)
+  for door in 1..=3 {
+    standing = modeled_standing(diary, door, party)
+    expect tally.standing(petition.visits, wren(door)).label == standing
+    expect tally.to_ask.has(wren(door)) == (standing != "Agreed" and standing != "Said no")
+  }
+
+  var counted = Set<Int>(), results = List<Text>()
+  for at in signed_at(diary) {
+    found = modeled_result(diary, at, party)
+    results.push(
+      if found != "Good" {
+        found
+      } else if counted.add(diary[at].door) {
+        "Counts"
+      } else {
+        "Same household"
+      }
+    )
+  }
+
+  entries = explain(town, petition.signatures, petition.knocks, occasion, tally.affected)
+  expect entries.map(it => Text(it.verdict.label)) == results and tally.agreed.size == counted.size
+}
+
+test "results and answers match a diary of what happened, and outlast a save" (deeds: List<Deed>) {
+  set_time_limit(120s)
+  var petition = Petition(barricades: [mouth_of_wren_court])
+  var diary = List<Event>(), party = Time.afternoon
+  for deed in deeds {
+    signed = signed_at(diary)
+    match deed {
+      :sign(door) => {
+        petition.sign("Someone", "{door} Wren", occasion_at(party))
+        diary.push(Event { kind: :signed, door, time: party })
+      }
+      :sign_illegibly => {
+        petition.sign("Someone", "1 Wern", occasion_at(party))
+        diary.push(Event { kind: :signed, door: 0, time: party })
+      }
+      :refuse(door) => {
+        petition.note(wren(door), :refused)
+        diary.push(Event { kind: :refused, door })
+      }
+      :be_out(door) => {
+        petition.note(wren(door), :not_home)
+        diary.push(Event { kind: :out, door })
+      }
+      :ask_again(door) => {
+        petition.note(wren(door), none)
+        diary.push(Event { kind: :asked_again, door })
+      }
+      :correct(i, door) if signed.size > 0 => {
+        petition.correct(petition.signatures[i % signed.size], "Someone", "{door} Wren")
+        diary[signed[i % signed.size]].door = door
+      }
+      :strike(i) if signed.size > 0 => {
+        petition.strike(petition.signatures[i % signed.size])
+        _ = diary.remove(signed[i % signed.size])
+      }
+      :date_them if occasion_at(party) is some(occasion) => {
+        petition.date_undated(occasion)
+        for at in signed {
+          if diary[at].time == :unset { diary[at].time = party }
+        }
+      }
+      :set_time(time) => party = time
+      else => {}
+    }
+
+    expect_to_match(petition, diary, party)
+  }
+
+  opened = json.decode<Petition>(json.encode(petition))
+  for time in Time.all { expect_to_match(opened, diary, time) }
 }

@@ -65,7 +65,9 @@ proof fn refusals_are_counted(tally: Tally, visits: Map<Address, Visit>) {
   spec homes = tally.affected.keys()
 
   require every address in homes {
-    tally.to_ask.has(address) == (not tally.agreed.has(address) and visits.get(address) != :refused)
+    tally.to_ask.has(address)
+      == (not tally.agreed.has(address)
+        and (tally.to_sign_again.has(address) or visits.get(address) != :refused))
   }
 
   claim homes.count(it => tally.standing(visits, it) == :refused) == tally.refusals()
