@@ -30,5 +30,5 @@ hgroup p { margin: 0; color: var(--muted-foreground); font-size: .8125rem }
 }
 
 @media print {
-  header, .unreadable { display: none }
+  header, .unreadable, .screen-only { display: none }
 }

@@ -6,6 +6,7 @@ import widgets/tabs
 import widgets/toasts
 import widgets/tooltips
 import ./application/application { Application }
+import ./application/petition_sheet { PetitionSheet }
 import ./details { Details }
 import ./draft
 import ./map/editor { Editor }
@@ -64,7 +65,9 @@ view OpenSection() {
     return
   }
 
-  <div class="workspace">
+  has_sheet = sections.current == :doors and draft.sheet_lacks.is_empty()
+
+  <div class="workspace" class.screen-only={has_sheet}>
     <Editor/>
     <div class="stack" class.before-map={sections.current != :barricades}>
       <Meter/>
@@ -82,6 +85,7 @@ view OpenSection() {
       }
     </div>
   </div>
+  if has_sheet { <PetitionSheet/> }
 }
 
 view Masthead() {

@@ -43,6 +43,8 @@ pub live entries =
 
 pub live with_namesakes = namesakes.find(@entries)
 pub live review = permit.review(town, @petition, details.party, details.today)
+pub live sheet_lacks = permit.sheet_lacks(@closed, @tally, details.party, details.today)
+pub live doors_to_ask = geography.by_street(@tally.to_ask.keys())
 
 pub live is_unreadable = @saved.is_unreadable
 pub live is_dragging = @drag is not none

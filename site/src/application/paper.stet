@@ -21,21 +21,11 @@ pub view Paper() {
   party = details.party
 
   <article class="paper light" aria-label="Street closure application">
-    <header>
-      <div>
-        <p>"Larkfield Town Council · Application to close a street"</p>
-        <h2>{or_else(party.title, fallback: "Block party")}</h2>
-      </div>
+    <Heading kind="Larkfield Town Council · Application to close a street" party={party}>
       <strong class="stamp" class.ready={draft.review.is_ready()}>
         if draft.review.is_ready() { "Ready to file" } else { "Draft" }
       </strong>
-    </header>
-    <dl class="facts">
-      <div><dt>"Organizer"</dt><dd>{or_else(party.organizer)}</dd></div>
-      <div><dt>"Contact"</dt><dd>{or_else(party.contact)}</dd></div>
-      <div><dt>"Date"</dt><dd>{party.date.map(day => locale.date(day, :long)) else blank}</dd></div>
-      <div><dt>"Street closed"</dt><dd>{hours(party) else blank}</dd></div>
-    </dl>
+    </Heading>
     <figure><Diagram/><Legend/></figure>
     <ClosedStreets/>
     <Detours/>
@@ -43,6 +33,23 @@ pub view Paper() {
     <Consent/>
     <footer><span>"Organizer's signature"</span><span>"Date signed"</span></footer>
   </article>
+}
+
+// The petition sheet begins with this too. The children stand beside the title.
+pub view Heading(kind: Str, party: Party, children: view()) {
+  <header>
+    <div>
+      <p>{kind}</p>
+      <h2>{or_else(party.title, fallback: "Block party")}</h2>
+    </div>
+    children()
+  </header>
+  <dl class="facts">
+    <div><dt>"Organizer"</dt><dd>{or_else(party.organizer)}</dd></div>
+    <div><dt>"Contact"</dt><dd>{or_else(party.contact)}</dd></div>
+    <div><dt>"Date"</dt><dd>{party.date.map(day => locale.date(day, :long)) else blank}</dd></div>
+    <div><dt>"Street closed"</dt><dd>{hours(party) else blank}</dd></div>
+  </dl>
 }
 
 fn hours(party: Party) -> Text? {

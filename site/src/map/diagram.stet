@@ -8,7 +8,7 @@ import ./plot
 import ./scenery
 
 // The children are drawn on top, in the diagram's own units.
-pub view Diagram(children: view()) {
+pub view Diagram(shows_answers: Bool = true, children: view()) {
   <svg
     class="diagram"
     viewBox="0 0 {plot.width} {plot.height}"
@@ -26,7 +26,7 @@ pub view Diagram(children: view()) {
       <House
         home={home}
         impact={draft.closed.impact_at(home.curb)}
-        standing={draft.standing(home.address)}
+        standing={if shows_answers { draft.standing(home.address) } else { none }}
         on.click={doorstep.knock(home.address)}
       />
     }

@@ -22,7 +22,8 @@ table middle(unit: Str) -> Int {
   else => 0
 }
 
-pub view House(home: Home, impact: Impact, standing: Standing, ...g) {
+// Without a standing, it gives away nothing of what the household has said.
+pub view House(home: Home, impact: Impact, standing: Standing?, ...g) {
   address = home.address
 
   <g
@@ -30,7 +31,7 @@ pub view House(home: Home, impact: Impact, standing: Standing, ...g) {
     role="presentation"
     data-address={address.text()}
     data-impact={impact.name}
-    data-tip="{address.text()}: {impact.label}. {standing.label}."
+    data-tip={standing.map(it => "{address.text()}: {impact.label}. {it.label}.")}
     transform="translate({plot.x(home.lot)} {plot.y(home.lot)})"
     ...
   >
@@ -41,9 +42,9 @@ pub view House(home: Home, impact: Impact, standing: Standing, ...g) {
       <text class="half" x={middle(address.unit)} y="1">"{address.number}"</text>
       <text class="half" x={middle(address.unit)} y="12">{address.unit}</text>
     }
-    if symbol(standing) is some(shape) {
+    if standing is some(answer) and symbol(answer) is some(shape) {
       <g
-        class="answer {standing.name}"
+        class="answer {answer.name}"
         transform="translate({if address.unit == "A" { -14 } else { 14 }} -15)"
       >
         <circle r="7.5"/>

@@ -3,7 +3,7 @@ import ../rules/closure { Impact }
 import ../rules/larkfield { town }
 
 // The key to the diagram, which also counts the households of each color.
-pub view Legend() {
+pub view Legend(shows_answers: Bool = true) {
   <ul class="legend" aria-label="Key">
     for impact in Impact.all {
       if impact == :unaffected { continue }
@@ -18,9 +18,11 @@ pub view Legend() {
     <li><RoadMark class="one-way" d="M4 10H15M11 6l4 4-4 4"/>"One way"</li>
     <li><RoadMark class="chevrons" d="M4 6l5 4-5 4M11 6l5 4-5 4"/>"Detour"</li>
     <li><Disc class="no-entry" d="M5 10H15"/>"No entry"</li>
-    <li><Disc class="agreed" d="M6 10l3 3 5-6"/>"Agreed"</li>
-    <li><Disc class="refused" d="M6.5 6.5l7 7m0-7-7 7"/>"Said no"</li>
-    <li><Disc class="not-home" d="M10 5V10L14 12.5"/>"Nobody was home"</li>
+    if shows_answers {
+      <li><Disc class="agreed" d="M6 10l3 3 5-6"/>"Agreed"</li>
+      <li><Disc class="refused" d="M6.5 6.5l7 7m0-7-7 7"/>"Said no"</li>
+      <li><Disc class="not-home" d="M10 5V10L14 12.5"/>"Nobody was home"</li>
+    }
   </ul>
 }
 

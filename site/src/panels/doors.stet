@@ -1,5 +1,6 @@
 // The doors that are still worth knocking on, street by street.
 import icons { Icon }
+import ../application/petition_sheet { PrintButton }
 import ../draft
 import ../rules/consent { Standing, Tally }
 import ../rules/geography { Address }
@@ -11,8 +12,9 @@ pub view Doors() {
   <section class="stack" tabindex="-1">
     <h2>"Doors worth knocking on"</h2>
     <p class="muted">{advice(draft.tally)}</p>
+    <PrintButton/>
     <Marks/>
-    for street, addresses in geography.by_street(draft.tally.to_ask.keys()) {
+    for street, addresses in draft.doors_to_ask {
       <div class="street to-ask">
         <h3>{street}</h3>
         <div>

@@ -1,10 +1,10 @@
-// Decides whether an application is ready to go to the council.
+// Decides whether an application is ready to go to the council, and a sheet to go round the doors.
 import time { Date }
 import ./access
-import ./closure
-import ./consent
+import ./closure { Closure }
+import ./consent { Tally }
 import ./geography { Address, Town }
-import ./parties { Party, is_filled }
+import ./parties { DateProblem, HoursProblem, Party, is_filled }
 import ./petitions { Petition }
 
 pub data Review {
@@ -82,4 +82,26 @@ pub fn review(town: Town, petition: Petition, party: Party, today: Date) -> Revi
     has_hours: party.hours_problem() is none,
     is_staffed: party.is_staffed(),
   }
+}
+
+pub type Lack = closed_street | date(DateProblem) | hours(HoursProblem) | door
+
+// What's missing before a petition sheet can be printed.
+pub fn sheet_lacks(closed: Closure, tally: Tally, party: Party, today: Date) -> List<Lack> {
+  // Nobody is asked to sign for nothing, or for a time that the council won't allow.
+  claim result.is_empty()
+    == (closed.stretches.size > 0
+      and party.date_problem(today) is none
+      and party.hours_problem() is none
+      and tally.to_ask.size > 0)
+
+  // So the sheet has a date and hours for its signatures to count for.
+  claim if result.is_empty() { party.occasion() is not none }
+
+  var lacks = List<Lack>()
+  if closed.stretches.is_empty() { lacks.push(:closed_street) }
+  if party.date_problem(today) is some(problem) { lacks.push(:date(problem)) }
+  if party.hours_problem() is some(problem) { lacks.push(:hours(problem)) }
+  if tally.to_ask.is_empty() { lacks.push(:door) }
+  lacks
 }

@@ -1,0 +1,67 @@
+// The sheet that goes round the doors. The whole street sees it, so it shows nobody's answer.
+import icons { Icon }
+import time
+import extra/data_table
+import ../details
+import ../draft
+import ../map/diagram { Diagram }
+import ../map/legend { Legend }
+import ../panels/party_form
+import ../rules/larkfield { town }
+import ../rules/permit { Lack }
+import ../rules/wording
+import ./paper { Heading }
+
+// This only shows on paper.
+pub view PetitionSheet() {
+  <article class="petition-sheet light" aria-label="Petition sheet">
+    <Heading kind="Petition to close a street" party={details.party}/>
+    for i, stretch in draft.closed.stretches key i {
+      <p class="closed">"Closed: {wording.extent(town, stretch)}."</p>
+    }
+    <figure><Diagram shows_answers={false}/><Legend shows_answers={false}/></figure>
+    <p class="pledge">"By signing, I agree to this closure on this date, within these hours."</p>
+    <Rows/>
+  </article>
+}
+
+view Rows() {
+  live columns = ["Address", "Effect", "Name", "Signature"].map(
+    name => data_table.column(name, name, sortable: false, has_data: false)
+  )
+  live doors = draft.doors_to_ask.values().flat_map(street => street)
+  live one_page = data_table.Query { page_size: town.homes.size }
+  live table = data_table.table(@doors, it => it.text(), @columns, @one_page)
+
+  <data_table.Table table={@table} label="Households to sign" cards={false}>
+    view cell(address, field) {
+      match field {
+        "Address" => "{address.text()}"
+        "Effect" => "{draft.impact_on(address).label}"
+        else => {}
+      }
+    }
+  </data_table.Table>
+}
+
+pub view PrintButton() {
+  <div class="print-sheet">
+    <button disabled={not draft.sheet_lacks.is_empty()} on.click={Window.print()}>
+      <Icon name={icons.printer}/>"Print a petition sheet"
+    </button>
+    for i, lack in draft.sheet_lacks key i {
+      <p class="lack muted">{advice(lack, details.today)}</p>
+    }
+  </div>
+}
+
+fn advice(lack: Lack, today: time.Date) -> Text {
+  match lack {
+    :closed_street => "The sheet needs a closed street."
+    :date(:missing) => "The sheet needs a date. Choose one on the Party tab."
+    :date(problem) => "The sheet needs another date. {party_form.date_advice(problem, today)}"
+    :hours(:missing) => "The sheet needs the party's hours. Choose them on the Party tab."
+    :hours(problem) => "The sheet needs other hours. {party_form.hours_advice(problem)}"
+    :door => "The sheet needs a door to ask."
+  }
+}

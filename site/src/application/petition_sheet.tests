@@ -1,0 +1,143 @@
+import test_tabs { BrowserTab, css, open_tab, role }
+import ../steps { close_wren_court, figures, set_time }
+
+with test_tabs
+
+const print = "Print a petition sheet"
+
+fn open_example() -> BrowserTab {
+  tab = open_tab("/")
+  tab.click("Try an example")
+  tab
+}
+
+// The text of whatever is selected, as the Doors tab prints it.
+fn printed(tab: BrowserTab, selector: Str) -> List<Text> {
+  tab.click(role(:tab, "Doors"))
+  tab.click(print)
+  tab.set_printing(true)
+  found = tab.texts(css(selector))
+  tab.set_printing(false)
+  found
+}
+
+const example_rows: List<Text> = [
+  "15 Maple Street Inside the closure",
+  "18B Maple Street Inside the closure",
+  "19 Maple Street Inside the closure",
+  "4 Wren Court Cut off",
+  "3 Mill Lane No way out",
+  "6 Mill Lane No way out",
+  "3 Tanner Row No way in",
+  "6 Tanner Row No way in",
+  "3 Maple Court No way in",
+  "4 Maple Court No way in",
+]
+
+test "the sheet gives the party, the closure and a row for each door, and nothing else is printed" {
+  set_time_limit(120s)
+  tab = open_example()
+  expect figures(tab) == "35 27 24" and printed(tab, "tbody tr") == example_rows
+  expect not tab.is_visible("Maple Street Potluck")
+
+  tab.set_printing(true)
+  expect tab.texts(css("h2, dd, p, th")) == [
+    "Petition to close a street",
+    "Maple Street Potluck",
+    "Ada Okafor",
+    "555-0142",
+    "April 3, 2027",
+    "2:00 PM to 8:00 PM",
+    "Closed: Maple Street, from 30 m west of Wren Court to 30 m east of Mill Lane.",
+    "By signing, I agree to this closure on this date, within these hours.",
+    "Address",
+    "Effect",
+    "Name",
+    "Signature",
+  ]
+  expect tab.texts(css("body")) == tab.texts(css(".petition-sheet"))
+  expect tab.count(css(".petition-sheet .house")) == 89
+    and tab.count(css(".petition-sheet .barricade")) == 4
+}
+
+test "the sheet shows nobody's answer" {
+  set_time_limit(120s)
+  tab = open_example()
+  tab.click("Doors")
+  expect tab.count(css(".answer")) == 24 + 1 + 2
+  tab.set_printing(true)
+  expect tab.count(css(".petition-sheet :is(.answer, .agreed, .refused, .not-home, [data-tip])"))
+    == 0
+
+  // Neither a new signature nor a new note shows, while the doors to ask are the same.
+  before = tab.texts(css("body"))
+  tab.set_printing(false)
+  steps.sign(tab, "Uma", "9 Birch Street")
+  tab.click("Doors")
+  tab.click(role(:button, "15 Maple Street"))
+  tab.click("Nobody's home")
+  expect printed(tab, "body") == before
+}
+
+test "a later date puts every door on the sheet, except the one that said no" {
+  set_time_limit(120s)
+  tab = open_example()
+  set_time(tab, date: "2027-04-10")
+  expect figures(tab) == "35 27 0" and tab.is_visible("24 households need to sign again.")
+  rows = printed(tab, "tbody tr")
+  expect rows.size == 34 and not rows.any(row => row.starts_with("4 Mill Lane"))
+  expect rows.map(row => Text(row.cut(' ').0)) == tab.texts(css(".to-ask .door"))
+  expect not printed(tab, "body")[0].contains("sign again")
+
+  tab.click("Application")
+  tab.set_printing(true)
+  expect tab.texts(css("body")) == tab.texts(css(".paper")) and tab.is_visible(css(".stamp"))
+}
+
+test "moving a barricade voids no signature, and adds the new doors to the sheet" {
+  set_time_limit(120s)
+  tab = open_example()
+  tab.type("Place of barricade 2", "30 m west of Orchard Avenue")
+  expect figures(tab) == "37 28 24"
+  added: List<Text> = ["21 Maple Street Inside the closure", "22 Maple Street Inside the closure"]
+  expect printed(tab, "tbody tr") == example_rows[..3] + added + example_rows[3..]
+}
+
+fn lacks(tab: BrowserTab) -> List<Text> {
+  tab.click(role(:tab, "Doors"))
+  found = tab.texts(css(".lack"))
+  expect tab.is_disabled(print) == (found.size > 0)
+  found
+}
+
+test "without a date there's no sheet, and the page asks for one" {
+  set_time_limit(120s)
+  tab = open_example()
+  set_time(tab, date: "")
+  expect lacks(tab) == ["The sheet needs a date. Choose one on the Party tab."]
+  tab.set_printing(true)
+  expect tab.count(css(".petition-sheet")) == 0
+}
+
+test "the page says all that the sheet lacks" {
+  set_time_limit(120s)
+  tab = open_tab("/")
+  expect lacks(tab) == [
+    "The sheet needs a closed street.",
+    "The sheet needs a date. Choose one on the Party tab.",
+    "The sheet needs the party's hours. Choose them on the Party tab.",
+    "The sheet needs a door to ask.",
+  ]
+
+  close_wren_court(tab)
+  set_time(tab, date: "2027-03-14", reopens: "22:01")
+  expect lacks(tab) == [
+    "The sheet needs another date. The council needs 14 days' notice, so choose Mar 15, 2027 or later.",
+    "The sheet needs other hours. Choose hours from 8:00 AM to 10:00 PM, cleanup included.",
+  ]
+
+  set_time(tab)
+  expect lacks(tab).is_empty()
+  steps.paste(tab, "A, 1 Wren\nB, 2 Wren\nC, 3 Wren\nD, 4 Wren\nE, 5 Wren")
+  expect lacks(tab) == ["The sheet needs a door to ask."]
+}
