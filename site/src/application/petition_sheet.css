@@ -13,5 +13,6 @@ figure :global(.legend) { flex-direction: column }
 .pledge { margin-block: .8rem .2rem; font-size: 1.05rem; font-weight: 700; break-after: avoid }
 
 /* The last two columns are ruled off, with room to write in. */
-.petition-sheet :global(td) { height: 2.25rem; padding-block: 0; border-bottom: 1px solid #777 }
+.petition-sheet :global(:is(tr, th, td)) { border-bottom: 1px solid #777; background: none }
+.petition-sheet :global(td) { height: 2.25rem; padding-block: 0 }
 .petition-sheet :global(:is(th, td):nth-child(n + 3)) { width: 31%; border-inline-start: 1px solid #777 }
