@@ -56,8 +56,8 @@ pub view House(home: Home, impact: Impact, standing: Standing?, ...g) {
 
 // A tick, a cross or the hands of a clock.
 table symbol(standing: Standing) -> Str? {
-  :agreed                   => "M-3.5 0-1 2.5 3.5-2.5"
-  :refused                  => "M-2.5-2.5l5 5m0-5-5 5"
-  :not_home                 => "M0-4V0L3 2"
+  :agreed                                     => "M-3.5 0-1 2.5 3.5-2.5"
+  :refused                                    => "M-2.5-2.5l5 5m0-5-5 5"
+  :not_home                                   => "M0-4V0L3 2"
   :to_sign_again or :not_asked or :not_needed => none
 }

@@ -63,7 +63,9 @@ view Outcomes(address: Address) {
 
   standing = draft.standing(address)
 
-  if standing != :agreed { <button on.click={note(:not_home)}>"Nobody's home"</button> }
+  if standing != :agreed {
+    <button on.click={note(:not_home)}>"Nobody's home"</button>
+  }
   <button on.click={note(:refused)}>"They said no"</button>
   if standing == :refused { <button on.click={note(none)}>"Ask again"</button> }
 }

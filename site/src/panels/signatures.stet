@@ -53,7 +53,7 @@ view Entries() {
 
   live columns = [
     data_table.column("signature.name", "Signature", cell_class: "wrap", also_shows: ["reading"]),
-    data_table.column("verdict", "Result", cell_class: "wrap", searchable: false),
+    data_table.column("verdict", "Result", searchable: false),
     data_table.actions_column("Actions", width: 88),
   ]
 
@@ -98,7 +98,7 @@ table tone(verdict: Verdict) -> Literal {
   :counts                                 => "success"
   :same_household or :not_affected        => "neutral"
   :ambiguous or :undated or :another_time => "warning"
-  :unknown or :withdrawn                              => "danger"
+  :unknown or :withdrawn                  => "danger"
 }
 
 // The address as it was written, and what it was taken to mean.

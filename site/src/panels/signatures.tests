@@ -187,3 +187,14 @@ test "the warning about a name isn't searched or printed" {
   tab.set_printing(true)
   expect tab.is_visible(css(".signer")) and not tab.is_visible(namesake_warning)
 }
+
+test "a long result leaves room on a phone for the signature's buttons" {
+  set_time_limit(120s)
+  tab = open_tab("/")
+  tab.resize(360, 740)
+  tab.click("Try an example")
+  steps.set_time(tab, date: "2027-04-10")
+  tab.click("Signatures")
+  button = tab.bounding_box("Remove Emeka Okafor")
+  expect tab.is_visible("Signed for another time") and button.x + button.width <= 360.0
+}
