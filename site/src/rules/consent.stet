@@ -1,8 +1,9 @@
 // Counts whether enough of the affected households have agreed.
+import time
 import ./access
 import ./addresses
 import ./geography { Address, Town }
-import ./parties { Occasion }
+import ./parties { Occasion, Party }
 import ./petitions { Knock, Petition, Signature, Visit }
 
 part proofs/consent
@@ -210,6 +211,53 @@ pub proof fn padding_never_helps(
   prove after.affected == before.affected and after.agreed == before.agreed
 }
 
+// A household that has just said no isn't counted, whatever it had signed and whenever the party
+// is.
+pub proof fn a_refusal_is_heeded(
+  town: Town,
+  before: Petition,
+  after: Petition,
+  address: Address,
+  occasion: Occasion?,
+) {
+  require with_refusal(before, address) == some(after)
+
+  spec tally = count(town, after, occasion)
+  claim not tally.agreed.has(address) and not tally.to_ask.has(address)
+
+  // And it speaks for nobody else.
+  claim every other: Address {
+    other == address or tally.agreed.has(other) == count(town, before, occasion).agreed.has(other)
+  }
+}
+
+// This is only for the claim above, which can't edit a petition itself.
+fn with_refusal(take petition: Petition, address: Address) -> Petition? {
+  petition.note(address, :refused)
+  petition
+}
+
+// Nobody who's counted is shut in at a time that they didn't sign for.
+pub proof fn every_closed_moment_was_signed_for(
+  town: Town,
+  petition: Petition,
+  party: Party,
+  address: Address,
+) {
+  require count(town, petition, party.occasion()).agreed.has(address)
+  claim party.date is not none and party.closes is not none and party.reopens is not none
+  claim every moment: time.TimeOfDay {
+    if party.closes is some(start) and party.reopens is some(end) and start <= moment <= end {
+      any signature in petition.signatures {
+        addresses.is_meant(town, signature.address, address)
+          and signature.signed_for is some(signed)
+          and party.date == signed.date
+          and signed.closes <= moment <= signed.reopens
+      }
+    }
+  }
+}
+
 // What became of one signature.
 pub table Verdict | label: Str {
   counts          | "Counts"
@@ -355,28 +403,37 @@ pub proof fn households_match_the_tally(
   claim if tally.to_ask.has(address) and not tally.to_sign_again.has(address) {
     (standing == :not_home) == (petition.visits.get(address) == :not_home)
   }
+}
 
-  // A household's signers are those whose consent stands, so it has some just if it has agreed.
-  spec names =
-    signers(explain(town, petition.signatures, petition.knocks, occasion, tally.affected), address)
-  claim names
-    == petition.signatures
-      .filter(
-        it => tally.affected.has(address)
-          and is_consent(town, it, petition.knocks, occasion, address)
-      )
-      .map(it => it.name)
-  claim (standing == :agreed) == (names.size > 0)
+// A household's signers are those whose consent stands, so it has some just if it has agreed.
+pub proof fn signers_match_the_tally(
+  town: Town,
+  petition: Petition,
+  occasion: Occasion?,
+  address: Address,
+) {
+  spec tally = count(town, petition, occasion)
+  spec entries = explain(town, petition.signatures, petition.knocks, occasion, tally.affected)
+  spec names = signers(entries, address)
+  claim if tally.affected.has(address) {
+    names == consenting(town, petition.signatures, petition.knocks, occasion, address)
+  }
 
-  signers_gave_the_address(
-    town,
-    petition.signatures,
-    explain(town, petition.signatures, petition.knocks, occasion, tally.affected),
-    petition.knocks,
-    occasion,
-    tally.affected,
-    address,
-  )
+  claim (names.size > 0) == tally.agreed.has(address)
+
+  if tally.affected.has(address) {
+    signers_gave_consent(town, petition.signatures, entries, petition.knocks, occasion, address)
+  }
+}
+
+spec fn consenting(
+  town: Town,
+  signatures: [Signature],
+  knocks: [Knock],
+  occasion: Occasion?,
+  address: Address,
+) -> [Text] {
+  signatures.filter(it => is_consent(town, it, knocks, occasion, address)).map(it => it.name)
 }
 
 // And the lists add up to the figures above them.

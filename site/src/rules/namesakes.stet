@@ -50,6 +50,10 @@ pub fn find(entries: [Entry]) -> Set<Signature> {
     if first_homes.get_or_insert(name_of(entry), home) != home { _ = shared.add(name_of(entry)) }
   }
 
+  prove every entry in entries {
+    has_namesake(entry, entries) == (entry.household is not none and shared.has(name_of(entry)))
+  }
+
   warned = entries.filter(it => it.household is not none and shared.has(name_of(it)))
   Set.of(warned.map(it => it.signature))
 }

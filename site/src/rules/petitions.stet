@@ -174,6 +174,12 @@ pub fn Petition.correct(edit self, seen: Signature, name: Str, address: Str) {
     @signatures[i] == if signature == seen { corrected(seen, name, address) } else { signature }
   }
 
+  // A correction changes neither what was signed for nor when.
+  claim every i, signature in old @signatures {
+    @signatures[i].signed_for == signature.signed_for
+      and @signatures[i].knocks_before == signature.knocks_before
+  }
+
   claim identical(self, Petition { ..old self, signatures: @signatures })
 
   position = @signatures.find(seen) else return

@@ -9,37 +9,26 @@ proof fn subset_is_counted(part: Set<Address>, whole: Set<Address>) {
   pigeonhole(part.keys(), address => address, found)
 }
 
-proof fn signers_gave_the_address(
+proof fn signers_gave_consent(
   town: Town,
   signatures: [Signature],
   entries: [Entry],
   knocks: [Knock],
   occasion: Occasion?,
-  affected: Set<Address>,
   address: Address,
 ) {
   require entries.size == signatures.size
   require every i, entry in entries {
     entry.signature == signatures[i]
       and entry.is_consent_of(address)
-        == (affected.has(address) and is_consent(town, entry.signature, knocks, occasion, address))
+        == is_consent(town, entry.signature, knocks, occasion, address)
   }
 
   claim entries.filter(it => it.is_consent_of(address)).map(it => it.signature.name)
-    == signatures
-      .filter(it => affected.has(address) and is_consent(town, it, knocks, occasion, address))
-      .map(it => it.name)
+    == consenting(town, signatures, knocks, occasion, address)
 
   if entries.size > 0 {
-    signers_gave_the_address(
-      town,
-      signatures[1..],
-      entries[1..],
-      knocks,
-      occasion,
-      affected,
-      address,
-    )
+    signers_gave_consent(town, signatures[1..], entries[1..], knocks, occasion, address)
   }
 }
 
