@@ -32,6 +32,12 @@ test "a signature keeps its date and hours through a correction and a save" {
   expect opened.signatures.map(it => it.signed_for) == given
 }
 
+test "whatever date and hours are signed for, the petition opens again" (occasion: Occasion) {
+  var petition = Petition()
+  petition.sign("Ada", "1 Wren", occasion)
+  expect json.try_decode<Petition>(json.encode(petition)) == petition
+}
+
 test "a barricade can't be put up or moved anywhere but on a spot" {
   maple = east_of(1, 7)
   elsewhere = each(south_of(0, 3), east_of(6, 13), east_of(50, 0), maple.reversed())
