@@ -63,7 +63,7 @@ The claims are in site/src/rules. They hold whenever the code returns an answer.
 - **Affected homes.** A household is affected exactly when there's no legal drive to it from outside, or none from it to the outside. Adding a barricade never makes one unaffected. (access.stet, routes.stet)
 - **The closure.** Every stretch that's listed is closed, and every closed one is listed, apart from the last 10 m of a street where it meets a listed one. A home's label says truly whether it has a way in, has a way out, and is on a listed stretch. Exactly the barricades that close nothing are said to, and taking one of them down leaves every listed stretch closed. (closure.stet)
 - **Addresses.** A signature is matched to a household exactly when its number, unit and street fit that household and no other. Splitting what was written into those three parts is only tested, except that the number is the only one among its words. (addresses.stet)
-- **Consent.** The households that have agreed are exactly the affected ones with a signature that's matched to them, is for this date and at least these hours, and has no refusal from them after it. So each moment of the closure was signed for by every household that's counted. A refusal leaves its household neither counted nor on the list of doors, and changes no other's consent. One more signature changes neither the count nor what's required if it's from a household that has agreed, from an unaffected home, undated, for another time, or matched to none. What's required is the fewest households that make three quarters of those affected. The doors left to ask are exactly the affected ones that haven't agreed and whose latest answer isn't a standing "no". Those that need to sign again are exactly the ones among them with a signature that no knock at their door has followed. (consent.stet)
+- **Consent.** The households that have agreed are exactly the affected ones with a signature that's matched to them, is for this date and at least these hours, and has no refusal from them after it. So each moment of the closure was signed for by every household that's counted. A refusal leaves its household neither counted nor on the list of doors, and changes no other's consent. One more signature changes neither the count nor what's required if it's from a household that has agreed, from an unaffected home, undated, for another time, or matched to none. What's required is the fewest households that make three quarters of those affected. The doors left to ask are exactly the affected ones that haven't agreed, and either have no refusal as their note or have signed since. Those that need to sign again are exactly the ones among them with a signature that no knock at their door has followed. (consent.stet)
 - **What's said about each household.** Each signature's result is true of it, and as many are said to count as households have agreed. Each household's answer agrees with the tally, as do the figures for how many more are needed and how many said no. An affected household's signers are exactly those whose signatures meet the rule for consent, and only one that has agreed has any. Consent is called out of reach exactly when all the doors that are left wouldn't be enough. (consent.stet)
 - **Shared names.** A signature gets the warning exactly when it's matched to a household and one with the same name is matched to another. Which names are the same is only tested. Names have no part in who has agreed, as the claims about consent show. (namesakes.stet)
 - **Being ready.** An application is ready exactly when it closes a stretch, has no barricade that closes nothing, has that consent, has a date and hours within the limits, names an organizer and a contact, and has at least three duties, each with a description and a volunteer. Empty text never counts as filled in, but that spaces alone don't, and that other text does, is only tested. (permit.stet, parties.stet)
