@@ -3,7 +3,7 @@
 A street closure application for the made-up neighborhood of Larkfield. It works out from your barricades which homes are affected, and whether enough of those households have agreed. It has no server, and keeps your work in the browser.
 
 1. **Barricades.** Tap a street to put one up, drag it to move it, and tap it to take it down. The list beside the map does the same by keyboard.
-2. **Party.** Fill in the date, the hours and the cleanup duties.
+2. **Party.** Fill in the date, any rain date, the hours and the cleanup duties.
 3. **Signatures.** Type or paste them as they were written. Each says whether it counts, and why not.
 4. **Doors.** See who's left to ask, print a sheet for them to sign, and note a yes, a no or that nobody was home.
 5. **Application.** Print it, with its map and detour. It's stamped "Draft" until nothing is missing.
@@ -17,6 +17,10 @@ A street closure application for the made-up neighborhood of Larkfield. It works
 
 It's written in Stet, whose pages are experimental. It has only been tried in Chromium.
 
+## A question for the owner
+
+**Does a signature count for a rain date that its signer never saw?** The request for a rain date didn't say. This page says no, since the application would otherwise tell the council that neighbors agreed to a closure on a day that they weren't asked about. The cost is that adding or changing a rain date means collecting the signatures again, so choose it first. If the council only wants consent for the party's own date, take the rain date out of `is_for` and `flaw` in consent.stet, and out of the claim about closed moments. No save would have to change.
+
 ## The rules
 
 From [SPEC.md](SPEC.md):
@@ -28,7 +32,7 @@ From [SPEC.md](SPEC.md):
 
 Consent is for a date and hours:
 
-- **A household is counted, or printed as agreeing, exactly when it's affected and has a signature for this date and at least these hours, with no refusal since.**
+- **A household is counted, or printed as agreeing, exactly when it's affected and has a signature for this date and at least these hours, with no refusal since.** If there's a rain date, the signature has to be for that too.
 - **Changing the date or hours and changing them back loses nothing.** Moving barricades never voids a signature either.
 - A signature records the party's date and hours as its form shows them when it's added, even if the council wouldn't allow them. It counts only while the party is on that date, closing no earlier and reopening no later.
 - Until the party has a date, and reopens after it closes, nothing counts, and new signatures are undated. So are those in older saves. Once it has both, a button beside the figures dates all the undated ones, as one step for Undo. Nothing else changes what a signature is for.
@@ -36,7 +40,16 @@ Consent is for a date and hours:
 - A signature's result is the first that applies: "No such address" or "Which home?", "Not affected", "Withdrawn", "No date given", "Signed for another time", and then "Counts" for the household's first remaining signature and "Same household" for the rest. "Signed by" names only those last two kinds.
 - An affected household that hasn't agreed shows its latest answer: "Said no", "Nobody was home", or "Needs to sign again" if that was a signature, dated or not. "Ask again" turns "Said no" into "Not asked yet". All but "Said no" are doors worth knocking on.
 - The petition sheet has a row for each of those doors, and shows nobody's answer. Households that have agreed and those that said no are left off alike. It needs a closed street, an allowed date and hours, and a door to ask. While it has those, it's also what the browser's own Print gives on the Doors tab.
-- **The page can't know what an older sheet said, or when it was signed.** It takes a signature to be for the party as it stands, and to be newer than every refusal that's been noted. So enter a sheet's signatures before you change the date or hours, and before you note a later refusal.
+- Every page of the sheet has the party's title, its date, hours and any rain date, and the "By signing" sentence, since pages can get parted.
+- **The page can't know what an older sheet said, or when it was signed.** It takes a signature to be for the party as it stands, and to be newer than every refusal that's been noted. So enter a sheet's signatures before you change the date, the rain date or the hours, and before you note a later refusal.
+
+A party may have a rain date, with the same hours, barricades and duties:
+
+- **An application is never "Ready to file" with a rain date that's outside its limits.** It has to be 1 to 14 days after the party's date, and no more than 365 days from today. Otherwise the Party tab names each limit that it misses, "The date is allowed" isn't ticked, and there's no petition sheet. Until the party has a date, only the 365 days are checked.
+- **Without a rain date, every figure and stamp is what it would be if the page had no such field,** and neither the application nor the sheet mentions rain.
+- The application and the sheet give it beside the date, and the application says under the closed streets that they'll be closed on that day instead if it rains.
+- It's one of the party's details, so Undo doesn't cover it, and it stays as it was typed when the party moves. Older saves and the example have none.
+- A signature records the rain date along with the date and hours, and so does dating an undated one. While the party has a rain date, a signature that was given with another, or with none, shows "Signed for another time". Clearing the rain date voids no signature, and changing it back loses nothing. A signature doesn't count for a party that has been moved to its rain date.
 
 The spec leaves the rest open, so these are this page's choices:
 
