@@ -1,5 +1,5 @@
-import test_tabs { css, open_tab }
-import ./steps { days_from_now }
+import test_tabs { BrowserTab, css, open_tab, role }
+import ./steps { days_from_now, figures, set_rain_date, set_time, stamp }
 
 with test_tabs
 
@@ -45,4 +45,91 @@ test "a half-filled form outlasts a reload, and two tabs keep each other's entri
   first.reload()
   first.click("Party")
   expect first.value("Organizer") == "Ada" and first.value("Sweep the street") == "Ben"
+}
+
+// This affects no home, so it needs no signatures.
+fn close_the_empty_corner() -> BrowserTab {
+  tab = steps.open_with_party()
+  for meters in [10, 30] {
+    tab.click(steps.spot("Maple Street, {meters} m east of Station Road"))
+  }
+
+  tab
+}
+
+fn expect_ready(tab: BrowserTab) {
+  expect tab.count(css("p.danger")) == 0
+  expect stamp(tab) == "Ready to file" and tab.count(css(".to-do")) == 0
+}
+
+// The Party tab is open, and the checklist gives the same advice.
+fn expect_draft(tab: BrowserTab, advice: [Text]) {
+  expect tab.texts(css("p.danger")) == advice
+  expect stamp(tab) == "Draft"
+  expect tab.texts(css(".to-do")) == ["The date is allowed {advice.join(" ")}"]
+}
+
+const not_soon_after: Text = "The rain date has to be 1 to 14 days after the party."
+
+const too_far_off: Text =
+  "The rain date is too far off. The council's calendar only runs to February 29, 2028."
+
+test "a rain date has to be 1 to 14 days after the party" {
+  set_time_limit(120s)
+  tab = close_the_empty_corner()
+  for date in ["2027-04-04", "2027-04-17"] {
+    set_rain_date(tab, date)
+    expect_ready(tab)
+  }
+
+  for date in ["2027-04-18", "2027-04-03", "2027-04-02"] {
+    set_rain_date(tab, date)
+    expect_draft(tab, [not_soon_after])
+  }
+
+  set_rain_date(tab, "")
+  expect_ready(tab)
+}
+
+test "a rain date has to be on the council's calendar, and each limit that's missed is named" {
+  set_time_limit(120s)
+  tab = close_the_empty_corner()
+  set_time(tab, date: "2028-02-26")
+  set_rain_date(tab, "2028-02-29")
+  expect_ready(tab)
+  set_rain_date(tab, "2028-03-01")
+  expect_draft(tab, [too_far_off])
+
+  set_time(tab, date: "2027-03-14")
+  expect_draft(tab, [
+    "The council needs 14 days' notice, so choose Mar 15, 2027 or later.",
+    "{not_soon_after} {too_far_off}",
+  ])
+}
+
+test "the rain date stays as it was typed when the party moves" {
+  set_time_limit(120s)
+  tab = close_the_empty_corner()
+  set_rain_date(tab, "2027-04-10")
+  set_time(tab, date: "2027-04-10")
+  expect tab.value("Rain date") == "2027-04-10"
+  expect_draft(tab, [not_soon_after])
+  set_time(tab, date: "2027-03-27")
+  expect_ready(tab)
+  set_time(tab, date: "2027-03-26")
+  expect_draft(tab, [not_soon_after])
+}
+
+test "the rain date outlasts Undo and a reload, and starting over clears it" {
+  set_time_limit(120s)
+  tab = close_the_empty_corner()
+  set_rain_date(tab, "2027-04-10")
+  tab.click("Undo")
+  tab.reload()
+  tab.click(role(:tab, "Party"))
+  expect tab.value("Rain date") == "2027-04-10"
+
+  for button in ["More", "Start over", "Erase"] { tab.click(button) }
+  tab.click(role(:tab, "Party"))
+  expect tab.value("Rain date") == ""
 }

@@ -45,6 +45,11 @@ pub fn set_time(
   tab.type("Street reopens", reopens)
 }
 
+pub fn set_rain_date(tab: BrowserTab, date: Str) {
+  tab.click(role(:tab, "Party"))
+  tab.type("Rain date", date)
+}
+
 // Opens the page with the party's details all in order, for April 3 from 2 pm to 8 pm.
 pub fn open_with_party() -> BrowserTab {
   party = Party {

@@ -42,7 +42,10 @@ view Checklist() {
         "Give a name, and a phone or email."
       </Check>
       <Check title="The date is allowed" is_done={review.has_date} section={:party}>
-        if party.date_problem(today) is some(problem) { {party_form.date_advice(problem, today)} }
+        if party.date_problem(today) is some(problem) {
+          "{party_form.date_advice(problem, today)} "
+        }
+        {party_form.rain_advice(party.rain_problems(today), today)}
       </Check>
       <Check title="The hours are allowed" is_done={review.has_hours} section={:party}>
         if party.hours_problem() is some(problem) { {party_form.hours_advice(problem)} }

@@ -60,6 +60,8 @@ fn advice(lack: Lack, today: time.Date) -> Text {
     :closed_street => "The sheet needs a closed street."
     :date(:missing) => "The sheet needs a date. Choose one on the Party tab."
     :date(problem) => "The sheet needs another date. {party_form.date_advice(problem, today)}"
+    :rain_date(problems) =>
+      "The sheet needs another rain date. {party_form.rain_advice(problems, today)}"
     :hours(:missing) => "The sheet needs the party's hours. Choose them on the Party tab."
     :hours(problem) => "The sheet needs other hours. {party_form.hours_advice(problem)}"
     :door => "The sheet needs a door to ask."

@@ -1,5 +1,5 @@
 import test_tabs { BrowserTab, css, open_tab, role }
-import ../steps { close_wren_court, figures, set_time }
+import ../steps { close_wren_court, figures, set_rain_date, set_time }
 
 with test_tabs
 
@@ -140,4 +140,18 @@ test "the page says all that the sheet lacks" {
   expect lacks(tab).is_empty()
   steps.paste(tab, "A, 1 Wren\nB, 2 Wren\nC, 3 Wren\nD, 4 Wren\nE, 5 Wren")
   expect lacks(tab) == ["The sheet needs a door to ask."]
+}
+
+test "there's no sheet while the rain date is outside its limits" {
+  set_time_limit(120s)
+  tab = steps.open_with_party()
+  set_rain_date(tab, "2027-04-18")
+  tab.click("Barricades")
+  close_wren_court(tab)
+  expect lacks(tab)
+    == ["The sheet needs another rain date. The rain date has to be 1 to 14 days after the party."]
+  expect tab.count(css(".petition-sheet")) == 0
+
+  set_rain_date(tab, "2027-04-17")
+  expect lacks(tab).is_empty() and printed(tab, "tbody tr").size == 5
 }

@@ -1,10 +1,6 @@
 h3 { margin-top: .5rem }
 input { width: 100%; min-width: 0 }
 
-.when { display: flex; flex-wrap: wrap; gap: .75rem }
-.when label { flex: 1 1 7.5rem }
-.when label:first-child { flex-basis: 9rem }
-
 .conditions:empty { display: none }
 .conditions p { margin: 0; font-size: .8125rem }
 

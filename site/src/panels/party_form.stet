@@ -1,9 +1,11 @@
 import icons { Icon }
 import locale
 import time { Date, TimeOfDay }
-import ../rules/parties { DateProblem, Duty, HoursProblem, Party }
+import ../rules/parties { DateProblem, Duty, HoursProblem, Party, RainProblem }
 
 pub view PartyForm(edit party: Party, today: Date, to_sign_again: Int) {
+  live rain_problems = @party.rain_problems(today)
+
   <section class="stack" tabindex="-1">
     <h2>"About the party"</h2>
     <label>"What's it called?" <input placeholder="Block party" value={edit @party.title}/></label>
@@ -11,8 +13,11 @@ pub view PartyForm(edit party: Party, today: Date, to_sign_again: Int) {
       <label>"Organizer" <input autocomplete="name" value={edit @party.organizer}/></label>
       <label>"Phone or email" <input value={edit @party.contact}/></label>
     </div>
-    <div class="when">
+    <div class="pair">
       <label>"Date" <input type="date" value={edit @party.date}/></label>
+      <label>"Rain date" <input type="date" value={edit @party.rain_date}/></label>
+    </div>
+    <div class="pair">
       <label>"Street closes" <input type="time" value={edit @party.closes}/></label>
       <label>"Street reopens" <input type="time" value={edit @party.reopens}/></label>
     </div>
@@ -22,6 +27,7 @@ pub view PartyForm(edit party: Party, today: Date, to_sign_again: Int) {
           {date_advice(problem, today)}
         </p>
       }
+      if not @rain_problems.is_empty() { <p class="danger">{rain_advice(@rain_problems, today)}</p> }
       if @party.hours_problem() is some(problem) {
         <p class={if problem == :missing { "muted" } else { "danger" }}>
           {hours_advice(problem)}
@@ -39,14 +45,24 @@ pub view PartyForm(edit party: Party, today: Date, to_sign_again: Int) {
 
 pub fn date_advice(problem: DateProblem, today: Date) -> Text {
   match problem {
-    :missing | :too_soon => "The council needs {parties.least_notice_days} days' notice, so choose {day_after(today, parties.least_notice_days)} or later."
+    :missing | :too_soon => "The council needs {parties.least_notice_days} days' notice, so choose {locale.date(day_after(today, parties.least_notice_days))} or later."
     :too_far_off =>
-      "The council's calendar only runs to {day_after(today, parties.most_notice_days)}."
+      "The council's calendar only runs to {locale.date(day_after(today, parties.most_notice_days))}."
   }
 }
 
-fn day_after(today: Date, days: Int) -> Text {
-  locale.date(today.plus_days(days) else panic("today is before the year 9999"))
+pub fn rain_advice(problems: [RainProblem], today: Date) -> Text {
+  last_day = locale.date(day_after(today, parties.most_notice_days), :long)
+  sentences = problems.map(problem => match problem {
+    :not_soon_after =>
+      "The rain date has to be 1 to {parties.most_days_to_rain_date} days after the party."
+    :too_far_off => "The rain date is too far off. The council's calendar only runs to {last_day}."
+  })
+  sentences.join(" ")
+}
+
+fn day_after(today: Date, days: Int) -> Date {
+  today.plus_days(days) else panic("today is before the year 9999")
 }
 
 pub fn hours_advice(problem: HoursProblem) -> Text {

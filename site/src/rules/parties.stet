@@ -5,6 +5,7 @@ import unicode
 
 pub const least_notice_days = 14
 pub const most_notice_days = 365
+pub const most_days_to_rain_date = 14
 pub const earliest_hour = 8
 pub const latest_hour = 22
 
@@ -22,6 +23,7 @@ pub data Party {
   organizer: Text = "",
   contact: Text = "",
   date: Date? = none,
+  rain_date: Date? = none,
   closes: TimeOfDay? = none,
   reopens: TimeOfDay? = none,
   duties: List<Duty> = council_duties,
@@ -73,6 +75,28 @@ pub fn Party.date_problem(self, today: Date) -> DateProblem? {
   if notice < least_notice_days { return :too_soon }
   if notice > most_notice_days { return :too_far_off }
   none
+}
+
+pub type RainProblem = not_soon_after | too_far_off
+
+// Each limit that the rain date misses. Until the party has a date, it can only be too far off.
+pub fn Party.rain_problems(self, today: Date) -> List<RainProblem> {
+  claim result.has(:not_soon_after)
+    == (@rain_date is some(rain)
+      and @date is some(day)
+      and not (1 <= rain.day_number() - day.day_number() <= 14))
+  claim result.has(:too_far_off)
+    == (@rain_date is some(rain) and rain.day_number() - today.day_number() > 365)
+  claim result.is_empty() == not (result.has(:not_soon_after) or result.has(:too_far_off))
+
+  var problems = List<RainProblem>()
+  rain = @rain_date?.day_number() else return problems
+  if @date is some(day) and not (1 <= rain - day.day_number() <= most_days_to_rain_date) {
+    problems.push(:not_soon_after)
+  }
+
+  if rain - today.day_number() > most_notice_days { problems.push(:too_far_off) }
+  problems
 }
 
 pub type HoursProblem = missing | backward | in_quiet_hours

@@ -19,6 +19,27 @@ test "the council needs from two weeks' to a year's notice" {
   expect notice("2028-05-25") == :too_far_off and notice("") == :missing
 }
 
+// The last day on the council's calendar is February 29, 2028.
+fn rain_limits_missed(date: Str, rain_date: Str) -> List<RainProblem> {
+  party = Party { date: Date.parse(date), rain_date: Date.parse(rain_date) }
+  party.rain_problems(Date { year: 2027, month: 3, day: 1 })
+}
+
+test rain_limits_missed {
+  "2027-04-03", ""           => []
+  "2027-04-03", "2027-04-04" => []
+  "2027-04-03", "2027-04-17" => []
+  "2027-12-25", "2028-01-08" => []
+  "2027-04-03", "2027-04-18" => [:not_soon_after]
+  "2027-04-03", "2027-04-03" => [:not_soon_after]
+  "2027-04-03", "0002-04-10" => [:not_soon_after]
+  "2028-02-26", "2028-02-29" => []
+  "2028-02-26", "2028-03-01" => [:too_far_off]
+  "2027-04-03", "9999-12-31" => [:not_soon_after, :too_far_off]
+  "", "2027-04-10"           => []
+  "", "2028-03-01"           => [:too_far_off]
+}
+
 test "every duty needs a volunteer" {
   var party = Party { duties: council_duties.map(duty => Duty { ..duty, volunteer: "Ada" }) }
   expect party.is_staffed()

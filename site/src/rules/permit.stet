@@ -4,7 +4,7 @@ import ./access
 import ./closure { Closure }
 import ./consent { Tally }
 import ./geography { Address, Town }
-import ./parties { DateProblem, HoursProblem, Party, is_filled }
+import ./parties { DateProblem, HoursProblem, Party, RainProblem, is_filled }
 import ./petitions { Petition }
 
 pub data Review {
@@ -46,6 +46,18 @@ pub fn review(town: Town, petition: Petition, party: Party, today: Date) -> Revi
     party.date_problem(today) is none and party.hours_problem() is none
   }
 
+  // No application is ready with a rain date that's outside its limits.
+  claim if result.is_ready() and party.rain_date is some(rain) {
+    party.date is some(day)
+      and 1 <= rain.day_number() - day.day_number() <= 14
+      and rain.day_number() - today.day_number() <= 365
+  }
+
+  // So a rain date is no way round the notice that the council needs.
+  claim if result.is_ready() and party.rain_date is some(rain) {
+    rain.day_number() - today.day_number() >= 14
+  }
+
   // The council is never asked to block a street for nothing.
   spec are_all_used = every spot in petition.barricades {
     closure.closes_something(town, petition.barricades, spot)
@@ -58,7 +70,8 @@ pub fn review(town: Town, petition: Petition, party: Party, today: Date) -> Revi
   claim result.uses_every_barricade == (result.closes_a_street and are_all_used)
   claim result.has_consent == consent.is_enough(tally.agreed.size, tally.affected)
   claim result.has_organizer == (is_filled(party.organizer) and is_filled(party.contact))
-  claim result.has_date == (party.date_problem(today) is none)
+  claim result.has_date
+    == (party.date_problem(today) is none and party.rain_problems(today).is_empty())
   claim result.has_hours == (party.hours_problem() is none)
   claim result.is_staffed == parties.has_volunteers(party.duties)
 
@@ -78,13 +91,18 @@ pub fn review(town: Town, petition: Petition, party: Party, today: Date) -> Revi
       and closure.idle_barricades(town, petition.barricades).is_empty(),
     has_consent: consent.count(town, petition, party.occasion()).is_met(),
     has_organizer: party.has_organizer(),
-    has_date: party.date_problem(today) is none,
+    has_date: party.date_problem(today) is none and party.rain_problems(today).is_empty(),
     has_hours: party.hours_problem() is none,
     is_staffed: party.is_staffed(),
   }
 }
 
-pub type Lack = closed_street | date(DateProblem) | hours(HoursProblem) | door
+pub type Lack =
+  | closed_street
+  | date(DateProblem)
+  | rain_date(List<RainProblem>)
+  | hours(HoursProblem)
+  | door
 
 // What's missing before a petition sheet can be printed.
 pub fn sheet_lacks(closed: Closure, tally: Tally, party: Party, today: Date) -> List<Lack> {
@@ -92,6 +110,7 @@ pub fn sheet_lacks(closed: Closure, tally: Tally, party: Party, today: Date) -> 
   claim result.is_empty()
     == (closed.stretches.size > 0
       and party.date_problem(today) is none
+      and party.rain_problems(today).is_empty()
       and party.hours_problem() is none
       and tally.to_ask.size > 0)
 
@@ -101,6 +120,8 @@ pub fn sheet_lacks(closed: Closure, tally: Tally, party: Party, today: Date) -> 
   var lacks = List<Lack>()
   if closed.stretches.is_empty() { lacks.push(:closed_street) }
   if party.date_problem(today) is some(problem) { lacks.push(:date(problem)) }
+  rain_problems = party.rain_problems(today)
+  if not rain_problems.is_empty() { lacks.push(:rain_date(rain_problems)) }
   if party.hours_problem() is some(problem) { lacks.push(:hours(problem)) }
   if tally.to_ask.is_empty() { lacks.push(:door) }
   lacks
