@@ -87,8 +87,10 @@ test "a rain date has to be 1 to 14 days after the party" {
     expect_draft(tab, [not_soon_after])
   }
 
+  expect steps.mentions_rain(tab.texts(css(".paper")))
   set_rain_date(tab, "")
   expect_ready(tab)
+  expect not steps.mentions_rain(tab.texts(css(".paper")))
 }
 
 test "a rain date has to be on the council's calendar, and each limit that's missed is named" {

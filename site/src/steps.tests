@@ -50,6 +50,8 @@ pub fn set_rain_date(tab: BrowserTab, date: Str) {
   tab.type("Rain date", date)
 }
 
+pub fn mentions_rain(texts: [Text]) -> Bool { texts.any(it => it.lower_ascii().contains("rain")) }
+
 // Opens the page with the party's details all in order, for April 3 from 2 pm to 8 pm.
 pub fn open_with_party() -> BrowserTab {
   party = Party {

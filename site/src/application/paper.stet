@@ -48,6 +48,9 @@ pub view Heading(kind: Str, party: Party, children: view()) {
     <div><dt>"Organizer"</dt><dd>{or_else(party.organizer)}</dd></div>
     <div><dt>"Contact"</dt><dd>{or_else(party.contact)}</dd></div>
     <div><dt>"Date"</dt><dd>{party.date.map(day => locale.date(day, :long)) else blank}</dd></div>
+    if party.rain_date is some(day) {
+      <div><dt>"Rain date"</dt><dd>{locale.date(day, :long)}</dd></div>
+    }
     <div><dt>"Street closed"</dt><dd>{hours(party) else blank}</dd></div>
   </dl>
 }
@@ -61,6 +64,11 @@ view ClosedStreets() {
     <h3>"Closure and barricades"</h3>
     if draft.closed.stretches.is_empty() { <p>"No street is closed yet."</p> }
     for i, stretch in draft.closed.stretches key i { <p>"{wording.extent(town, stretch)}."</p> }
+    if details.party.rain_date is some(day) {
+      <p>
+        "If it rains, the street will be closed on {locale.date(day, :long)} instead, for the same hours."
+      </p>
+    }
     <ol>
       for i, spot in draft.barricades key i { <li>{wording.place(town, spot)}</li> }
     </ol>

@@ -155,3 +155,40 @@ test "there's no sheet while the rain date is outside its limits" {
   set_rain_date(tab, "2027-04-17")
   expect lacks(tab).is_empty() and printed(tab, "tbody tr").size == 5
 }
+
+test "the application and the sheet give the rain date, also after a reload" {
+  set_time_limit(120s)
+  tab = steps.open_with_party()
+  set_rain_date(tab, "2027-04-10")
+  close_wren_court(tab)
+  steps.paste(tab, "Ada, 1 Wren Court\nBo, 2 Wren Court\nCy, 3 Wren Court\nDi, 4 Wren Court")
+  when: List<Text> = [
+    "Date April 3, 2027",
+    "Rain date April 10, 2027",
+    "Street closed 2:00 PM to 8:00 PM",
+  ]
+
+  for _ in 0..2 {
+    expect figures(tab) == "5 4 4" and steps.stamp(tab) == "Ready to file"
+    expect tab.texts(css(".facts div"))[2..] == when
+    expect tab.texts(css(".closure p"))[1..]
+      == ["If it rains, the street will be closed on April 10, 2027 instead, for the same hours."]
+    expect printed(tab, ".facts div")[2..] == when
+    expect printed(tab, "tbody tr") == ["5 Wren Court Inside the closure"]
+    tab.reload()
+  }
+}
+
+test "the example has no rain date, so neither the application nor the sheet mentions rain" {
+  set_time_limit(120s)
+  tab = open_tab("/")
+  set_rain_date(tab, "2027-04-10")
+  tab.click("Application")
+  expect steps.mentions_rain(tab.texts(css(".paper")))
+
+  for button in ["More", "Show an example", "Erase", "Party"] { tab.click(button) }
+  expect figures(tab) == "35 27 24" and tab.value("Rain date") == ""
+  expect not steps.mentions_rain(printed(tab, "body"))
+  tab.click("Application")
+  expect not steps.mentions_rain(tab.texts(css(".paper")))
+}
