@@ -1,7 +1,9 @@
 // What a signature is for, and what takes it back, as the organizer sees it in every part of the
 // form.
 import test_tabs { BrowserTab, css, role }
-import ./steps { close_wren_court, figures, house, open_with_party, paste, set_time, stamp }
+import ./steps {
+  close_wren_court, figures, house, open_with_party, paste, set_rain_date, set_time, stamp,
+}
 
 with test_tabs
 
@@ -98,6 +100,85 @@ test "signatures for two dates each count on their own" {
   expect results(tab)[4..] == [for_april_10, for_april_10]
 }
 
+test "a rain date that's added later has nobody's consent, and clearing it loses nothing" {
+  set_time_limit(120s)
+  tab = four_have_signed()
+  before = tab.stored(:local, "petition")
+  set_rain_date(tab, "2027-04-10")
+  expect tab.texts(css(".conditions p")) == [
+    "4 households need to sign again.",
+    "A signature only counts if it was given for this rain date too.",
+  ]
+  expect figures(tab) == "5 4 0" and stamp(tab) == "Draft"
+  expect printed_answers(tab) == List.filled(4, Text("Needs to sign again")) + ["Not asked yet"]
+  expect results(tab) == List.filled(4, for_april_3 + " (no rain date)")
+
+  set_rain_date(tab, "")
+  expect figures(tab) == "5 4 4" and stamp(tab) == "Ready to file"
+  expect tab.stored(:local, "petition") == before
+}
+
+test "a signature with a rain date counts with that one or none, but not for a party on that day" {
+  set_time_limit(120s)
+  tab = open_with_party()
+  set_rain_date(tab, "2027-04-10")
+  close_wren_court(tab)
+  paste(tab, four_lines)
+  set_rain_date(tab, "2027-04-11")
+  expect figures(tab) == "5 4 0" and stamp(tab) == "Draft"
+  expect results(tab) == List.filled(4, for_april_3 + " (rain date April 10, 2027)")
+
+  for date in ["2027-04-10", ""] {
+    set_rain_date(tab, date)
+    expect figures(tab) == "5 4 4" and stamp(tab) == "Ready to file"
+  }
+
+  set_time(tab, date: "2027-04-10")
+  expect figures(tab) == "5 4 0"
+}
+
+test "a save from before rain dates opens with none, and is still ready" {
+  set_time_limit(120s)
+  duties = [
+    "Collect trash and recycling",
+    "Sweep the street",
+    "Take down barricades and signs",
+  ].map(job => `{"job":"` + job + `","volunteer":"Val"}`)
+  when = `"date":"2027-04-03","closes":"14:00:00","reopens":"20:00:00"`
+  signatures = List.filled_by(
+    4,
+    i => `{"id":`
+      + "{i + 1}"
+      + `,"name":"Ada","address":"`
+      + "{i + 1} Wren Court"
+      + `","signed_for":{`
+      + when
+      + `},"knocks_before":0}`,
+  )
+
+  tab = test_tabs.open_tab("/")
+  tab.store(
+    :local,
+    "party",
+    `{"title":"","organizer":"Olive","contact":"555-0142",`
+      + when
+      + `,"duties":[`
+      + duties.join(",")
+      + `]}`,
+  )
+  tab.store(
+    :local,
+    "petition",
+    `{"barricades":[{"from":{"x":9,"y":7},"to":{"x":9,"y":6}}],"signatures":[`
+      + signatures.join(",")
+      + `],"visits":[],"knocks":[]}`,
+  )
+  tab.reload()
+  tab.click("Party")
+  expect tab.count(role(:alert)) == 0 and tab.value("Rain date") == ""
+  expect figures(tab) == "5 4 4" and stamp(tab) == "Ready to file"
+}
+
 test "a signature is for the time that another tab has just set" {
   set_time_limit(120s)
   (first, second) = (four_have_signed(), test_tabs.open_tab("/"))
@@ -110,6 +191,15 @@ test "a signature is for the time that another tab has just set" {
 }
 
 const date_them = "These were signed for this date and these hours"
+
+test "dating a signature gives it the rain date that's shown" {
+  set_time_limit(120s)
+  tab = open_older_save()
+  set_rain_date(tab, "2027-04-10")
+  expect tab.has_text(css(".undated"), "2:00 PM to 8:00 PM (rain date April 10, 2027).")
+  tab.click(date_them)
+  expect figures(tab) == "5 4 4" and stamp(tab) == "Ready to file"
+}
 
 test "signatures from before there was a date count once they're dated, which is one step to undo" {
   set_time_limit(120s)

@@ -1,11 +1,12 @@
-// Shows the date and hours that a signature is for.
+// Shows the date, the hours and any rain date that a signature is for.
 import locale
 import ../details
 import ../rules/parties { Occasion }
 
 pub fn describe(occasion: Occasion) -> Text {
   hours = "{locale.time(occasion.closes)} to {locale.time(occasion.reopens)}"
-  "{locale.date(occasion.date, :long)}, {hours}"
+  rain = occasion.rain_date.map(day => " (rain date {locale.date(day, :long)})") else ""
+  "{locale.date(occasion.date, :long)}, {hours}{rain}"
 }
 
 // Every form that adds a signature has this.

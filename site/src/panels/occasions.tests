@@ -23,4 +23,7 @@ test "each form shows the date and hours that a signature will be for" {
   expect notices(tab).count(it => it.contains("new signatures are undated")) == 3
   set_time(tab, date: "2027-04-10", reopens: "20:30")
   expect notices(tab) == List.filled(3, Text("Signing for April 10, 2027, 2:00 PM to 8:30 PM"))
+  steps.set_rain_date(tab, "2027-04-11")
+  with_rain: Text = "Signing for April 10, 2027, 2:00 PM to 8:30 PM (rain date April 11, 2027)"
+  expect notices(tab) == List.filled(3, with_rain)
 }

@@ -37,6 +37,9 @@ pub view PartyForm(edit party: Party, today: Date, to_sign_again: Int) {
         <p class="warning to-sign-again">
           "{to_sign_again.with_noun("household needs", "households need")} to sign again."
         </p>
+        if @party.rain_date is not none {
+          <p class="muted">"A signature only counts if it was given for this rain date too."</p>
+        }
       }
     </div>
     <Duties duties={edit @party.duties}/>

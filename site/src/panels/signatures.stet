@@ -4,6 +4,7 @@ import icons { Icon }
 import locale
 import extra/data_table
 import widgets/dialog { Dialog }
+import ../details
 import ../draft
 import ../rules/addresses
 import ../rules/consent { Entry, Verdict }
@@ -90,7 +91,10 @@ view Signer(row: Row) {
 view Result(row: Row) {
   <span class="badge {tone(row.verdict)}">{row.verdict.label}</span>
   if row.verdict == :another_time and row.signature.signed_for is some(occasion) {
-    <small class="signed-for">{occasions.describe(occasion)}</small>
+    <small class="signed-for">
+      {occasions.describe(occasion)}
+      if occasion.rain_date is none and details.party.rain_date is not none { " (no rain date)" }
+    </small>
   }
 }
 

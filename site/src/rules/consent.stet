@@ -57,11 +57,12 @@ pub fn Tally.is_within_reach(self) -> Bool {
   @missing() <= @to_ask.size
 }
 
-// It was signed for the party's date, and for at least its hours.
+// It was signed for the party's date and any rain date that it has, and for at least its hours.
 pub spec fn is_for(signature: Signature, occasion: Occasion?) -> Bool {
   signature.signed_for is some(signed)
     and occasion is some(party)
     and party.date == signed.date
+    and (party.rain_date is none or party.rain_date == signed.rain_date)
     and party.closes >= signed.closes
     and party.reopens <= signed.reopens
 }
@@ -179,6 +180,7 @@ fn flaw(signature: Signature, knocks: [Knock], occasion: Occasion?, address: Add
   if signature.is_followed_by(:refused, address, knocks) { return :withdrawn }
   signed = signature.signed_for else return :undated
   party = occasion else return :another_time
+  if party.rain_date is not none and party.rain_date != signed.rain_date { return :another_time }
   is_within =
     party.date == signed.date and signed.closes <= party.closes and party.reopens <= signed.reopens
   if is_within { none } else { :another_time }
@@ -237,7 +239,7 @@ fn with_refusal(take petition: Petition, address: Address) -> Petition? {
   petition
 }
 
-// Nobody who's counted is shut in at a time that they didn't sign for.
+// Nobody who's counted is shut in at a time that they didn't sign for, whatever the weather.
 pub proof fn every_closed_moment_was_signed_for(
   town: Town,
   petition: Petition,
@@ -252,9 +254,18 @@ pub proof fn every_closed_moment_was_signed_for(
         addresses.is_meant(town, signature.address, address)
           and signature.signed_for is some(signed)
           and party.date == signed.date
+          and (if party.rain_date is some(day) { signed.rain_date == day })
           and signed.closes <= moment <= signed.reopens
       }
     }
+  }
+}
+
+// Giving up the rain date costs no household's consent.
+pub proof fn clearing_the_rain_date_loses_nobody(town: Town, petition: Petition, party: Party) {
+  spec cleared = Party { ..party, rain_date: none }
+  claim every address in count(town, petition, party.occasion()).agreed {
+    count(town, petition, cleared.occasion()).agreed.has(address)
   }
 }
 

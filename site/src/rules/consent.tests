@@ -36,6 +36,7 @@ test "a signature counts on its own date, for its own hours or fewer" {
     (Occasion { ..april_3, reopens: o_clock(21) }, :another_time),
     (Occasion { ..april_3, closes: o_clock(15), reopens: o_clock(21) }, :another_time),
     (april_10, :another_time),
+    (Occasion { ..april_3, rain_date: april_10.date }, :another_time),
     (none, :another_time),
   )
 
@@ -117,7 +118,7 @@ test "a couple's initials don't make them both halves of a duplex" {
 
 // What can happen, mostly at the first three homes on Wren Court.
 type Door = Int where 1 <= it <= 3
-type Time = unset | afternoon | fewer_hours | later_hours | next_week
+type Time = unset | afternoon | fewer_hours | later_hours | next_week | rain_date | other_rain_date
 
 type Deed =
   | sign(Door)
@@ -131,19 +132,23 @@ type Deed =
   | set_time(Time)
 
 table occasion_at(time: Time) -> Occasion? {
-  :unset       => none
-  :afternoon   => april_3
-  :fewer_hours => Occasion { ..april_3, closes: o_clock(15) }
-  :later_hours => Occasion { ..april_3, closes: o_clock(15), reopens: o_clock(21) }
-  :next_week   => april_10
+  :unset           => none
+  :afternoon       => april_3
+  :fewer_hours     => Occasion { ..april_3, closes: o_clock(15) }
+  :later_hours     => Occasion { ..april_3, closes: o_clock(15), reopens: o_clock(21) }
+  :next_week       => april_10
+  :rain_date       => Occasion { ..april_3, rain_date: april_10.date }
+  :other_rain_date => Occasion { ..april_3, rain_date: april_10.date.plus_days(1) }
 }
 
 table covers(signed: Time, party: Time) -> Bool {
-  :afternoon   | :afternoon or :fewer_hours   => true
-  :fewer_hours | :fewer_hours                 => true
-  :later_hours | :later_hours or :fewer_hours => true
-  :next_week   | :next_week                   => true
-  _            | _                            => false
+  :afternoon       | :afternoon or :fewer_hours               => true
+  :fewer_hours     | :fewer_hours                             => true
+  :later_hours     | :later_hours or :fewer_hours             => true
+  :next_week       | :next_week                               => true
+  :rain_date       | :rain_date or :afternoon or :fewer_hours => true
+  :other_rain_date | :other_rain_date or :afternoon or :fewer_hours => true
+  _                | _                                        => false
 }
 
 // The model is a diary of all that happened, in order. A door of 0 is an address that can't be

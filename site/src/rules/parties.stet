@@ -31,8 +31,10 @@ pub data Party {
 
 pub Party is Json
 
-// A date and hours, which is what a neighbor signs for.
-pub data Occasion { date: Date, closes: TimeOfDay, reopens: TimeOfDay } where closes < reopens
+// A date, hours and any rain date, which is what a neighbor signs for.
+pub data Occasion { date: Date, closes: TimeOfDay, reopens: TimeOfDay, rain_date: Date? = none }
+  where closes < reopens
+
 pub Occasion is Json
 
 // The council's limits have no part in this, so a date that's too soon can still be signed for.
@@ -40,11 +42,11 @@ pub fn Party.occasion(self) -> Occasion? {
   claim (result is not none)
     == (@date is not none and @closes is some(start) and @reopens is some(end) and start < end)
   claim if result is some(it) {
-    @date == it.date and @closes == it.closes and @reopens == it.reopens
+    @date == it.date and @closes == it.closes and @reopens == it.reopens and @rain_date == it.rain_date
   }
 
   (date, closes, reopens) = (try @date, try @closes, try @reopens)
-  if closes < reopens { Occasion { date, closes, reopens } } else { none }
+  if closes < reopens { Occasion { date, closes, reopens, rain_date: @rain_date } } else { none }
 }
 
 pub fn is_filled(text: Str) -> Bool {
