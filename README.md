@@ -40,7 +40,7 @@ Consent is for a date and hours:
 - A signature's result is the first that applies: "No such address" or "Which home?", "Not affected", "Withdrawn", "No date given", "Signed for another time", and then "Counts" for the household's first remaining signature and "Same household" for the rest. "Signed by" names only those last two kinds.
 - An affected household that hasn't agreed shows its latest answer: "Said no", "Nobody was home", or "Needs to sign again" if that was a signature, dated or not. "Ask again" turns "Said no" into "Not asked yet". All but "Said no" are doors worth knocking on.
 - The petition sheet has a row for each of those doors, and shows nobody's answer. Households that have agreed and those that said no are left off alike. It needs a closed street, an allowed date and hours, and a door to ask. While it has those, it's also what the browser's own Print gives on the Doors tab.
-- Every page of the sheet has the party's title, its date, hours and any rain date, and the "By signing" sentence, since pages can get parted.
+- Every page of the sheet has the party's title, its date, hours and any rain date, and the "By signing" sentence, since pages can get parted. They're in a strip along the top, where a title of more than three lines is cut short. The first page has it in full.
 - **The page can't know what an older sheet said, or when it was signed.** It takes a signature to be for the party as it stands, and to be newer than every refusal that's been noted. So enter a sheet's signatures before you change the date, the rain date or the hours, and before you note a later refusal.
 
 A party may have a rain date, with the same hours, barricades and duties:

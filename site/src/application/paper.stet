@@ -40,7 +40,7 @@ pub view Heading(kind: Str, party: Party, children: view()) {
   <header>
     <div>
       <p>{kind}</p>
-      <h2>{or_else(party.title, fallback: "Block party")}</h2>
+      <h2>{title(party)}</h2>
     </div>
     children()
   </header>
@@ -55,7 +55,9 @@ pub view Heading(kind: Str, party: Party, children: view()) {
   </dl>
 }
 
-fn hours(party: Party) -> Text? {
+pub fn title(party: Party) -> Text { or_else(party.title, fallback: "Block party") }
+
+pub fn hours(party: Party) -> Text? {
   "{locale.time(try party.closes)} to {locale.time(try party.reopens)}"
 }
 

@@ -1,5 +1,6 @@
 // The sheet that goes round the doors. The whole street sees it, so it shows nobody's answer.
 import icons { Icon }
+import locale
 import time
 import extra/data_table
 import ../details
@@ -8,21 +9,43 @@ import ../map/diagram { Diagram }
 import ../map/legend { Legend }
 import ../panels/party_form
 import ../rules/larkfield { town }
+import ../rules/parties { Party }
 import ../rules/permit { Lack }
 import ../rules/wording
 import ./paper { Heading }
 
+const pledge = "By signing, I agree to this closure on this date, within these hours."
+
 // This only shows on paper.
 pub view PetitionSheet() {
   <article class="petition-sheet light" aria-label="Petition sheet">
-    <Heading kind="Petition to close a street" party={details.party}/>
-    for i, stretch in draft.closed.stretches key i {
-      <p class="closed">"Closed: {wording.extent(town, stretch)}."</p>
-    }
-    <figure><Diagram shows_answers={false}/><Legend shows_answers={false}/></figure>
-    <p class="pledge">"By signing, I agree to this closure on this date, within these hours."</p>
-    <Rows/>
+    <RunningHead party={details.party}/>
+    <div class="body">
+      <Heading kind="Petition to close a street" party={details.party}/>
+      for i, stretch in draft.closed.stretches key i {
+        <p class="closed">"Closed: {wording.extent(town, stretch)}."</p>
+      }
+      <figure><Diagram shows_answers={false}/><Legend shows_answers={false}/></figure>
+      <p class="pledge">{pledge}</p>
+      <Rows/>
+    </div>
   </article>
+}
+
+// Every page begins with this, since it may get parted from the others.
+view RunningHead(party: Party) {
+  occasion = party.occasion() else return
+
+  <div class="running-head">
+    <div>
+      <div class="party">
+        <strong>{paper.title(party)}</strong>
+        <span>"{locale.date(occasion.date, :long)}, {paper.hours(party) else ""}"</span>
+        if occasion.rain_date is some(day) { <span>"Rain date: {locale.date(day, :long)}"</span> }
+      </div>
+      <div>{pledge}</div>
+    </div>
+  </div>
 }
 
 view Rows() {

@@ -55,6 +55,10 @@ test "the sheet gives the party, the closure and a row for each door, and nothin
     "Name",
     "Signature",
   ]
+  expect tab.texts(css(".running-head")) == [
+    "Maple Street Potluck April 3, 2027, 2:00 PM to 8:00 PM "
+      + "By signing, I agree to this closure on this date, within these hours.",
+  ]
   expect tab.texts(css("body")) == tab.texts(css(".petition-sheet"))
   expect tab.count(css(".petition-sheet .house")) == 89
     and tab.count(css(".petition-sheet .barricade")) == 4
