@@ -11,7 +11,7 @@ A street closure application for the made-up neighborhood of Larkfield. It works
 "Try an example" loads one that's three households short. Undo covers the barricades, the signatures and the doors, but not the party's details.
 
     stet run --watch    # serves the page, and needs Node 22.15 or later
-    stet test           # some of the tests need Chromium
+    stet test --scripts # some of the tests need Chromium
     stet prove
     stet release        # writes the site to site/dist
 
@@ -19,7 +19,7 @@ It's written in Stet, whose pages are experimental. It has only been tried in Ch
 
 ## A question for the owner
 
-**Does a signature count for a rain date that its signer never saw?** The request for a rain date didn't say. This page says no, since the application would otherwise tell the council that neighbors agreed to a closure on a day that they weren't asked about. The cost is that adding or changing a rain date means collecting the signatures again, so choose it first. If the council only wants consent for the party's own date, take the rain date out of `is_for` and `flaw` in consent.stet, and out of the claim about closed moments. No save would have to change.
+**Does a signature count for a rain date that its signer never saw?** The request for a rain date didn't say. This page says no, since the application would otherwise tell the council that neighbors agreed to a closure on a day that they weren't asked about. The cost is that adding or changing a rain date means collecting the signatures again, so choose it first. If the council only wants consent for the party's own date, take the rain date out of `is_for` and `flaw` in consent.stet, and out of the claim about closed moments, and reword the Party tab's hint. No save would have to change.
 
 ## The rules
 
@@ -39,8 +39,8 @@ Consent is for a date and hours:
 - Every affected door offers "They said no", and those that have agreed are at the foot of the Doors tab. That withdraws each signature that was added before it and is matched to that household, now or after a correction. Only Undo restores one, though a signature that's added afterwards can count. Correcting or dating a signature doesn't make it newer, and in older saves every note from a door comes before every signature.
 - A signature's result is the first that applies: "No such address" or "Which home?", "Not affected", "Withdrawn", "No date given", "Signed for another time", and then "Counts" for the household's first remaining signature and "Same household" for the rest. "Signed by" names only those last two kinds.
 - An affected household that hasn't agreed shows its latest answer: "Said no", "Nobody was home", or "Needs to sign again" if that was a signature, dated or not. "Ask again" turns "Said no" into "Not asked yet". All but "Said no" are doors worth knocking on.
-- The petition sheet has a row for each of those doors, and shows nobody's answer. Households that have agreed and those that said no are left off alike. It needs a closed street, an allowed date and hours, and a door to ask. While it has those, it's also what the browser's own Print gives on the Doors tab.
-- Every page of the sheet has the party's title, its date, hours and any rain date, and the "By signing" sentence, since pages can get parted. They're in a strip along the top, where a title of more than three lines is cut short. The first page has it in full.
+- The petition sheet has a row for each of those doors, and shows nobody's answer. Households that have agreed and those that said no are left off alike. It needs a closed street, an allowed date and hours, no rain date that's outside its limits, and a door to ask. While it has those, it's also what the browser's own Print gives on the Doors tab.
+- Every page of the sheet has the party's title, its date, hours and any rain date, and the "By signing" sentence, since pages can get parted. They're in a strip along the top, where a title of more than three lines is cut short. The heading has it in full.
 - **The page can't know what an older sheet said, or when it was signed.** It takes a signature to be for the party as it stands, and to be newer than every refusal that's been noted. So enter a sheet's signatures before you change the date, the rain date or the hours, and before you note a later refusal.
 
 A party may have a rain date, with the same hours, barricades and duties:
@@ -72,15 +72,16 @@ The claims are in site/src/rules. They hold whenever the code returns an answer.
 
 - **Barricades.** Whatever the organizer does, each is on one of Larkfield's side streets, none is on a main road, and no two are in one place. Putting one up, moving it or taking it down changes nothing else that's saved. For a saved petition, the placing rules are checked as it's opened. (petitions.stet)
 - **Signatures.** Each has a name and an address, which is checked as one is added or corrected, and as a saved petition is opened. That spaces alone don't count as either is only tested. Adding, correcting or removing one changes no other signature, and nothing else that's saved. A correction or a removal applies only to the signature as the organizer saw it, so it does nothing if another tab has changed that since. Given a name and an address, none of the three can panic, whatever ids a saved petition has. (petitions.stet)
-- **What a signature is for.** A party can be signed for exactly when it has a date and reopens after it closes. A new signature records the date and hours that it's given, and comes after every knock so far. A correction changes neither. Dating gives the date and hours to just the undated signatures, and changes nothing else. A note at a door comes after every signature so far, changes none of them, and erases no earlier knock. (parties.stet, petitions.stet)
+- **What a signature is for.** A party can be signed for exactly when it has a date and reopens after it closes. What's signed for is its date, hours and rain date. A new signature records the ones that it's given, and comes after every knock so far. A correction changes neither. Dating gives a date, hours and any rain date to just the undated signatures, and changes nothing else. A note at a door comes after every signature so far, changes none of them, and erases no earlier knock. (parties.stet, petitions.stet)
 - **Affected homes.** A household is affected exactly when there's no legal drive to it from outside, or none from it to the outside. Adding a barricade never makes one unaffected. (access.stet, routes.stet)
 - **The closure.** Every stretch that's listed is closed, and every closed one is listed, apart from the last 10 m of a street where it meets a listed one. A home's label says truly whether it has a way in, has a way out, and is on a listed stretch. Exactly the barricades that close nothing are said to, and taking one of them down leaves every listed stretch closed. (closure.stet)
 - **Addresses.** A signature is matched to a household exactly when its number, unit and street fit that household and no other. Splitting what was written into those three parts is only tested, except that the number is the only one among its words. (addresses.stet)
-- **Consent.** The households that have agreed are exactly the affected ones with a signature that's matched to them, is for this date and at least these hours, and has no refusal from them after it. So each moment of the closure was signed for by every household that's counted. A refusal leaves its household neither counted nor on the list of doors, and changes no other's consent. One more signature changes neither the count nor what's required if it's from a household that has agreed, from an unaffected home, undated, for another time, or matched to none. What's required is the fewest households that make three quarters of those affected. The doors left to ask are exactly the affected ones that haven't agreed, and either have no refusal as their note or have signed since. Those that need to sign again are exactly the ones among them with a signature that no knock at their door has followed. (consent.stet)
+- **Consent.** The households that have agreed are exactly the affected ones with a signature that's matched to them, is for this date, the rain date if there is one, and at least these hours, and has no refusal from them after it. So each moment of the closure, on either day, was signed for by every household that's counted. Clearing the rain date loses no household's consent. A refusal leaves its household neither counted nor on the list of doors, and changes no other's consent. One more signature changes neither the count nor what's required if it's from a household that has agreed, from an unaffected home, undated, for another time, or matched to none. What's required is the fewest households that make three quarters of those affected. The doors left to ask are exactly the affected ones that haven't agreed, and either have no refusal as their note or have signed since. Those that need to sign again are exactly the ones among them with a signature that no knock at their door has followed. (consent.stet)
 - **What's said about each household.** Each signature's result is true of it, and as many are said to count as households have agreed. Each household's answer agrees with the tally, as do the figures for how many more are needed and how many said no. An affected household's signers are exactly those whose signatures meet the rule for consent, and only one that has agreed has any. Consent is called out of reach exactly when all the doors that are left wouldn't be enough. (consent.stet)
 - **Shared names.** A signature gets the warning exactly when it's matched to a household and one with the same name is matched to another. Which names are the same is only tested. Names have no part in who has agreed, as the claims about consent show. (namesakes.stet)
-- **Being ready.** An application is ready exactly when it closes a stretch, has no barricade that closes nothing, has that consent, has a date and hours within the limits, names an organizer and a contact, and has at least three duties, each with a description and a volunteer. Empty text never counts as filled in, but that spaces alone don't, and that other text does, is only tested. (permit.stet, parties.stet)
-- **The sheet** lacks nothing exactly when a stretch is closed, the date and hours are within the limits and there's a door to ask, given the closure and the tally that were found. Which lacks are named, and all that's on the sheet, are only tested. (permit.stet)
+- **The rain date** is said to miss a limit exactly when it does, and a party with none misses neither. No application is ready unless its rain date, if it has one, is 1 to 14 days after the party and 14 to 365 days from today. (parties.stet, permit.stet)
+- **Being ready.** An application is ready exactly when it closes a stretch, has no barricade that closes nothing, has that consent, has a date, hours and any rain date within the limits, names an organizer and a contact, and has at least three duties, each with a description and a volunteer. Empty text never counts as filled in, but that spaces alone don't, and that other text does, is only tested. (permit.stet, parties.stet)
+- **The sheet** lacks nothing exactly when a stretch is closed, the date, the hours and any rain date are within the limits and there's a door to ask, given the closure and the tally that were found. Which lacks are named, and all that's on the sheet, are only tested. (permit.stet)
 - **Detours.** A trip along a street is *blocked* if there's a barricade between one junction that has a way in and out and the next. Each blocked trip that has any way round gets a detour, and every detour is for such a trip. It's a shortest way to make the trip, from where that turns off the street to where it comes back. No detour crosses a barricade or goes the wrong way down a one-way street. (trips.stet, detours.stet)
 - **"No entry" signs** are at exactly the turnings from a place with a way in and out to one with no way out, given the ways in and out that the closure found. (detours.stet)
 
@@ -90,7 +91,9 @@ The claims about barricades are for Larkfield. The rest are for any town, though
 
 - Splitting a written address into its parts. That's tried on every household in generated layouts, with stray words beside it, and on every mix of a number up to 36, a unit, a name and a kind of street.
 - Reading a pasted list, completing an address, and that a new or corrected signature has the name and the address that were typed.
-- That changing the date or hours and changing them back loses nothing, and that older saves open. Results and answers are also compared with a plain diary, on generated signatures, knocks, corrections and changes of time.
+- That changing the date, the rain date or the hours and changing them back loses nothing, and that older saves open. Results and answers are also compared with a plain diary, on generated signatures, knocks, corrections and changes of time.
+- What the application and the sheet say about rain, and that they say nothing without a rain date.
+- What's on every page of the sheet. test/sheet_pages.mjs prints it to PDF in Chromium, on Letter and A4, and reads each page. Another browser may not repeat the strip.
 - That the sheet shows nobody's answer, that chevrons miss the street names, and that the zoom buttons hide no street or home while the whole map shows.
 - That in Larkfield every blocked trip does have a way round. Detours are also compared with a plain model, on generated barricades.
 - The wording. A test follows the printed directions round generated barricades, and round any one or two, and another measures out each barricade's place. Closures and signs have examples.

@@ -27,7 +27,9 @@ pub view PartyForm(edit party: Party, today: Date, to_sign_again: Int) {
           {date_advice(problem, today)}
         </p>
       }
-      if not @rain_problems.is_empty() { <p class="danger">{rain_advice(@rain_problems, today)}</p> }
+      if not @rain_problems.is_empty() {
+        <p class="danger">{rain_advice(@rain_problems, today)}</p>
+      }
       if @party.hours_problem() is some(problem) {
         <p class={if problem == :missing { "muted" } else { "danger" }}>
           {hours_advice(problem)}
@@ -49,8 +51,7 @@ pub view PartyForm(edit party: Party, today: Date, to_sign_again: Int) {
 pub fn date_advice(problem: DateProblem, today: Date) -> Text {
   match problem {
     :missing | :too_soon => "The council needs {parties.least_notice_days} days' notice, so choose {locale.date(day_after(today, parties.least_notice_days))} or later."
-    :too_far_off =>
-      "The council's calendar only runs to {locale.date(day_after(today, parties.most_notice_days))}."
+    :too_far_off => "The council's calendar only runs to {locale.date(day_after(today, parties.most_notice_days))}."
   }
 }
 
@@ -61,6 +62,7 @@ pub fn rain_advice(problems: [RainProblem], today: Date) -> Text {
       "The rain date has to be 1 to {parties.most_days_to_rain_date} days after the party."
     :too_far_off => "The rain date is too far off. The council's calendar only runs to {last_day}."
   })
+
   sentences.join(" ")
 }
 

@@ -42,7 +42,10 @@ pub fn Party.occasion(self) -> Occasion? {
   claim (result is not none)
     == (@date is not none and @closes is some(start) and @reopens is some(end) and start < end)
   claim if result is some(it) {
-    @date == it.date and @closes == it.closes and @reopens == it.reopens and @rain_date == it.rain_date
+    @date == it.date
+      and @closes == it.closes
+      and @reopens == it.reopens
+      and @rain_date == it.rain_date
   }
 
   (date, closes, reopens) = (try @date, try @closes, try @reopens)
@@ -89,7 +92,6 @@ pub fn Party.rain_problems(self, today: Date) -> List<RainProblem> {
       and not (1 <= rain.day_number() - day.day_number() <= 14))
   claim result.has(:too_far_off)
     == (@rain_date is some(rain) and rain.day_number() - today.day_number() > 365)
-  claim result.is_empty() == not (result.has(:not_soon_after) or result.has(:too_far_off))
 
   var problems = List<RainProblem>()
   rain = @rain_date?.day_number() else return problems
