@@ -68,24 +68,44 @@ The spec leaves the rest open, so these are this page's choices:
 
 ## What's proved
 
-The claims are in site/src/rules. They hold whenever the code returns an answer. That it doesn't panic or hang is only tested, except where this says more.
+The claims are in site/src/rules. Four limits apply to all of them:
 
-- **Barricades.** Whatever the organizer does, each is on one of Larkfield's side streets, none is on a main road, and no two are in one place. Putting one up, moving it or taking it down changes nothing else that's saved. For a saved petition, the placing rules are checked as it's opened. (petitions.stet)
-- **Signatures.** Each has a name and an address, which is checked as one is added or corrected, and as a saved petition is opened. That spaces alone don't count as either is only tested. Adding, correcting or removing one changes no other signature, and nothing else that's saved. A correction or a removal applies only to the signature as the organizer saw it, so it does nothing if another tab has changed that since. Given a name and an address, none of the three can panic, whatever ids a saved petition has. (petitions.stet)
-- **What a signature is for.** A party can be signed for exactly when it has a date and reopens after it closes. What's signed for is its date, hours and rain date. A new signature records the ones that it's given, and comes after every knock so far. A correction changes neither. Dating gives a date, hours and any rain date to just the undated signatures, and changes nothing else. A note at a door comes after every signature so far, changes none of them, and erases no earlier knock. (parties.stet, petitions.stet)
+- **They're about what was entered.** A signature is taken to be for the party as it stood when the signature was entered or dated, and to be newer than every refusal noted before it was entered. So an old list that's pasted again counts as new consent, even from a household that has since said no.
+- **They're about the answers, and not how those are shown.** The wording, the map, what's printed and saving are only tested.
+- **Reading text is only tested.** That covers splitting an address into its number, unit and street, telling whether two names are the same, and telling whether a field is blank, though an empty one never counts as filled in.
+- **They hold whenever the code returns an answer.** That it doesn't panic or hang is only tested, except where this says more.
+
+The rules are:
+
+- **Barricades.** Whatever the organizer does, each is on one of Larkfield's side streets, and no two are in one place. That's checked as a saved petition is opened. Putting one up, moving it or taking it down changes nothing else in the petition. (petitions.stet)
+- **Signatures.** Each has a name and an address, which is checked as it's added, corrected or opened from a save. Adding, correcting or removing one changes nothing else in the petition, and can't panic if the name and address are there. A correction or a removal does nothing if the signature has changed since the organizer saw it. (petitions.stet)
+- **What a signature is for.** A party can be signed for exactly when it has a date and reopens after it closes. A new signature records the date, the hours and any rain date, and a correction never changes those. Dating the undated signatures changes no others. (parties.stet, petitions.stet)
+- **Which came first.** A new signature comes after every note from a door so far, and correcting or dating it doesn't make it newer. A new note comes after every signature so far, and erases no signature and no earlier knock. (petitions.stet)
 - **Affected homes.** A household is affected exactly when there's no legal drive to it from outside, or none from it to the outside. Adding a barricade never makes one unaffected. (access.stet, routes.stet)
-- **The closure.** Every stretch that's listed is closed, and every closed one is listed, apart from the last 10 m of a street where it meets a listed one. A home's label says truly whether it has a way in, has a way out, and is on a listed stretch. Exactly the barricades that close nothing are said to, and taking one of them down leaves every listed stretch closed. (closure.stet)
-- **Addresses.** A signature is matched to a household exactly when its number, unit and street fit that household and no other. Splitting what was written into those three parts is only tested, except that the number is the only one among its words. (addresses.stet)
-- **Consent.** The households that have agreed are exactly the affected ones with a signature that's matched to them, is for this date, the rain date if there is one, and at least these hours, and has no refusal from them after it. So each moment of the closure, on either day, was signed for by every household that's counted. Clearing the rain date loses no household's consent. A refusal leaves its household neither counted nor on the list of doors, and changes no other's consent. One more signature changes neither the count nor what's required if it's from a household that has agreed, from an unaffected home, undated, for another time, or matched to none. What's required is the fewest households that make three quarters of those affected. The doors left to ask are exactly the affected ones that haven't agreed, and either have no refusal as their note or have signed since. Those that need to sign again are exactly the ones among them with a signature that no knock at their door has followed. (consent.stet)
-- **What's said about each household.** Each signature's result is true of it, and as many are said to count as households have agreed. Each household's answer agrees with the tally, as do the figures for how many more are needed and how many said no. An affected household's signers are exactly those whose signatures meet the rule for consent, and only one that has agreed has any. Consent is called out of reach exactly when all the doors that are left wouldn't be enough. (consent.stet)
-- **Shared names.** A signature gets the warning exactly when it's matched to a household and one with the same name is matched to another. Which names are the same is only tested. Names have no part in who has agreed, as the claims about consent show. (namesakes.stet)
-- **The rain date** is said to miss a limit exactly when it does, and a party with none misses neither. No application is ready unless its rain date, if it has one, is 1 to 14 days after the party and 14 to 365 days from today. (parties.stet, permit.stet)
-- **Being ready.** An application is ready exactly when it closes a stretch, has no barricade that closes nothing, has that consent, has a date, hours and any rain date within the limits, names an organizer and a contact, and has at least three duties, each with a description and a volunteer. Empty text never counts as filled in, but that spaces alone don't, and that other text does, is only tested. (permit.stet, parties.stet)
-- **The sheet** lacks nothing exactly when a stretch is closed, the date, the hours and any rain date are within the limits and there's a door to ask, given the closure and the tally that were found. Which lacks are named, and all that's on the sheet, are only tested. (permit.stet)
-- **Detours.** A trip along a street is *blocked* if there's a barricade between one junction that has a way in and out and the next. Each blocked trip that has any way round gets a detour, and every detour is for such a trip. It's a shortest way to make the trip, from where that turns off the street to where it comes back. No detour crosses a barricade or goes the wrong way down a one-way street. (trips.stet, detours.stet)
-- **"No entry" signs** are at exactly the turnings from a place with a way in and out to one with no way out, given the ways in and out that the closure found. (detours.stet)
-
-The claims about barricades are for Larkfield. The rest are for any town, though those about consent and being ready take a petition, whose barricades can only be on Larkfield's side streets.
+- **The closure.** Every stretch that's listed is closed, and every closed one is listed, apart from the last 10 m of a street where it meets a listed one. A home's label says truly whether it has a way in, has a way out, and is on a listed stretch. A barricade is said to close nothing exactly when that's so, and taking one of those down leaves every listed stretch closed. (closure.stet)
+- **Addresses.** A signature is matched to a household exactly when its number, unit and street fit that household and no other. An address with two different numbers among its words is matched to none. (addresses.stet)
+- **Consent.** (consent.stet)
+  - A household has agreed exactly when it's affected and has a signature for this date, any rain date and at least these hours, with no refusal since. So everyone who's counted has signed for the whole time, on either day. That needn't have been for the same barricades.
+  - What's required is the fewest households that make three quarters of those affected.
+  - One more signature changes neither the count nor what's required if its household has already agreed or isn't affected, or if it's undated, for another time or matched to nobody.
+  - A household that has just said no is neither counted nor on the list of doors, and no other household's consent changes.
+  - Clearing the rain date loses nobody's consent.
+- **Doors.** The doors left to ask are exactly the affected households that haven't agreed, apart from those marked "Said no". One of them needs to sign again exactly when it has a signature with no knock noted since. Consent is called out of reach exactly when all of them together wouldn't be enough. (consent.stet)
+- **The lists agree with the figures.** Each signature's result is true, and as many say "Counts" as households have agreed. Each household's answer matches the figures, as do how many more are needed and how many said no. A household is "Signed by" exactly the people whose consent stands. (consent.stet)
+- **Shared names.** A signature gets the warning exactly when it's matched to a household and one with the same name is matched to another. Names have no part in who has agreed. (namesakes.stet, consent.stet)
+- **The rain date** is said to miss a limit exactly when it does. No application is ready unless its rain date, if it has one, is 1 to 14 days after the party and 14 to 365 days from today. (parties.stet, permit.stet)
+- **Being ready.** An application is ready exactly when all of these hold. (permit.stet, parties.stet)
+  - It closes a stretch, and has no barricade that closes nothing.
+  - Enough households have agreed.
+  - The date, the hours and any rain date are within their limits.
+  - It names an organizer and a contact.
+  - It has at least three duties, and every duty has a description and a volunteer.
+- **The sheet** can be printed exactly when a stretch is closed, the date, the hours and any rain date are within their limits, and there's a door to ask. The reason that's given when it can't is only tested. (permit.stet)
+- **Detours.** (trips.stet, detours.stet)
+  - A junction is *open* if cars have a way in and a way out. A trip along a street is *blocked* if there's a barricade between one open junction and the next. So a barricade with no open junction on one side of it gets no detour, as with Mill Lane and Tanner Row in the example.
+  - Every blocked trip that has a way round gets a detour, and nothing else does. It follows a shortest way, from where that leaves the street to where it comes back.
+  - No detour's route crosses a barricade or goes the wrong way down a one-way street. That isn't proved of the printed directions, and their last line is wrong for a one-way street: it says to rejoin the street at its exit ([REVIEWS.md](REVIEWS.md)).
+- **"No entry" signs** are at exactly the turnings from a place with a way in and out to one with no way out. (detours.stet)
 
 ## What's only tested
 
@@ -96,7 +116,7 @@ The claims about barricades are for Larkfield. The rest are for any town, though
 - What's on every page of the sheet. test/sheet_pages.mjs prints it to PDF in Chromium, on Letter and A4, and reads each page. Another browser may not repeat the strip.
 - That the sheet shows nobody's answer, that chevrons miss the street names, and that the zoom buttons hide no street or home while the whole map shows.
 - That in Larkfield every blocked trip does have a way round. Detours are also compared with a plain model, on generated barricades.
-- The wording. A test follows the printed directions round generated barricades, and round any one or two, and another measures out each barricade's place. Closures and signs have examples.
+- The wording. A test follows the printed directions, up to the line that says to rejoin the street, round generated barricades and round any one or two. Another measures out each barricade's place. Closures and signs have examples.
 - Where more barricades are needed.
 - That the page works with any saved petition that opens, which is tried on one that's full of odd values.
 - Larkfield's own layout.
