@@ -44,3 +44,46 @@ README.md names the first six, or the rule that they follow from. Each could hur
 - 5,000 signatures, with which a paste, a reload and a drag each took under a second.
 
 I didn't try other browsers, or touch.
+
+## January 8, 2027, at c311010
+
+The code is the same as in the review above, so I looked where that one didn't: touch, zoom, the keyboard, the printed application and the advice on barricades. I drove the built page in Chromium, with the same date and party. I found one new bug, and that the first bug above is wider than it says. Neither gives a wrong figure for the barricades and signatures as they stand.
+
+### Bugs
+
+**1. Detours for two-way streets can end by sending drivers back toward the party too.** Bug 1 above, and README.md, say this only of one-way streets.
+
+- Input: put barricades on Maple Street 10 m and 30 m east of Station Road, and open the application.
+- Right answer: the westbound detour ends on Station Road. Maple Street ends there, so the only way to rejoin it is to turn east, at a barricade that's 10 m away.
+- What it did: it's stamped "Ready to file", and "Maple Street, westbound" ends with "Follow Station Road north for 60 m", **"Rejoin Maple Street"**.
+- The example does the same. "Maple Street, eastbound" says to rejoin Maple Street from Orchard Avenue, where it runs only west, to barricade 2.
+
+**2. A tap near the end of a barricade at a junction can move it to another street.**
+
+- Input: load the example in a window of 1366 by 768. Press on the right-hand end of barricade 3's striped board, 17 px right of its middle and 4 px below. Let the mouse slip 1 px to the right, and let go.
+- Right answer: it's taken down, as it is without the slip. The page says "tap it to take it down", and the pointer never left the barricade.
+- What it did: the barricade jumps from Mill Lane to "Maple Street, 10 m east of Mill Lane", and that's saved. Undo covers it.
+- A finger does the same on a screen 390 px wide, where it need only land 6 px right of the middle and 4 px below, and slip by 1 px. So does a barricade at the mouth of Wren Court, which ends up across Maple Street.
+
+### For the owner to decide
+
+README.md names the first four, or the rule that they follow from. "Wren Court" is as above.
+
+1. **A signature counts for a closure that its signer never saw.** With only Wren Court barricaded, signatures for 1 and 2 Birch Street are "Not affected". Take that barricade down, and close Birch Street 10 m and 30 m south of Orchard Avenue. It's "Ready to file" on those two signatures, with no warning, though the sheet's pledge is to "this closure".
+2. **Anything in a pasted list's name column is a signature.** Paste "-", "?", "not home" and a zero-width space as the names for 1 to 4 Wren Court, as from a spreadsheet with a row for each door. It's "Ready to file", and says "Signed by not home".
+3. **"Nobody's home" wipes out "Said no".** On Wren Court, note that number 5 said no, and then that nobody was home. The application tells the council "Nobody was home", and the door is back on the sheet. Should a refusal stand until "Ask again" or a new signature?
+4. **A slip on "They said no" can't be taken back after a reload.** It takes one tap, with no question. On Wren Court, tap it for number 1 and reload. Undo is off, and "Ask again" leaves 3 agreed, so the signature has to be entered again.
+5. **A pinch moves a barricade if either finger lands on one.** In the example on a phone, put one finger on the map and then another on barricade 1, and spread them. The map doesn't zoom. The barricade is dragged past Birch Street, and the figures go from 35, 27 and 24 to 18, 14 and 11, with no notice. Undo covers it.
+6. **Only the application's first page has its title, date and stamp.** The example prints on three pages of Letter, and the organizer signs the third, which doesn't say what it's for or that it's a draft. The sheet repeats its heading since pages can get parted.
+
+### What else I tried, and found right
+
+- The advice on barricades, for all 657 pairs on one street and 1,200 random sets. Every pair closed its street, at once or after "Add barricades". That button always closed something new, and never added one that closes nothing. In 18 of the random sets it then offered more.
+- Emulated touch: a tap on each of the 82 places for a barricade, dragging, scrolling, pinching, and a double tap on each of the example's 35 affected homes.
+- Dragging and panning while zoomed in, Escape during a drag, dropping off the map, and moving a barricade from the list by keyboard.
+- The application as a PDF with 89 households, on Letter both ways, A4 and A5, where every row is there. Also the example's, in dark mode and straight after an Undo's notice.
+- Searching, sorting and paging the signatures, removing the last page's only row, and Enter with the mouse resting on another suggested address.
+- Pasted lists with a header, quotes, "Jr.", "14½", "12-14", wide digits, and "FALSE", "0" or "❌" in a third column. None was credited to the wrong home.
+- Coming back by the Back button, or to a frozen tab, after another tab's changes. Also blocked storage, the notice running out at midnight, half-erased dates and times, an input method, and five browser languages.
+
+I didn't try other browsers, a real phone or a screen reader.
