@@ -336,3 +336,55 @@ test "two tabs put their signatures and refusals in one order" {
   answer_at(second, 4, "They said no")
   expect results(first)[3..] == ["Withdrawn", "Withdrawn"]
 }
+
+// The latest notice, without the button that dismisses it.
+fn notice(tab: BrowserTab) -> Text? { tab.texts(css(".toast")).last()?.replace(" ×", "") }
+
+test "a list that's pasted again adds only its new line, so a refusal stands" {
+  set_time_limit(120s)
+  tab = four_have_signed()
+  expect notice(tab) == "Added 4 signatures."
+  answer_at(tab, 1, "They said no")
+  expect figures(tab) == "5 4 3"
+
+  paste(tab, "{four_lines}\nEd, 5 Wren Court")
+  expect printed_answers(tab)[..2] == ["Said no", "Signed by Bo"]
+  expect notice(tab) == "Added 1 signature. Left out 4 lines that had been entered before."
+
+  paste(tab, "ADA, 1 Wren Ct")
+  expect notice(tab) == "Added 0 signatures. Left out 1 line that had been entered before."
+  expect figures(tab) == "5 4 4" and results(tab).size == 5
+  tab.click("Undo")
+  expect results(tab) == ["Withdrawn", "Counts", "Counts", "Counts"]
+
+  paste(tab, "Al, 1 Wren Court")
+  expect results(tab)[4..] == ["Counts"] and figures(tab) == "5 4 4"
+}
+
+const signed_again = "These people have signed again"
+
+test "an old list is consent for a new rain date only if its people have signed again" {
+  set_time_limit(120s)
+  tab = four_have_signed()
+  set_rain_date(tab, "2027-04-10")
+  expect figures(tab) == "5 4 0"
+  paste(tab, four_lines)
+  expect figures(tab) == "5 4 0" and stamp(tab) == "Draft"
+
+  tab.click(role(:tab, "Signatures"))
+  tab.click("Paste a list")
+  tab.type(css("textarea"), four_lines)
+  tab.click(signed_again)
+  tab.click("Add them all")
+  expect figures(tab) == "5 4 4" and notice(tab) == "Added 4 signatures."
+
+  // The box starts unticked, however the dialog was closed.
+  for _ in 0..2 {
+    tab.click("Paste a list")
+    expect not tab.is_checked(signed_again)
+    tab.click(signed_again)
+    tab.click("Cancel")
+  }
+
+  expect stamp(tab) == "Ready to file"
+}
