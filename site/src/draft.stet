@@ -11,6 +11,7 @@ import ./rules/grid { Step }
 import ./rules/larkfield { town }
 import ./rules/namesakes
 import ./rules/parties { Occasion }
+import ./rules/pasting
 import ./rules/permit
 import ./rules/petitions { Petition, Signature, Visit }
 import ./rules/sheet
@@ -109,7 +110,11 @@ pub fn drop() {
   move(held.from, held.to)
 }
 
-pub fn sign(name: Str, address: Str) { sign_all([sheet.Line { name, address }]) }
+pub fn sign(name: Str, address: Str) {
+  occasion = details.occasion
+  change(it => it.sign(name, address, occasion))
+}
+
 pub fn strike(seen: Signature) { change(it => it.strike(seen)) }
 
 pub fn correct(seen: Signature, name: Str, address: Str) {
@@ -124,9 +129,11 @@ pub fn correct(seen: Signature, name: Str, address: Str) {
   change(it => it.correct(seen, name, address))
 }
 
-pub fn sign_all(lines: [sheet.Line]) {
-  occasion = details.occasion
-  change(it => for line in lines { it.sign(line.name, line.address, occasion) })
+// Returns how many of the lines were added.
+pub fn sign_all(lines: [sheet.Line], have_signed_again: Bool) -> Int {
+  (occasion, earlier) = (details.occasion, latest().signatures.size)
+  change(it => pasting.add(edit it, town, lines, occasion, have_signed_again))
+  @saved.value.signatures.size - earlier
 }
 
 pub fn date_undated(occasion: Occasion) { change(it => it.date_undated(occasion)) }

@@ -15,8 +15,8 @@ pub view PasteDialog(on.close) {
       return
     }
 
-    draft.sign_all(lines)
-    toasts.show("Added {lines.size.with_noun("signature", "signatures")}.")
+    added = draft.sign_all(lines, have_signed_again: false)
+    toasts.show("Added {added.with_noun("signature", "signatures")}.")
     on.close()
   }
 

@@ -6,9 +6,9 @@ import ./geography { Address }
 import ./petitions { Signature }
 
 // Two names are the same if they differ only in case, or in extra spaces.
-fn name_of(entry: Entry) -> Text {
-  unicode.words(unicode.name_key(entry.signature.name)).join(" ")
-}
+pub fn compared_name(name: Str) -> Text { unicode.words(unicode.name_key(name)).join(" ") }
+
+fn name_of(entry: Entry) -> Text { compared_name(entry.signature.name) }
 
 // The entry is matched to a household, and one with the same name is matched to another.
 spec fn has_namesake(entry: Entry, entries: [Entry]) -> Bool {

@@ -134,6 +134,8 @@ pub fn Petition.sign(edit self, name: Str, address: Str, occasion: Occasion?) {
   claim never panics
   claim @signatures.size == old @signatures.size + 1
   claim every i, signature in old @signatures { @signatures[i] == signature }
+  claim @signatures[old @signatures.size].name == name.trim()
+  claim @signatures[old @signatures.size].address == address.trim()
   claim @signatures[old @signatures.size].signed_for == occasion
   claim @signatures[old @signatures.size].knocks_before == @knocks.size
   claim identical(self, Petition { ..old self, signatures: @signatures })

@@ -1,0 +1,101 @@
+// Adds a pasted list to the petition. A new signature outranks every refusal, and is for the party
+// as it stands, so one that was entered before mustn't be taken for new.
+import ./addresses
+import ./consent
+import ./geography { Address, Town }
+import ./namesakes { compared_name }
+import ./parties { Occasion }
+import ./petitions { Petition, Signature }
+import ./sheet { Line }
+
+// One of the signatures has this line's name and household, whatever its result.
+spec fn is_repeat(town: Town, line: Line, signatures: [Signature]) -> Bool {
+  any home: Address {
+    addresses.is_meant(town, line.address.trim(), home)
+      and has_signed_as(town, signatures, compared_name(line.name.trim()), home)
+  }
+}
+
+spec fn has_signed_as(town: Town, signatures: [Signature], name: Str, home: Address) -> Bool {
+  any it in signatures {
+    compared_name(it.name) == name and addresses.is_meant(town, it.address, home)
+  }
+}
+
+pub fn add(
+  edit petition: Petition,
+  town: Town,
+  lines: [Line],
+  occasion: Occasion?,
+  have_signed_again: Bool,
+) {
+  spec earlier = old petition.signatures
+  spec wanted = lines.filter(it => have_signed_again or not is_repeat(town, it, earlier))
+  claim petition.signatures.size == earlier.size + wanted.size
+  claim every i, signature in earlier { petition.signatures[i] == signature }
+  claim every i, line in wanted {
+    is_signed(line, occasion, petition.signatures[earlier.size + i])
+  }
+
+  claim petition.barricades == old petition.barricades
+    and petition.visits == old petition.visits
+    and petition.knocks == old petition.knocks
+
+  for at, line in lines {
+    invariant petition.signatures.size == earlier.size + at
+    invariant every i, signature in earlier { petition.signatures[i] == signature }
+
+    // allow(slow-guard): it only looks at this line's name and address.
+    petition.sign(line.name, line.address, occasion)
+  }
+}
+
+spec fn is_signed(line: Line, occasion: Occasion?, signature: Signature) -> Bool {
+  signature.name == line.name.trim()
+    and signature.address == line.address.trim()
+    and signature.signed_for == occasion
+}
+
+// Whatever a household has said since, and whenever the party is, lines that repeat its signatures
+// don't change whether it has agreed.
+pub proof fn repeats_change_no_consent(
+  town: Town,
+  before: Petition,
+  after: Petition,
+  lines: [Line],
+  occasion: Occasion?,
+  address: Address,
+) {
+  require with_list(before, town, lines, occasion) == some(after)
+  require every line in lines {
+    if addresses.is_meant(town, line.address.trim(), address) {
+      is_repeat(town, line, before.signatures)
+    }
+  }
+
+  claim every party: Occasion? {
+    consent.count(town, after, party).agreed.has(address)
+      == consent.count(town, before, party).agreed.has(address)
+  }
+
+  spec added = lines.filter(it => not is_repeat(town, it, before.signatures))
+  prove every line in added { not addresses.is_meant(town, line.address.trim(), address) }
+  prove every i in before.signatures.size..after.signatures.size {
+    is_signed(added[i - before.signatures.size], occasion, after.signatures[i])
+  }
+
+  prove every i in before.signatures.size..after.signatures.size {
+    not addresses.is_meant(town, after.signatures[i].address, address)
+  }
+
+  prove every party: Occasion? {
+    consent.has_signed(town, after.signatures, after.knocks, party, address)
+      == consent.has_signed(town, before.signatures, before.knocks, party, address)
+  }
+}
+
+// This is only for the claim above, which can't edit a petition itself.
+fn with_list(take petition: Petition, town: Town, lines: [Line], occasion: Occasion?) -> Petition? {
+  add(edit petition, town, lines, occasion, have_signed_again: false)
+  petition
+}
