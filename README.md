@@ -43,6 +43,11 @@ Consent is for a date and hours:
 - Every page of the sheet has the party's title, its date, hours and any rain date, and the "By signing" sentence, since pages can get parted. They're in a strip along the top, where a title of more than three lines is cut short. The heading has it in full.
 - **The page can't know what an older sheet said, or when it was signed.** It takes a signature to be for the party as it stands, and to be newer than every refusal that's been noted. So enter a sheet's signatures before you change the date, the rain date or the hours, and before you note a later refusal.
 
+A list can be pasted again:
+
+- **A pasted line that repeats a signature never changes who has agreed,** unless "These people have signed again" is ticked. A line is left out if a signature from before the paste has the same name and household, whatever its result, and the notice says how many were added and left out. Names are compared as for the "Same name" warning. The box starts unticked each time, and adds every line. The form and the doors always add a signature.
+- Some repeats can't be caught, and are added as new signatures: a name that's spelled another way, a line whose signature has been removed or corrected to another name or household, and a line that's twice in one paste. So is a line whose address fits no household or two, though that counts for nobody until it's corrected.
+
 A party may have a rain date, with the same hours, barricades and duties:
 
 - **An application is never "Ready to file" with a rain date that's outside its limits.** It has to be 1 to 14 days after the party's date, and no more than 365 days from today. Otherwise the Party tab names each limit that it misses, "The date is allowed" isn't ticked, and there's no petition sheet. Until the party has a date, only the 365 days are checked.
@@ -70,7 +75,7 @@ The spec leaves the rest open, so these are this page's choices:
 
 The claims are in site/src/rules. Four limits apply to all of them:
 
-- **They're about what was entered.** A signature is taken to be for the party as it stood when the signature was entered or dated, and to be newer than every refusal noted before it was entered. So an old list that's pasted again counts as new consent, even from a household that has since said no.
+- **They're about what was entered.** A signature is taken to be for the party as it stood when the signature was entered or dated, and to be newer than every refusal noted before it was entered. So an old signature that's typed again, or whose repeat a paste can't catch, counts as new consent, even from a household that has since said no.
 - **They're about the answers, and not how those are shown.** The wording, the map, what's printed and saving are only tested.
 - **Reading text is only tested.** That covers splitting an address into its number, unit and street, telling whether two names are the same, and telling whether a field is blank, though an empty one never counts as filled in.
 - **They hold whenever the code returns an answer.** That it doesn't panic or hang is only tested, except where this says more.
@@ -81,6 +86,7 @@ The rules are:
 - **Signatures.** Each has a name and an address, which is checked as it's added, corrected or opened from a save. Adding, correcting or removing one changes nothing else in the petition, and can't panic if the name and address are there. A correction or a removal does nothing if the signature has changed since the organizer saw it. (petitions.stet)
 - **What a signature is for.** A party can be signed for exactly when it has a date and reopens after it closes. A new signature records the date, the hours and any rain date, and a correction never changes those. Dating the undated signatures changes no others. (parties.stet, petitions.stet)
 - **Which came first.** A new signature comes after every note from a door so far, and correcting or dating it doesn't make it newer. A new note comes after every signature so far, and erases no signature and no earlier knock. (petitions.stet)
+- **Pasting.** A paste adds exactly the lines that repeat no earlier signature's name and household, or every line if its people have signed again, and changes nothing else in the petition. Without that tick, a household whose only lines are repeats has agreed afterward exactly if it had before, whenever the party is. (pasting.stet)
 - **Affected homes.** A household is affected exactly when there's no legal drive to it from outside, or none from it to the outside. Adding a barricade never makes one unaffected. (access.stet, routes.stet)
 - **The closure.** Every stretch that's listed is closed, and every closed one is listed, apart from the last 10 m of a street where it meets a listed one. A home's label says truly whether it has a way in, has a way out, and is on a listed stretch. A barricade is said to close nothing exactly when that's so, and taking one of those down leaves every listed stretch closed. (closure.stet)
 - **Addresses.** A signature is matched to a household exactly when its number, unit and street fit that household and no other. An address with two different numbers among its words is matched to none. (addresses.stet)
@@ -110,7 +116,7 @@ The rules are:
 ## What's only tested
 
 - Splitting a written address into its parts. That's tried on every household in generated layouts, with stray words beside it, and on every mix of a number up to 36, a unit, a name and a kind of street.
-- Reading a pasted list, completing an address, and that a new or corrected signature has the name and the address that were typed.
+- Reading a pasted list, the notice that follows it, completing an address, and that a corrected signature has the name and the address that were typed. What a paste leaves out is also tried on generated lists, with several spellings.
 - That changing the date, the rain date or the hours and changing them back loses nothing, and that older saves open. Results and answers are also compared with a plain diary, on generated signatures, knocks, corrections and changes of time.
 - What the application and the sheet say about rain, and that they say nothing without a rain date.
 - What's on every page of the sheet. test/sheet_pages.mjs prints it to PDF in Chromium, on Letter and A4, and reads each page. Another browser may not repeat the strip.

@@ -337,8 +337,8 @@ test "two tabs put their signatures and refusals in one order" {
   expect results(first)[3..] == ["Withdrawn", "Withdrawn"]
 }
 
-// The latest notice, without the button that dismisses it.
-fn notice(tab: BrowserTab) -> Text? { tab.texts(css(".toast")).last()?.replace(" ×", "") }
+// The latest notice, which is on top, without the button that dismisses it.
+fn notice(tab: BrowserTab) -> Text? { tab.texts(css(".toast")).first()?.replace(" ×", "") }
 
 test "a list that's pasted again adds only its new line, so a refusal stands" {
   set_time_limit(120s)
@@ -387,4 +387,27 @@ test "an old list is consent for a new rain date only if its people have signed 
   }
 
   expect stamp(tab) == "Ready to file"
+}
+
+test "a paste leaves out what another tab has added while its dialog was open" {
+  set_time_limit(120s)
+  (first, second) = (open_with_party(), test_tabs.open_tab("/"))
+  first.click(role(:tab, "Signatures"))
+  first.click("Paste a list")
+  first.type(css("textarea"), four_lines)
+  steps.sign(second, "Bo", "2 Wren")
+  first.click("Add them all")
+  expect notice(first) == "Added 3 signatures. Left out 1 line that had been entered before."
+  expect results(second).size == 4
+}
+
+test "the form and the doors add a signature that repeats another" {
+  set_time_limit(120s)
+  tab = four_have_signed()
+  answer_at(tab, 1, "They said no")
+  steps.sign(tab, "Ada", "1 Wren Court")
+  tab.click(house("2 Wren Court"))
+  tab.type("Who's signing?", "Bo")
+  tab.click("Sign")
+  expect results(tab)[4..] == ["Counts", "Same household"]
 }

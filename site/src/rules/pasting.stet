@@ -41,13 +41,48 @@ pub fn add(
     and petition.visits == old petition.visits
     and petition.knocks == old petition.knocks
 
+  known = signers(town, petition.signatures)
   for at, line in lines {
-    invariant petition.signatures.size == earlier.size + at
+    spec so_far = lines[..at].filter(it => have_signed_again or not is_repeat(town, it, earlier))
+
+    invariant petition.signatures.size == earlier.size + so_far.size
     invariant every i, signature in earlier { petition.signatures[i] == signature }
+    invariant every i, it in so_far {
+      is_signed(it, occasion, petition.signatures[earlier.size + i])
+    }
+
+    if not have_signed_again and is_among(known, town, line) { continue }
 
     // allow(slow-guard): it only looks at this line's name and address.
     petition.sign(line.name, line.address, occasion)
   }
+}
+
+// Each name, as it's compared, with each household that it has signed for.
+fn signers(town: Town, signatures: [Signature]) -> Set<(Text, Address)> {
+  claim every name: Text {
+    every home: Address {
+      result.has((name, home)) == has_signed_as(town, signatures, name, home)
+    }
+  }
+
+  var found = Set<(Text, Address)>()
+  for signature in signatures {
+    home = addresses.household(town, signature.address) else continue
+    found.add((compared_name(signature.name), home))
+  }
+
+  found
+}
+
+fn is_among(known: Set<(Text, Address)>, town: Town, line: Line) -> Bool {
+  claim result == any home: Address {
+    addresses.is_meant(town, line.address.trim(), home)
+      and known.has((compared_name(line.name.trim()), home))
+  }
+
+  home = addresses.household(town, line.address.trim()) else return false
+  known.has((compared_name(line.name.trim()), home))
 }
 
 spec fn is_signed(line: Line, occasion: Occasion?, signature: Signature) -> Bool {
