@@ -83,7 +83,7 @@ test "the application gives each barricade, the detours and every affected house
     "Follow Birch Street north for 120 m",
     "Follow Orchard Avenue east for 240 m",
     "Follow Orchard Avenue south for 120 m",
-    "Rejoin Maple Street",
+    "Detour ends on Orchard Avenue",
     "Follow Orchard Avenue south for 120 m",
     "Follow Harbor Road west for 240 m",
     "Follow Birch Street north for 120 m",

@@ -62,6 +62,29 @@ test "a detour is given street by street, with a new line where a street turns a
   ]
 }
 
+fn last_lines(barricades: [Step]) -> List<Text> {
+  detours.find(town, barricades).filter_map(detour => directions(town, detour).last())
+}
+
+test "a detour that comes out at a one-way street's exit doesn't say to rejoin it" {
+  [mill_lane] = detours.find(town, [south_of(13, 2), south_of(13, 3)]) else panic("there's one")
+  expect directions(town, mill_lane)[2..]
+    == ["Follow Maple Street west for 80 m", "Detour ends on Maple Street"]
+
+  chapel_lane = [east_of(4, 10).reversed(), east_of(3, 10).reversed()]
+  expect last_lines(chapel_lane) == ["Detour ends on Station Road"]
+  expect last_lines([south_of(10, 7), south_of(10, 8)]) == ["Detour ends on Harbor Road"]
+}
+
+test "a detour doesn't say to rejoin a street that ends there, or that leads to a barricade" {
+  expect last_lines([east_of(0, 7), east_of(1, 7), east_of(5, 7), east_of(6, 7)]) == [
+    "Detour ends on Birch Street",
+    "Detour ends on Station Road",
+    "Rejoin Maple Street",
+    "Detour ends on Birch Street",
+  ]
+}
+
 fn street_named(name: Str) -> read Street {
   town.streets.first_where(street => street.name == name) else panic("there's no {name}")
 }
