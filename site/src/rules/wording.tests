@@ -126,18 +126,44 @@ fn follow(blocked: Str, lines: [Text]) -> List<Point> {
     }
   }
 
-  expect lines.last() == "Rejoin {blocked}"
   expect street_named(blocked).points.has(driven[driven.size - 1])
   driven
 }
 
+// Whether a driver who turns onto the street at `back`, with `left` behind them, gets to a
+// junction.
+fn gets_to_a_junction(street: Street, left: Point, back: Point, barricades: [Step]) -> Bool {
+  [some(start), some(end)] = [street.points.find(left), street.points.find(back)]
+    else panic("a detour starts and ends on its street")
+  onward = if start < end { 1 } else { -1 }
+  if street.traffic == :one_way and onward < 0 { return false }
+
+  var here = end
+  while street.points.get(here + onward) is some(next) {
+    step = Step { from: street.points[here], to: next }
+    if barricades.has(step) or barricades.has(step.reversed()) { return false }
+    if town.streets.any(it => it.name != street.name and it.points.has(next)) { return true }
+    here += onward
+  }
+
+  false
+}
+
 fn check_directions(barricades: [Step]) {
   for detour in detours.find(town, barricades) {
-    driven = follow(detour.street, directions(town, detour))
+    lines = directions(town, detour)
+    driven = follow(detour.street, lines)
     expect driven == detour.route
 
-    // The title has the whole distance, and the way that the detour mostly goes.
     (start, end) = (driven[0], driven[driven.size - 1])
+    if gets_to_a_junction(street_named(detour.street), start, end, barricades) {
+      expect lines.last() == "Rejoin {detour.street}"
+    } else {
+      last_street = lines[lines.size - 2].words().list()[1..3].join(" ")
+      expect lines.last() == "Detour ends on {last_street}"
+    }
+
+    // The title has the whole distance, and the way that the detour mostly goes.
     progress = [
       ("east", end.x - start.x),
       ("west", start.x - end.x),
