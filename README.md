@@ -68,7 +68,7 @@ The spec leaves the rest open, so these are this page's choices:
 - An address fits nobody if it has something else beside it, such as a "No" in another column of a pasted list, or an initial in front. "Flat 14, Maple Street" isn't 14 Maple Street. A unit that comes first needs its word, as in "Apt B, 11 Maple".
 - One name counts at several addresses, since two neighbors can share a name. The signature list shows "Same name at another address" on each signature that's matched to a household while another with the same name is matched to a different one, affected or not. Names are the same if they differ only in upper and lower case or in extra spaces, so accents count. The warning changes no result, figure or stamp, and isn't printed.
 - A refusal takes a door off the list, and doesn't lower what's required. It outlasts a change of date or hours.
-- A detour's directions start a new line at each change of street, and wherever a street turns a corner.
+- A detour's directions start a new line at each change of street, and wherever a street turns a corner. **No line sends a driver at a barricade or the wrong way down a one-way street.** The last says "Rejoin" only where a driver can carry on along that street, onward from the part that the detour went round, to its next junction. Otherwise it's "Detour ends on", with the street of the line before.
 - The date has to be 14 to 365 days off, and the hours between 8 am and 10 pm. The organizer has to give a name and a contact, and every duty needs a volunteer.
 
 ## What's proved
@@ -110,7 +110,8 @@ The rules are:
 - **Detours.** (trips.stet, detours.stet)
   - A junction is *open* if cars have a way in and a way out. A trip along a street is *blocked* if there's a barricade between one open junction and the next. So a barricade with no open junction on one side of it gets no detour, as with Mill Lane and Tanner Row in the example.
   - Every blocked trip that has a way round gets a detour, and nothing else does. It follows a shortest way, from where that leaves the street to where it comes back.
-  - No detour's route crosses a barricade or goes the wrong way down a one-way street. That isn't proved of the printed directions, and their last line is wrong for a one-way street: it says to rejoin the street at its exit ([REVIEWS.md](REVIEWS.md)).
+  - No detour's route crosses a barricade or goes the wrong way down a one-way street.
+  - A detour is marked to rejoin its street exactly when a car may drive onward along that to the next junction. Putting the route and that mark into words is only tested.
 - **"No entry" signs** are at exactly the turnings from a place with a way in and out to one with no way out. (detours.stet)
 
 ## What's only tested
@@ -122,7 +123,7 @@ The rules are:
 - What's on every page of the sheet. test/sheet_pages.mjs prints it to PDF in Chromium, on Letter and A4, and reads each page. Another browser may not repeat the strip.
 - That the sheet shows nobody's answer, that chevrons miss the street names, and that the zoom buttons hide no street or home while the whole map shows.
 - That in Larkfield every blocked trip does have a way round. Detours are also compared with a plain model, on generated barricades.
-- The wording. A test follows the printed directions, up to the line that says to rejoin the street, round generated barricades and round any one or two. Another measures out each barricade's place. Closures and signs have examples.
+- The wording. A test follows the printed directions, the last line included, round generated barricades and round any one or two. Another measures out each barricade's place. Closures and signs have examples.
 - Where more barricades are needed.
 - That the page works with any saved petition that opens, which is tried on one that's full of odd values.
 - Larkfield's own layout.

@@ -5,14 +5,15 @@ import ./grid { Point, Step }
 import ./routes { Route }
 import ./trips { Trip, broken_trips, is_blocked, is_surveyed }
 
-// The route leaves the street before the barricades, and rejoins it after them.
-pub data Detour { street: Text, route: Route }
+// The route leaves the street before the barricades, and comes back to it after them. It can be
+// rejoined there only if the way on is clear.
+pub data Detour { street: Text, route: Route, can_rejoin: Bool }
 
 pub fn find(town: Town, barricades: [Step]) -> List<Detour> {
   // No detour crosses a barricade, or goes the wrong way down a one-way street.
   claim every detour in result { access.is_legal(town, barricades, detour.route) }
 
-  // Each detour is for a trip that's blocked.
+  // Each detour is for a trip that's blocked, and says truly whether its street can be rejoined.
   claim every detour in result { is_needed(town, barricades, detour) }
 
   // And each blocked trip has one, unless there's no way round at all.
@@ -37,8 +38,30 @@ spec fn is_needed(town: Town, barricades: [Step], detour: Detour) -> Bool {
   any street in town.streets {
     any trip: Trip {
       is_blocked(town, barricades, street, trip) and serves(town, barricades, street, trip, detour)
-    }
+    } and detour.can_rejoin == is_clear_onward(town, barricades, street, detour.route)
   }
+}
+
+// From the route's end, a car may drive along the street to a junction, with the part that the
+// route went round behind it.
+spec fn is_clear_onward(town: Town, barricades: [Step], street: Street, route: [Point]) -> Bool {
+  opaque
+  points = street.points
+  route.size > 0
+    and points.find(route[0]) is some(left)
+    and points.find(route[route.size - 1]) is some(back)
+    and any stop in 0..points.size {
+      town.is_junction(points[stop])
+        and if left < back {
+          back < stop and every i in back..stop {
+            access.may_drive(town, barricades, Step { from: points[i], to: points[i + 1] })
+          }
+        } else {
+          stop < back and every i in stop..back {
+            access.may_drive(town, barricades, Step { from: points[i + 1], to: points[i] })
+          }
+        }
+    }
 }
 
 spec fn is_provided_for(town: Town, barricades: [Step], street: Street, detours: [Detour]) -> Bool {
@@ -118,10 +141,42 @@ fn way_round(town: Town, barricades: [Step], street: Street, trip: Trip) -> Deto
   claim if result is some(detour) {
     serves(town, barricades, street, trip, detour)
       and access.is_legal(town, barricades, detour.route)
+      and detour.can_rejoin == is_clear_onward(town, barricades, street, detour.route)
   }
 
-  whole = try shortest_route(town, barricades, trip)
-  Detour { street: street.name, route: part_off(street, whole) }
+  route = part_off(street, try shortest_route(town, barricades, trip))
+  Detour { street: street.name, can_rejoin: can_carry_on(town, barricades, street, route), route }
+}
+
+fn can_carry_on(town: Town, barricades: [Step], street: Street, route: [Point]) -> Bool {
+  claim result == is_clear_onward(town, barricades, street, route)
+
+  points = street.points
+  (some(left), some(back)) = (points.find(route[0]), points.find(route[route.size - 1]))
+    else panic("a detour starts and ends on its street")
+  onward = if left < back { 1 } else { -1 }
+  lanes = access.open_lanes(town, barricades)
+
+  var here = back
+  while points.get(here + onward) is some(next)
+      and lanes.has(Step { from: points[here], to: next }) {
+    invariant 0 <= here < points.size and if left < back { back <= here } else { here <= back }
+    invariant every i in back..here {
+      access.may_drive(town, barricades, Step { from: points[i], to: points[i + 1] })
+    }
+
+    invariant every i in here..back {
+      access.may_drive(town, barricades, Step { from: points[i + 1], to: points[i] })
+    }
+
+    invariant every i in back + 1..here + 1 { not town.is_junction(points[i]) }
+    invariant every i in here..back { not town.is_junction(points[i]) }
+
+    if town.is_junction(next) { return true }
+    here += onward
+  }
+
+  false
 }
 
 fn shortest_route(town: Town, barricades: [Step], trip: Trip) -> Route? {

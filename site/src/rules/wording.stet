@@ -72,6 +72,11 @@ pub fn directions(town: Town, detour: Detour) -> List<Text> {
     legs[legs.size - 1].meters += meters_per_step
   }
 
-  legs.map(leg => "Follow {leg.street} {leg.heading.name} for {leg.meters} m")
-    + ["Rejoin {detour.street}"]
+  ending = if detour.can_rejoin {
+    "Rejoin {detour.street}"
+  } else {
+    "Detour ends on {legs[legs.size - 1].street}"
+  }
+
+  legs.map(leg => "Follow {leg.street} {leg.heading.name} for {leg.meters} m") + [ending]
 }
