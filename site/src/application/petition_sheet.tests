@@ -196,3 +196,17 @@ test "the example has no rain date, so neither the application nor the sheet men
   tab.click("Application")
   expect not steps.mentions_rain(tab.texts(css(".paper")))
 }
+
+test "the pledge covers the rain date, for as long as there is one" {
+  set_time_limit(120s)
+  tab = open_example()
+  for (rain_date, days) in [
+    ("2027-04-10", "this date, or on the rain date instead"),
+    ("", "this date"),
+  ] {
+    set_rain_date(tab, rain_date)
+    sentence = "By signing, I agree to this closure on {days}, within these hours."
+    expect printed(tab, ".pledge") == [sentence]
+    expect printed(tab, ".running-head")[0].ends_with(sentence)
+  }
+}
