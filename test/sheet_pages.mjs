@@ -11,21 +11,26 @@ import path from "node:path";
 import zlib from "node:zlib";
 
 const papers = { Letter: [8.5, 11], A4: [8.27, 11.69], "Letter on its side": [11, 8.5] };
-const pledge = "By signing, I agree to this closure on this date, within these hours.";
+const plainPledge = "By signing, I agree to this closure on this date, within these hours.";
+const rainPledge = "By signing, I agree to this closure on this date, or on the rain date instead, within these hours.";
 const step = (x, y, toX, toY) => ({ from: { x, y }, to: { x: toX, y: toY } });
 
 // These are the example's. With no signatures, there are 35 doors to ask.
 const barricades = [step(7, 7, 8, 7), step(14, 7, 15, 7), step(13, 6, 13, 7), step(10, 7, 10, 8)];
 const potluck = { title: "Maple Street Potluck", date: "2027-04-03", closes: "14:00:00", reopens: "20:00:00" };
 
-const sheets = [
-  { name: "no rain date", party: potluck, shows: [potluck.title] },
-  { name: "a rain date", party: { ...potluck, rain_date: "2027-04-10" }, shows: [potluck.title, "Rain date", "April 10, 2027"] },
+const titles = [
+  { name: "a title", party: potluck, shows: [potluck.title] },
   { name: "no title", party: { ...potluck, title: " " }, shows: ["Block party"] },
 
   // This fills the first page before any row, and is too tall for a browser to repeat in full.
   { name: "a very long title", party: { ...potluck, title: "Potluck and games ".repeat(70) }, shows: ["Potluck and games ".repeat(10)] },
 ];
+
+const sheets = titles.flatMap(({ name, party, shows }) => [
+  { name: `${name} and no rain date`, party, shows, pledge: plainPledge },
+  { name: `${name} and a rain date`, party: { ...party, rain_date: "2027-04-10" }, shows: [...shows, "Rain date", "April 10, 2027"], pledge: rainPledge },
+]);
 
 // A PDF doesn't keep the spaces where a line wraps, so texts are compared without any.
 const squeeze = text => text.normalize("NFKC").replace(/\s/g, "");
@@ -112,7 +117,7 @@ async function openDoors(party) {
 }
 
 try {
-  for (const { name, party, shows } of sheets) {
+  for (const { name, party, shows, pledge } of sheets) {
     const { targetId, sessionId } = await openDoors(party);
     for (const [paper, [paperWidth, paperHeight]] of Object.entries(papers)) {
       const pdf = Buffer.from((await send("Page.printToPDF", { paperWidth, paperHeight }, sessionId)).data, "base64");
@@ -125,6 +130,7 @@ try {
         for (const text of [...shows, "April 3, 2027", "2:00 PM to 8:00 PM", pledge]) {
           assert.ok(page.includes(squeeze(text)), `${sheet} lacks "${text}" on page ${index + 1}`);
         }
+        assert.ok(!page.replaceAll(squeeze(pledge), "").includes("Bysigning"), `${sheet} has another pledge on page ${index + 1}`);
         assert.equal(/rain/i.test(page), "rain_date" in party, `${sheet} is wrong about rain on page ${index + 1}`);
       }
       console.log(`${sheet} has ${pages.length} pages, and each says what's being signed`);
