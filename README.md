@@ -52,7 +52,7 @@ A party may have a rain date, with the same hours, barricades and duties:
 
 - **An application is never "Ready to file" with a rain date that's outside its limits.** It has to be 1 to 14 days after the party's date, and no more than 365 days from today. Otherwise the Party tab names each limit that it misses, "The date is allowed" isn't ticked, and there's no petition sheet. Until the party has a date, only the 365 days are checked.
 - **Without a rain date, every figure and stamp is what it would be if the page had no such field,** and neither the application nor the sheet mentions rain.
-- The application and the sheet give it beside the date, and the application says under the closed streets that they'll be closed on that day instead if it rains.
+- The application and the sheet give it beside the date, and the application says under the closed streets that they'll be closed on that day instead if it rains. The sheet's "By signing" sentence adds "or on the rain date instead".
 - It's one of the party's details, so Undo doesn't cover it, and it stays as it was typed when the party moves. Older saves and the example have none.
 - A signature records the rain date along with the date and hours, and so does dating an undated one. While the party has a rain date, a signature that was given with another, or with none, shows "Signed for another time". Clearing the rain date voids no signature, and changing it back loses nothing. A signature doesn't count for a party that has been moved to its rain date.
 

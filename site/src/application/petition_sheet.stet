@@ -14,7 +14,11 @@ import ../rules/permit { Lack }
 import ../rules/wording
 import ./paper { Heading }
 
-const pledge = "By signing, I agree to this closure on this date, within these hours."
+// A signature is counted for any rain date too, so its signer has to agree to that.
+fn pledge(party: Party) -> Text {
+  rain = if party.rain_date is none { "" } else { " or on the rain date instead," }
+  "By signing, I agree to this closure on this date,{rain} within these hours."
+}
 
 // This only shows on paper.
 pub view PetitionSheet() {
@@ -26,7 +30,7 @@ pub view PetitionSheet() {
         <p class="closed">"Closed: {wording.extent(town, stretch)}."</p>
       }
       <figure><Diagram shows_answers={false}/><Legend shows_answers={false}/></figure>
-      <p class="pledge">{pledge}</p>
+      <p class="pledge">{pledge(details.party)}</p>
       <Rows/>
     </div>
   </article>
@@ -43,7 +47,7 @@ view RunningHead(party: Party) {
         <span>"{locale.date(occasion.date, :long)}, {paper.hours(party) else ""}"</span>
         if occasion.rain_date is some(day) { <span>"Rain date: {locale.date(day, :long)}"</span> }
       </div>
-      <div>{pledge}</div>
+      <div>{pledge(party)}</div>
     </div>
   </div>
 }
