@@ -36,6 +36,27 @@ test "removing a duty leaves the one after it" {
   expect tab.value("Duty 4") == "Wash off the chalk" and not tab.is_visible("Duty 5")
 }
 
+test "a double-click on a duty's × leaves the next duty" {
+  set_time_limit(120s)
+  tab = open_tab("/")
+  tab.resize(1280, 1200)
+  tab.click("Party")
+  for i, (job, volunteer) in [("Wash off the chalk", "June"), ("Return the tables", "Walt")] {
+    tab.click("Add a duty")
+    tab.type("Duty {i + 4}", job)
+    tab.type("Volunteer for duty {i + 4}", volunteer)
+  }
+
+  tab.double_click("Remove duty 4")
+  for _ in 0..2 {
+    expect tab.is_visible("Duty 4") and not tab.is_visible("Duty 5")
+    expect tab.value("Duty 4") == "Return the tables"
+      and tab.value("Volunteer for duty 4") == "Walt"
+    tab.reload()
+    tab.click("Party")
+  }
+}
+
 test "a half-filled form outlasts a reload, and two tabs keep each other's entries" {
   (first, second) = (open_tab("/"), open_tab("/"))
   first.click("Party")

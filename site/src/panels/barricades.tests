@@ -16,6 +16,17 @@ test "barricades can be added, moved and taken down without the map" {
   expect figures(tab) == "0 0 0"
 }
 
+test "a double-click on a barricade's × takes down one, and a later click takes down another" {
+  set_time_limit(120s)
+  tab = open_tab("/")
+  tab.click("Try an example")
+  tab.double_click("Take down barricade 1")
+  expect tab.count(css(".barricade")) == 3
+  test_tabs.wait(1s)
+  tab.click("Take down barricade 1")
+  expect tab.count(css(".barricade")) == 2
+}
+
 test "a closure that leaks says where, and can be finished with one press" {
   tab = open_tab("/")
   tab.click(steps.spot("Maple Street, 30 m west of Wren Court"))
