@@ -1,4 +1,8 @@
+import json
 import test_tabs { BrowserTab, css, open_tab, role }
+import ./rules/helpers { april_3, south_of }
+import ./rules/parties { Duty, Party }
+import ./rules/petitions { Petition }
 import ./steps { figures }
 
 with test_tabs
@@ -67,6 +71,71 @@ test "dragging one of the example's barricades recalculates consent before it's 
   // That frees 11A, 11B, 12 and 14 Maple Street and all of Wren Court, where only 4 hadn't signed.
   tab.hover(steps.spot("Maple Street, 10 m east of Wren Court"))
   expect figures(tab) == "26 20 16"
+}
+
+// Each list that has a × on its rows.
+table RowList | section: Str | rows: Str {
+  barricades  | "Barricades" | ".list > li"
+  duties      | "Party"      | "div.duty"
+  signatures  | "Signatures" | "tbody tr"
+}
+
+// Every list has three rows. The barricades close nothing, and the window is too tall to scroll, so
+// each row slides into the place of the one before.
+fn open_at(list: RowList) -> BrowserTab {
+  var petition = Petition(barricades: [south_of(5, 2), south_of(10, 12), south_of(13, 3)])
+  var party = Party {}
+  for name in ["Ada", "Bo", "Cy"] {
+    petition.sign(name, "1 Wren", april_3)
+    party.duties.push(Duty { job: "Thank {name}" })
+  }
+
+  tab = test_tabs.open_blank_tab()
+  tab.resize(1000, 1200)
+  tab.store(:local, "petition", json.encode(petition))
+  tab.store(:local, "party", json.encode(party))
+  tab.visit("/")
+  tab.click(role(:tab, list.section))
+  tab
+}
+
+fn RowList.row(self, position: Int) -> Text { "#top :nth-child({position + 1} of {@rows})" }
+
+fn RowList.cross(self, position: Int) -> Text { css("{@row(position)} button:last-of-type") }
+
+// What each row holds.
+fn RowList.contents(self, tab: BrowserTab) -> List<Text> {
+  List.filled_by(tab.count(css(@rows)), i => match self {
+    :barricades => tab.value(css("{@row(i)} select"))
+    :duties => tab.value(css("{@row(i)} input[id]"))
+    :signatures => tab.texts(css(@row(i)))[0]
+  })
+}
+
+test "a double-click on any × removes just its own row, and the next click removes another" {
+  set_time_limit(120s)
+  (list, position) = (each(RowList.all), each(0..3))
+  tab = open_at(list)
+  var rows = list.contents(tab)
+  expect Set.of(rows).size == 3
+
+  tab.double_click(list.cross(position))
+  _ = rows.remove(position)
+  expect list.contents(tab) == rows
+
+  test_tabs.wait(1s)
+  tab.click(list.cross(0))
+  expect list.contents(tab) == rows[1..]
+}
+
+test "each quick press of a key on a × removes a duty, or a barricade" {
+  set_time_limit(120s)
+  (list, key) = (each(RowList.duties, RowList.barricades), each("enter", "space"))
+  tab = open_at(list)
+  rows = list.contents(tab)
+  tab.press_in(list.cross(0), key)
+  tab.press(key)
+  expect list.contents(tab) == rows[2..]
 }
 
 test "nothing panics under random use" {
