@@ -8,6 +8,7 @@ import ../rules/geography { Street }
 import ../rules/grid { Step }
 import ../rules/larkfield { town }
 import ../rules/wording
+import ./remove_button { RemoveButton }
 import ./welcome { Welcome }
 
 pub view Barricades() {
@@ -71,13 +72,7 @@ view BarricadeRow(spot: Step, number: Int) {
         <option value={position}>{position}</option>
       }
     </select>
-    <button
-      class="ghost icon small"
-      aria-label="Take down barricade {number}"
-      on.click={draft.take_down(spot)}
-    >
-      <Icon name={icons.x}/>
-    </button>
+    <RemoveButton label="Take down barricade {number}" on.remove={draft.take_down(spot)}/>
   </li>
 }
 

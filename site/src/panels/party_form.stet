@@ -2,6 +2,7 @@ import icons { Icon }
 import locale
 import time { Date, TimeOfDay }
 import ../rules/parties { DateProblem, Duty, HoursProblem, Party, RainProblem }
+import ./remove_button { RemoveButton }
 
 pub view PartyForm(edit party: Party, today: Date, to_sign_again: Int) {
   live rain_problems = @party.rain_problems(today)
@@ -95,13 +96,7 @@ view Duties(edit duties: List<Duty>) {
       } else {
         <div class="duty">
           <div>
-            <button
-              class="ghost icon small"
-              aria-label="Remove duty {i + 1}"
-              on.click={_ = @duties.remove(i)}
-            >
-              <Icon name={icons.x}/>
-            </button>
+            <RemoveButton label="Remove duty {i + 1}" on.remove={_ = @duties.remove(i)}/>
             <input
               id="duty-{i + 1}"
               aria-label="Duty {i + 1}"

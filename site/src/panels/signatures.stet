@@ -12,6 +12,7 @@ import ../rules/larkfield { town }
 import ../rules/petitions { Signature }
 import ./occasions { SigningFor }
 import ./paste { PasteDialog }
+import ./remove_button { RemoveButton }
 import ./signature_form { SignatureForm }
 
 pub view Signatures() {
@@ -117,13 +118,7 @@ view Actions(signature: Signature, on.correct) {
   <button class="ghost icon small" aria-label="Correct {signature.name}" on.click={on.correct()}>
     <Icon name={icons.pencil}/>
   </button>
-  <button
-    class="ghost icon small"
-    aria-label="Remove {signature.name}"
-    on.click={draft.strike(signature)}
-  >
-    <Icon name={icons.x}/>
-  </button>
+  <RemoveButton label="Remove {signature.name}" on.remove={draft.strike(signature)}/>
 }
 
 view Correction(signature: Signature, on.close) {
