@@ -135,6 +135,56 @@ fn places(tab: BrowserTab) -> List<Text> {
   List.filled_by(tab.count(css(".barricade")), i => tab.value("Place of barricade {i + 1}"))
 }
 
+// A wide window with a mouse, or a phone with a finger.
+type Hand = mouse | finger
+
+fn Hand.open_example(self) -> BrowserTab {
+  tab = open_blank_tab()
+  if self == :finger { tab.add_touch_screen() }
+  tab.resize(if self == :finger { 390 } else { 1366 }, 768)
+  tab.visit("/")
+  tab.click("Try an example")
+  tab
+}
+
+// Presses a barricade at the path's first point, and lets go at its last. The points are in pixels
+// from the middle of where the barricade stood.
+fn Hand.trace(self, tab: BrowserTab, number: Int, path: [(F64, F64)]) {
+  map = css(".layers")
+  tab.hover(barricade(number))
+  (handle, corner) = (tab.bounding_box(barricade(number)), tab.bounding_box(map))
+  for i, (right, down) in path {
+    x = handle.x + handle.width / 2.0 + right - corner.x
+    y = handle.y + handle.height / 2.0 + down - corner.y
+    match self {
+      :mouse => {
+        tab.point_at(map, x, y)
+        if i == 0 { tab.pointer_down() }
+      }
+      :finger => if i == 0 { tab.finger_down(map, x, y) } else { tab.finger_move(map, x, y) }
+    }
+  }
+
+  if self == :mouse { tab.pointer_up() } else { tab.finger_up() }
+}
+
+test "a press that slips near the end of a barricade takes it down" {
+  set_time_limit(120s)
+  (hand, right) = each((Hand.mouse, 17.0), (Hand.finger, 6.0))
+  tab = hand.open_example()
+  var others = places(tab)
+  _ = others.remove(2)
+  hand.trace(tab, 3, [(right, 4.0), (right + 1.0, 4.0)])
+  expect places(tab) == others
+}
+
+test "a longer drag moves a barricade" {
+  set_time_limit(120s)
+  tab = Hand.mouse.open_example()
+  Hand.mouse.trace(tab, 3, [(0.0, 0.0), (0.0, -42.0)])
+  expect places(tab).size == 4 and places(tab)[2] == "30 m north of Maple Street"
+}
+
 // The first finger holds Wren Court's barricade halfway up, and another stands on Birch Street.
 fn touch_screen_in_mid_drag() -> BrowserTab {
   tab = open_blank_tab()
