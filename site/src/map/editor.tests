@@ -178,6 +178,35 @@ test "a press that slips near the end of a barricade takes it down" {
   expect places(tab) == others
 }
 
+// The example's barricades 3 and 4 stand at junctions, on either side of Maple Street.
+test "a press that stays within 5 px is a tap, wherever round a barricade it lands" {
+  set_time_limit(120s)
+  (hand, number) = (each(Hand.all), each(3, 4))
+  tab = hand.open_example()
+  var others = places(tab)
+  _ = others.remove(number - 1)
+  reach = 0.45 * tab.bounding_box(barricade(number)).width
+
+  // Each press slips out past the edge and back in, which is more than 5 px in all.
+  for degrees in 0..360 by 45 {
+    angle = F64(degrees).to_radians()
+    path =
+      [0.0, 4.5, -4.5].map(slip => ((reach + slip) * angle.cos(), (reach + slip) * angle.sin()))
+    hand.trace(tab, number, path)
+    expect places(tab) == others
+    tab.press("ctrl+z")
+    test_tabs.wait(1s)
+  }
+}
+
+test "a press that has got 5 px away is a drag, even if it comes back" {
+  set_time_limit(120s)
+  (hand, right) = each((Hand.mouse, 17.0), (Hand.finger, 6.0))
+  tab = hand.open_example()
+  hand.trace(tab, 3, [(right, 4.0), (right + 5.1, 4.0), (right + 1.0, 4.0)])
+  expect places(tab).size == 4 and places(tab)[2] == "10 m east of Mill Lane"
+}
+
 test "a longer drag moves a barricade" {
   set_time_limit(120s)
   tab = Hand.mouse.open_example()
