@@ -178,25 +178,48 @@ test "a press that slips near the end of a barricade takes it down" {
   expect places(tab) == others
 }
 
-// The example's barricades 3 and 4 stand at junctions, on either side of Maple Street.
-test "a press that stays within 5 px is a tap, wherever round a barricade it lands" {
-  set_time_limit(120s)
-  (hand, number) = (each(Hand.all), each(3, 4))
-  tab = hand.open_example()
+// Presses the barricade at each point. Each press slips outward and back in, which is more than 5
+// px in all, and has to take down just that barricade.
+fn Hand.check_taps(self, tab: BrowserTab, number: Int, points: [(F64, F64)]) {
   var others = places(tab)
   _ = others.remove(number - 1)
-  reach = 0.45 * tab.bounding_box(barricade(number)).width
-
-  // Each press slips out past the edge and back in, which is more than 5 px in all.
-  for degrees in 0..360 by 45 {
-    angle = F64(degrees).to_radians()
-    path =
-      [0.0, 4.5, -4.5].map(slip => ((reach + slip) * angle.cos(), (reach + slip) * angle.sin()))
-    hand.trace(tab, number, path)
+  for (right, down) in points {
+    scales = [0.0, 4.5, -4.5].map(slip => 1.0 + slip / right.hypot(down))
+    @trace(tab, number, scales.map(scale => (right * scale, down * scale)))
     expect places(tab) == others
     tab.press("ctrl+z")
     test_tabs.wait(1s)
   }
+}
+
+// The example's barricade 1 is upright between two houses, and 3 and 4 stand at junctions.
+test "a press that stays within 5 px is a tap, at either end of a board and on every corner" {
+  set_time_limit(120s)
+  (hand, number) = (each(Hand.all), each(1, 3, 4))
+  tab = hand.open_example()
+  board = tab.bounding_boxes(css(".board"))[number - 1]
+  (x, y) = (0.47 * board.width, 0.47 * board.height)
+  ends = if x > y { [(-x, 0.0), (x, 0.0)] } else { [(0.0, -y), (0.0, y)] }
+  hand.check_taps(tab, number, ends + [(-x, -y), (x, -y), (-x, y), (x, y)])
+}
+
+// A finger there is as near to the street as to the barricade, and the browser chooses.
+test "a mouse that stays within 5 px taps a barricade from just beside it too" {
+  set_time_limit(120s)
+  number = each(3, 4)
+  tab = Hand.mouse.open_example()
+  reach = 0.45 * tab.bounding_box(barricade(number)).width
+  angles = List.filled_by(8, i => (45.0 * F64(i)).to_radians())
+  Hand.mouse.check_taps(tab, number, angles.map(it => (reach * it.cos(), reach * it.sin())))
+}
+
+test "a tap near the end of a barricade doesn't take down the one round the corner" {
+  set_time_limit(120s)
+  tab = Hand.mouse.open_example()
+  before = places(tab)
+  tab.click(steps.spot("Maple Street, 10 m east of Mill Lane"))
+  Hand.mouse.trace(tab, 3, [(13.0, 4.0)])
+  expect places(tab) == before[..2] + before[3..] + ["10 m east of Mill Lane"]
 }
 
 test "a press that has got 5 px away is a drag, even if it comes back" {
