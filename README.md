@@ -67,6 +67,7 @@ The spec leaves the rest open, so these are this page's choices:
 - An address that fits two households, such as "3 Maple", or none counts for nobody until it's corrected. Names aren't checked against any register.
 - An address fits nobody if it has something else beside it, such as a "No" in another column of a pasted list, or an initial in front. "Flat 14, Maple Street" isn't 14 Maple Street. A unit that comes first needs its word, as in "Apt B, 11 Maple".
 - One name counts at several addresses, since two neighbors can share a name. The signature list shows "Same name at another address" on each signature that's matched to a household while another with the same name is matched to a different one, affected or not. Names are the same if they differ only in upper and lower case or in extra spaces, so accents count. The warning changes no result, figure or stamp, and isn't printed.
+- **A tap never moves a barricade.** A press that never gets 5 px from where it began is a tap, wherever on the barricade it lands.
 - **A double-click on a × never removes two rows.** Separate clicks remove a row each, and so do key presses.
 - A refusal takes a door off the list, and doesn't lower what's required. It outlasts a change of date or hours.
 - A detour's directions start a new line at each change of street, and wherever a street turns a corner. **No line sends a driver at a barricade or the wrong way down a one-way street.** The last says "Rejoin" only where a driver can carry on along that street, onward from the part that the detour went round, to its next junction. Otherwise it's "Detour ends on", with the street of the line before.
@@ -128,7 +129,7 @@ The rules are:
 - Where more barricades are needed.
 - That the page works with any saved petition that opens, which is tried on one that's full of odd values.
 - Larkfield's own layout.
-- The page: that it passes the rules the right values, draws their answers and keeps them up to date, and dragging with one finger or two, searching, undo, saving and printing.
+- The page: that it passes the rules the right values, draws their answers and keeps them up to date, and taps, double-clicks, dragging with one finger or two, searching, undo, saving and printing.
 
 ## The code
 

@@ -10,9 +10,15 @@ import ./diagram { Diagram }
 import ./legend { Legend }
 import ./plot
 
+// A hand slips as it taps, so a press isn't a drag until it gets this far from where it began.
+const least_drag_pixels = 5.0
+
 pub view Editor() {
   // The pointer that picked up the barricade. Any other finger is ignored.
   var holder: Int? = none
+
+  // Where in the window the press began, until it becomes a drag.
+  var pressed_at: (F64, F64)? = none
 
   // A drag ends with a click too, which mustn't take the barricade down.
   var is_tap = false
@@ -23,6 +29,7 @@ pub view Editor() {
     @is_tap = pointer.button == 0 and not draft.is_dragging
     if @is_tap {
       @holder = pointer.id
+      @pressed_at = (pointer.client_x, pointer.client_y)
       draft.pick_up(spot)
     }
   }
@@ -30,7 +37,14 @@ pub view Editor() {
   fn is_holding(pointer: PointerEvent) -> Bool { draft.is_dragging and @holder == pointer.id }
 
   fn follow(pointer: PointerEvent) {
-    if is_holding(pointer) and draft.drag_to(plot.nearest_spot(pointer)) { @is_tap = false }
+    if not is_holding(pointer) { return }
+    if @pressed_at is some((x, y))
+        and (pointer.client_x - x).hypot(pointer.client_y - y) < least_drag_pixels {
+      return
+    }
+
+    @pressed_at = none
+    if draft.drag_to(plot.nearest_spot(pointer)) { @is_tap = false }
   }
 
   fn release(pointer: PointerEvent) {
