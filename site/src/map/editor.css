@@ -6,7 +6,7 @@
   background: var(--card);
 }
 
-.layers { position: relative; width: 100cqw }
+.layers { position: relative; isolation: isolate; width: 100cqw }
 .reach { fill: transparent }
 .main-road { fill: none; stroke: transparent; stroke-width: 36; cursor: not-allowed }
 .spot { cursor: pointer }
@@ -21,11 +21,15 @@
   position: absolute;
   width: 4.8%;
   aspect-ratio: 1;
-  translate: -50% -50%;
+  margin: -2.4%;
   border-radius: 50%;
   cursor: grab;
   touch-action: none;
 }
+
+/* This covers the board right to its corners, even where another barricade's handle reaches. */
+.handle::before { content: ""; position: absolute; z-index: 1; inset: 34% -4% }
+.upright::before { inset: -4% 34% }
 
 .held { cursor: grabbing }
 

@@ -63,6 +63,7 @@ pub view Editor() {
           <div
             class="handle"
             role="presentation"
+            class.upright={spot.from.y == spot.to.y}
             class.held={draft.is_dragging}
             data-number={i + 1}
             style.left="{percent(plot.middle_x(spot), plot.width)}%"

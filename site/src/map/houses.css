@@ -14,3 +14,8 @@ text { fill: var(--ink); font-size: 14px; font-weight: 700; text-anchor: middle 
 
 .house { cursor: pointer }
 .house:hover .walls { stroke: var(--ink); stroke-width: 2.6 }
+
+/* A browser hands a touch to the smallest shape near it, even from the barricade next door. */
+@media (any-pointer: coarse) {
+  .house text, .answer { pointer-events: none }
+}
