@@ -8,7 +8,7 @@ A street closure application for the made-up neighborhood of Larkfield. It works
 4. **Doors.** See who's left to ask, print a sheet for them to sign, and note a yes, a no or that nobody was home.
 5. **Application.** Print it, with its map and detour. It's stamped "Draft" until nothing is missing.
 
-"Try an example" loads one that's three households short. Undo covers the barricades, the signatures and the doors, but not the party's details.
+"Try an example" loads one that's three households short. Undo covers the barricades, the signatures and the doors, but not the party's details, and only until the page is reloaded. It takes back a refusal with no notice.
 
     stet run --watch    # serves the page, and needs Node 22.15 or later
     stet test --scripts # some of the tests need Chromium
@@ -16,10 +16,6 @@ A street closure application for the made-up neighborhood of Larkfield. It works
     stet release        # writes the site to site/dist
 
 It's written in Stet, whose pages are experimental. It has only been tried in Chromium.
-
-## A question for the owner
-
-**Does a signature count for a rain date that its signer never saw?** The request for a rain date didn't say. This page says no, since the application would otherwise tell the council that neighbors agreed to a closure on a day that they weren't asked about. The cost is that adding or changing a rain date means collecting the signatures again, so choose it first. If the council only wants consent for the party's own date, take the rain date out of `is_for` and `flaw` in consent.stet, and out of the claim about closed moments, and reword the Party tab's hint. No save would have to change.
 
 ## The rules
 
@@ -33,14 +29,14 @@ From [SPEC.md](SPEC.md):
 Consent is for a date and hours:
 
 - **A household is counted, or printed as agreeing, exactly when it's affected and has a signature for this date and at least these hours, with no refusal since.** If there's a rain date, the signature has to be for that too.
-- **Changing the date or hours and changing them back loses nothing.** Moving barricades never voids a signature either.
+- **Changing the date or hours and changing them back loses nothing.** Moving barricades never voids a signature either, so one counts even for a wholly different closure.
 - A signature records the party's date and hours as its form shows them when it's added, even if the council wouldn't allow them. It counts only while the party is on that date, closing no earlier and reopening no later.
 - Until the party has a date, and reopens after it closes, nothing counts, and new signatures are undated. So are those in older saves. Once it has both, a button beside the figures dates all the undated ones, as one step for Undo. Nothing else changes what a signature is for.
-- Every affected door offers "They said no", and those that have agreed are at the foot of the Doors tab. That withdraws each signature that was added before it and is matched to that household, now or after a correction. Only Undo restores one, though a signature that's added afterwards can count. Correcting or dating a signature doesn't make it newer, and in older saves every note from a door comes before every signature.
+- Every affected door offers "They said no", with no question asked, and those that have agreed are at the foot of the Doors tab. That withdraws each signature that was added before it and is matched to that household, now or after a correction. Only Undo restores one, though a signature that's added afterwards can count. Correcting or dating a signature doesn't make it newer, and in older saves every note from a door comes before every signature. A household can't be noted as saying no while it isn't affected.
 - A signature's result is the first that applies: "No such address" or "Which home?", "Not affected", "Withdrawn", "No date given", "Signed for another time", and then "Counts" for the household's first remaining signature and "Same household" for the rest. "Signed by" names only those last two kinds.
-- An affected household that hasn't agreed shows its latest answer: "Said no", "Nobody was home", or "Needs to sign again" if that was a signature, dated or not. "Ask again" turns "Said no" into "Not asked yet". All but "Said no" are doors worth knocking on.
+- An affected household that hasn't agreed shows its latest answer: "Said no", "Nobody was home", or "Needs to sign again" if that was a signature, dated or not. "Ask again" turns "Said no" into "Not asked yet", and "Nobody's home" replaces it too. All but "Said no" are doors worth knocking on.
 - The petition sheet has a row for each of those doors, and shows nobody's answer. Households that have agreed and those that said no are left off alike. It needs a closed street, an allowed date and hours, no rain date that's outside its limits, and a door to ask. While it has those, it's also what the browser's own Print gives on the Doors tab.
-- Every page of the sheet has the party's title, its date, hours and any rain date, and the "By signing" sentence, since pages can get parted. They're in a strip along the top, where a title of more than three lines is cut short. The heading has it in full.
+- Every page of the sheet has the party's title, its date, hours and any rain date, and the "By signing" sentence, since pages can get parted. They're in a strip along the top, where a title of more than three lines is cut short. The heading has it in full. The application has its title, date and stamp on its first page only.
 - **The page can't know what an older sheet said, or when it was signed.** It takes a signature to be for the party as it stands, and to be newer than every refusal that's been noted. So enter a sheet's signatures before you change the date, the rain date or the hours, and before you note a later refusal.
 
 A list can be pasted again:
@@ -54,23 +50,23 @@ A party may have a rain date, with the same hours, barricades and duties:
 - **Without a rain date, every figure and stamp is what it would be if the page had no such field,** and neither the application nor the sheet mentions rain.
 - The application and the sheet give it beside the date, and the application says under the closed streets that they'll be closed on that day instead if it rains. The sheet's "By signing" sentence adds "or on the rain date instead".
 - It's one of the party's details, so Undo doesn't cover it, and it stays as it was typed when the party moves. Older saves and the example have none.
-- A signature records the rain date along with the date and hours, and so does dating an undated one. While the party has a rain date, a signature that was given with another, or with none, shows "Signed for another time". Clearing the rain date voids no signature, and changing it back loses nothing. A signature doesn't count for a party that has been moved to its rain date.
+- A signature records the rain date along with the date and hours, and so does dating an undated one. While the party has a rain date, a signature that was given with another, or with none, shows "Signed for another time", so choose it before collecting any. Clearing the rain date voids no signature, and changing it back loses nothing. A signature doesn't count for a party that has been moved to its rain date.
 
 The spec leaves the rest open, so these are this page's choices:
 
 - 75% of the affected households have to agree, rounded up. Each half of a duplex is a household.
 - A way in or out leads from or to the edge of the map. Cars obey one-way streets, and can turn round anywhere on a two-way street. The two main roads can't be barricaded.
-- A saved petition isn't opened if it's damaged, has a barricade twice or off the side streets, or has a signature with a blank name or address, hours that don't run forward, or an impossible place among the knocks. Blank means empty or only spaces, as it does in the forms, which take an invisible character such as a zero-width space for a letter. If one isn't opened, the page says so, starts with no barricades or signatures, and keeps the old text in the browser's storage, as `petition.unread`. Damaged party details are kept in the same way, as `party.unread`. The page offers no way to get either back.
+- A saved petition isn't opened if it's damaged, has a barricade twice or off the side streets, or has a signature with a blank name or address, hours that don't run forward, or an impossible place among the knocks. Blank means empty or only spaces, as it does in the forms, which take an invisible character such as a zero-width space for a letter. If one isn't opened, the page says so, starts with no barricades or signatures, and keeps the old text in the browser's storage, as `petition.unread`. Damaged party details are kept in the same way, as `party.unread`. The page offers no way to get either back, and no backup or export.
 - A stretch of street is *closed* if it has a barricade of its own and no car can get into or out of it. An application has to close something, but needs no signatures if that affects no home.
 - A barricade *closes nothing* if it doesn't stand at a closed stretch, and the list of closures would be the same without it. It's labeled "Closes nothing yet", and the application is a draft until its closure is finished or it's taken down. The checklist gives its number and place. The warning that a road is still open doesn't hold an application back by itself.
 - A pasted line has a name, then a tab or else a comma, and then an address. Tabs and spaces at its end are ignored, and one that starts with a tab has no name, so the list is refused. "Okafor, Ada" with only a tab after it can't be told from a name and an address, so it's added and shows "No such address".
-- An address that fits two households, such as "3 Maple", or none counts for nobody until it's corrected. Names aren't checked against any register.
-- An address fits nobody if it has something else beside it, such as a "No" in another column of a pasted list, or an initial in front. "Flat 14, Maple Street" isn't 14 Maple Street. A unit that comes first needs its word, as in "Apt B, 11 Maple".
-- One name counts at several addresses, since two neighbors can share a name. The signature list shows "Same name at another address" on each signature that's matched to a household while another with the same name is matched to a different one, affected or not. Names are the same if they differ only in upper and lower case or in extra spaces, so accents count. The warning changes no result, figure or stamp, and isn't printed.
-- **A tap never moves a barricade.** A press that never gets 5 px from where it began is a tap, wherever on the barricade it lands.
+- An address that fits two households, such as "3 Maple", or none counts for nobody until it's corrected. Names aren't checked against any register, so even "-" or "not home" counts as one.
+- An address fits nobody if it has something else beside it, such as a "No" in another column of a pasted list, or an initial in front. A dash beside it is ignored, though. "Flat 14, Maple Street" isn't 14 Maple Street. A unit that comes first needs its word, as in "Apt B, 11 Maple".
+- One name counts at several addresses, since two neighbors can share a name. The signature list shows "Same name at another address" on each signature that's matched to a household while another with the same name is matched to a different one, affected or not. Names are the same if they differ only in upper and lower case or in extra spaces, so accents count. The warning changes no result, figure or stamp, and isn't printed or on the checklist, so one person can sign for a whole street.
+- **A tap never moves a barricade.** A press that never gets 5 px from where it began is a tap, wherever on the barricade it lands. A pinch with a finger on a barricade drags it, and doesn't zoom.
 - **A double-click on a × never removes two rows.** Separate clicks remove a row each, and so do key presses.
 - A refusal takes a door off the list, and doesn't lower what's required. It outlasts a change of date or hours.
-- A detour's directions start a new line at each change of street, and wherever a street turns a corner. **No line sends a driver at a barricade or the wrong way down a one-way street.** The last says "Rejoin" only where a driver can carry on along that street, onward from the part that the detour went round, to its next junction. Otherwise it's "Detour ends on", with the street of the line before.
+- A detour's directions start a new line at each change of street, and wherever a street turns a corner. **No line sends a driver at a barricade or the wrong way down a one-way street.** The last says "Rejoin" only where a driver can carry on along that street, onward from the part that the detour went round, to its next junction. Otherwise it's "Detour ends on", with the street of the line before. A title's direction is from the detour's start to its end, which may not be the way that the street runs there.
 - The date has to be 14 to 365 days off, and the hours between 8 am and 10 pm. The organizer has to give a name and a contact, and every duty needs a volunteer.
 
 ## What's proved
