@@ -130,7 +130,7 @@ pub fn correct(seen: Signature, name: Str, address: Str) {
 }
 
 // Returns how many of the lines were added.
-pub fn sign_all(lines: [sheet.Line], have_signed_again: Bool) -> Int {
+pub fn sign_list(lines: [sheet.Line], have_signed_again: Bool) -> Int {
   (occasion, earlier) = (details.occasion, latest().signatures.size)
   change(it => pasting.add(edit it, town, lines, occasion, have_signed_again))
   @saved.value.signatures.size - earlier

@@ -16,7 +16,7 @@ pub view PasteDialog(on.close) {
       return
     }
 
-    added = draft.sign_all(lines, @have_signed_again)
+    added = draft.sign_list(lines, @have_signed_again)
     toasts.show(outcome(added, left_out: lines.size - added))
     on.close()
   }
