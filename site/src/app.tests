@@ -3,14 +3,14 @@ import test_tabs { BrowserTab, css, open_tab, role }
 import ./rules/helpers { april_3, south_of }
 import ./rules/parties { Duty, Party }
 import ./rules/petitions { Petition }
+import ./scenes { four_have_signed, open_example, open_with_party }
 import ./steps { figures }
 
 with test_tabs
 
 test "the example is ready once two addresses are corrected and one more door signs" {
   set_time_limit(120s)
-  tab = open_tab("/")
-  tab.click("Try an example")
+  tab = open_example()
   expect figures(tab) == "35 27 24"
   steps.sign(tab, "Uma", "4 Wren")
   for (name, address) in [("Milo Novak", "3 Maple Ct"), ("Zoë Laurent", "6 Mill Lane")] {
@@ -25,8 +25,7 @@ test "the example is ready once two addresses are corrected and one more door si
 }
 
 test "starting over asks first, and then erases everything" {
-  tab = open_tab("/")
-  tab.click("Try an example")
+  tab = open_example()
   for button in ["Cancel", "Erase"] {
     expect figures(tab) == "35 27 24"
     tab.click("More")
@@ -40,9 +39,7 @@ test "starting over asks first, and then erases everything" {
 }
 
 test "Next leads through every part of the form, and each fits a phone" {
-  tab = open_tab("/")
-  tab.resize(360, 740)
-  tab.click("Try an example")
+  tab = open_example(window: (360, 740))
   for title in ["Party", "Signatures", "Doors", "Application"] {
     expect not tab.overflows_horizontally(css("html"))
     tab.click("Next: {title}")
@@ -63,8 +60,7 @@ test "only the application is printed" {
 }
 
 test "dragging one of the example's barricades recalculates consent before it's dropped" {
-  tab = open_tab("/")
-  tab.click("Try an example")
+  tab = open_example()
   tab.hover(steps.barricade(1))
   tab.pointer_down()
 
@@ -140,8 +136,7 @@ test "each quick press of a key on a × removes a duty, or a barricade" {
 
 test "nothing panics under random use" {
   set_time_limit(120s)
-  tab = open_tab("/")
-  tab.click("Try an example")
+  tab = open_example()
   tab.run_random_steps(60)
 }
 
@@ -161,8 +156,7 @@ test "saved work that's cut short is always reported, and its text is kept" {
   set_time_limit(120s)
   (key, notice) = each(("petition", petition_notice), ("party", party_notice))
   cut = each(0..3)
-  tab = open_tab("/")
-  tab.click("Try an example")
+  tab = open_example()
   expect tab.count(role(:alert)) == 0
 
   whole = tab.stored(:local, key) else panic("the example is saved")
@@ -175,14 +169,6 @@ test "saved work that's cut short is always reported, and its text is kept" {
   tab.click("Show an example")
   tab.click("Erase")
   expect tab.count(role(:alert)) == 0 and tab.stored(:local, "{key}.unread") == damaged
-}
-
-// Closes Wren Court, and has four of its five households sign.
-fn sign_for_wren_court() -> BrowserTab {
-  tab = steps.open_with_party()
-  steps.close_wren_court(tab)
-  for i, name in ["Ada", "Ben", "Cy", "Di"] { steps.sign(tab, name, "{i + 1} Wren Court") }
-  tab
 }
 
 // Edits the saved petition as if by hand, and returns its new text.
@@ -198,7 +184,7 @@ fn reload_with(tab: BrowserTab, before: Str, after: Str) -> Text {
 test "a saved signature with a blank name or address is reported, and its text is kept" {
   set_time_limit(120s)
   (before, after) = each((`"Ada"`, `""`), (`"Ada"`, `"   "`), (`"1 Wren Court"`, `""`))
-  tab = sign_for_wren_court()
+  tab = four_have_signed()
   damaged = reload_with(tab, before, after)
   expect tab.texts(role(:alert)) == [petition_notice] and figures(tab) == "0 0 0"
   expect tab.stored(:local, "petition") == damaged
@@ -209,7 +195,7 @@ test "a saved signature with a blank name or address is reported, and its text i
 
 test "a saved petition with the largest id takes more signatures, and opens again" {
   set_time_limit(120s)
-  tab = sign_for_wren_court()
+  tab = four_have_signed()
   _ = reload_with(tab, `"id":4`, `"id":9223372036854775807`)
   steps.sign(tab, "Ed", "5 Wren Court")
   expect tab.texts(css(".signer"))[..2] == ["Ed 5 Wren Court", "Di 4 Wren Court"]
@@ -219,7 +205,7 @@ test "a saved petition with the largest id takes more signatures, and opens agai
 
 test "a saved petition with odd values that can be read works in every part of the form" {
   set_time_limit(120s)
-  tab = steps.open_with_party()
+  tab = open_with_party()
   tab.store(
     :local,
     "petition",

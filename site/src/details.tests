@@ -1,5 +1,6 @@
 import test_tabs { BrowserTab, css, open_tab, role }
-import ./steps { days_from_now, figures, set_rain_date, set_time, stamp }
+import ./scenes { open_with_party }
+import ./steps { days_from_now, set_rain_date, set_time, stamp }
 
 with test_tabs
 
@@ -70,7 +71,7 @@ test "a half-filled form outlasts a reload, and two tabs keep each other's entri
 
 // This affects no home, so it needs no signatures.
 fn close_the_empty_corner() -> BrowserTab {
-  tab = steps.open_with_party()
+  tab = open_with_party()
   for meters in [10, 30] {
     tab.click(steps.spot("Maple Street, {meters} m east of Station Road"))
   }

@@ -1,20 +1,10 @@
 // What a signature is for, and what takes it back, as the organizer sees it in every part of the
 // form.
 import test_tabs { BrowserTab, css, role }
-import ./steps {
-  close_wren_court, figures, house, open_with_party, paste, set_rain_date, set_time, stamp,
-}
+import ./scenes { four_have_signed, four_lines, open_with_party, open_wren_court }
+import ./steps { figures, house, paste, set_rain_date, set_time, stamp }
 
 with test_tabs
-
-const four_lines = "Ada, 1 Wren Court\nBo, 2 Wren Court\nCy, 3 Wren Court\nDi, 4 Wren Court"
-
-fn four_have_signed() -> BrowserTab {
-  tab = open_with_party()
-  close_wren_court(tab)
-  paste(tab, four_lines)
-  tab
-}
 
 // Each signature's result, oldest first.
 fn results(tab: BrowserTab) -> List<Text> {
@@ -120,9 +110,8 @@ test "a rain date that's added later has nobody's consent, and clearing it loses
 
 test "a signature with a rain date counts with that one or none, but not for a party on that day" {
   set_time_limit(120s)
-  tab = open_with_party()
+  tab = open_wren_court()
   set_rain_date(tab, "2027-04-10")
-  close_wren_court(tab)
   paste(tab, four_lines)
   set_rain_date(tab, "2027-04-11")
   expect figures(tab) == "5 4 0" and stamp(tab) == "Draft"
@@ -203,9 +192,8 @@ test "dating a signature gives it the rain date that's shown" {
 
 test "signatures from before there was a date count once they're dated, which is one step to undo" {
   set_time_limit(120s)
-  tab = open_with_party()
+  tab = open_wren_court()
   set_time(tab, date: "")
-  close_wren_court(tab)
   paste(tab, four_lines)
   undated = List.filled(4, Text("No date given"))
   expect results(tab) == undated and figures(tab) == "5 4 0" and not tab.is_visible(date_them)

@@ -1,9 +1,6 @@
 // Steps that many of the page's tests take.
-import json
-import test_tabs { BrowserTab, css, open_tab, role }
+import test_tabs { BrowserTab, css, role }
 import time
-import ./rules/helpers { april_3 }
-import ./rules/parties { Duty, Party }
 
 pub fn spot(place: Str) -> Text { css(".spot[data-place='{place}']") }
 pub fn barricade(number: Int) -> Text { css(".handle[data-number='{number}']") }
@@ -51,22 +48,6 @@ pub fn set_rain_date(tab: BrowserTab, date: Str) {
 }
 
 pub fn mentions_rain(texts: [Text]) -> Bool { texts.any(it => it.lower_ascii().contains("rain")) }
-
-// Opens the page with the party's details all in order, for April 3 from 2 pm to 8 pm.
-pub fn open_with_party() -> BrowserTab {
-  party = Party {
-    organizer: "Olive",
-    contact: "555-0142",
-    date: april_3.date,
-    closes: april_3.closes,
-    reopens: april_3.reopens,
-    duties: parties.council_duties.map(duty => Duty { ..duty, volunteer: "Val" }),
-  }
-
-  tab = open_tab("/")
-  tab.store(:local, "party", json.encode(party))
-  tab
-}
 
 pub fn paste(tab: BrowserTab, lines: Str) {
   tab.click(role(:tab, "Signatures"))

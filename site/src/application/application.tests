@@ -1,21 +1,9 @@
-import test_tabs { BrowserTab, css, open_tab, role }
+import test_tabs { BrowserTab, css, open_tab }
 import ../rules/larkfield { town }
-import ../steps { close_middle_of_maple, close_wren_court, days_from_now, figures, paste, stamp }
+import ../scenes { four_have_signed, open_example, open_with_party, open_wren_court }
+import ../steps { close_middle_of_maple, close_wren_court, figures, paste, stamp }
 
 with test_tabs
-
-// A test's clock starts on March 1, 2027.
-fn fill_in_the_party(tab: BrowserTab) {
-  tab.click("Party")
-  tab.type("Organizer", "Ada")
-  tab.type("Phone or email", "555-0142")
-  tab.type("Date", days_from_now(30))
-  tab.type("Street closes", "14:00")
-  tab.type("Street reopens", "20:30")
-  tab.type("Collect trash and recycling", "Ben")
-  tab.type("Sweep the street", "Cy")
-  tab.type("Take down barricades and signs", "Di")
-}
 
 test "an empty application is a draft, and leads to what it lacks" {
   tab = open_tab("/")
@@ -33,7 +21,15 @@ test "a finished application has what was entered, and is a draft again when the
   set_time_limit(120s)
   tab = open_tab("/")
   close_wren_court(tab)
-  fill_in_the_party(tab)
+  tab.click("Party")
+  tab.type("Organizer", "Ada")
+  tab.type("Phone or email", "555-0142")
+  tab.type("Date", "2027-03-31")
+  tab.type("Street closes", "14:00")
+  tab.type("Street reopens", "20:30")
+  tab.type("Collect trash and recycling", "Ben")
+  tab.type("Sweep the street", "Cy")
+  tab.type("Take down barricades and signs", "Di")
   tab.click("Signatures")
   tab.click("Paste a list")
   tab.type(
@@ -94,8 +90,7 @@ test "the application gives each barricade, the detours and every affected house
 }
 
 test "each household's row has its own effect and answer, and the rows add up to the total" {
-  tab = open_tab("/")
-  tab.click("Try an example")
+  tab = open_example()
   tab.click("Application")
   rows = tab.texts(css(".consent tbody tr"))
   expect rows.has("14 Maple Street Inside the closure Signed by Ada Okafor and Emeka Okafor")
@@ -132,20 +127,11 @@ test "the checklist names just the detail that's missing" {
     ("Sweep the street", "Cleanup is covered"),
   )
 
-  tab = open_tab("/")
-  tab.click("Try an example")
+  tab = open_example()
   tab.click("Party")
   tab.type(field, "")
   tab.click("Application")
   expect tab.texts(css(".to-do button")) == ["Neighbors agree", check]
-}
-
-fn ready_for_wren_court() -> BrowserTab {
-  tab = open_tab("/")
-  close_wren_court(tab)
-  fill_in_the_party(tab)
-  paste(tab, "Ada, 1 Wren Court\nBen, 2 Wren Court\nCy, 3 Wren Court\nDi, 4 Wren Court")
-  tab
 }
 
 fn put_up(tab: BrowserTab, places: [Text]) {
@@ -155,7 +141,7 @@ fn put_up(tab: BrowserTab, places: [Text]) {
 
 test "a stray barricade keeps an application a draft until it's taken down" {
   set_time_limit(120s)
-  tab = ready_for_wren_court()
+  tab = four_have_signed()
   expect stamp(tab) == "Ready to file"
   put_up(tab, ["Birch Street, 50 m south of Orchard Avenue"])
   expect figures(tab) == "5 4 4"
@@ -174,7 +160,7 @@ test "a stray barricade keeps an application a draft until it's taken down" {
 
 test "barricades that close nothing are named until their closure is finished" {
   set_time_limit(120s)
-  tab = ready_for_wren_court()
+  tab = four_have_signed()
   put_up(tab, ["Maple Street, 30 m west of Wren Court", "Maple Street, 30 m east of Mill Lane"])
   expect stamp(tab) == "Draft"
   expect tab.texts(css(".idle")) == [
@@ -192,7 +178,7 @@ test "barricades that close nothing are named until their closure is finished" {
 
 test "barricades that are needed far from a closure don't hold it back, and nor does an open road" {
   set_time_limit(120s)
-  tab = open_tab("/")
+  tab = open_with_party()
   put_up(tab, [
     "Orchard Avenue, 10 m west of Birch Street",
     "Orchard Avenue, 10 m east of Mill Lane",
@@ -203,7 +189,6 @@ test "barricades that are needed far from a closure don't hold it back, and nor 
   ])
   expect tab.has_text(css(".gaps"), "The road between your barricades is still open")
 
-  fill_in_the_party(tab)
   paste(tab, town.homes.map(home => "Neighbor, {home.address.text()}").join("\n"))
   expect figures(tab) == "82 62 82" and stamp(tab) == "Ready to file"
 
@@ -221,9 +206,7 @@ test "while nothing is closed, the checklist names no barricade" {
 
 test "one name at every address is enough, and the application doesn't remark on it" {
   set_time_limit(120s)
-  tab = open_tab("/")
-  close_wren_court(tab)
-  fill_in_the_party(tab)
+  tab = open_wren_court()
   paste(tab, "Ada, 1 Wren\nAda, 2 Wren\nAda, 3 Wren\nAda, 4 Wren")
   expect tab.has_text(css("main"), "Same name at another address")
   expect figures(tab) == "5 4 4" and stamp(tab) == "Ready to file"

@@ -1,15 +1,10 @@
 import test_tabs { BrowserTab, css, open_tab, role }
+import ../scenes { four_lines, open_example, open_wren_court }
 import ../steps { close_wren_court, figures, set_rain_date, set_time }
 
 with test_tabs
 
 const print = "Print a petition sheet"
-
-fn open_example() -> BrowserTab {
-  tab = open_tab("/")
-  tab.click("Try an example")
-  tab
-}
 
 // The text of whatever is selected, as the Doors tab prints it.
 fn printed(tab: BrowserTab, selector: Str) -> List<Text> {
@@ -148,10 +143,8 @@ test "the page says all that the sheet lacks" {
 
 test "there's no sheet while the rain date is outside its limits" {
   set_time_limit(120s)
-  tab = steps.open_with_party()
+  tab = open_wren_court()
   set_rain_date(tab, "2027-04-18")
-  tab.click("Barricades")
-  close_wren_court(tab)
   expect lacks(tab)
     == ["The sheet needs another rain date. The rain date has to be 1 to 14 days after the party."]
   expect tab.count(css(".petition-sheet")) == 0
@@ -162,10 +155,9 @@ test "there's no sheet while the rain date is outside its limits" {
 
 test "the application and the sheet give the rain date, also after a reload" {
   set_time_limit(120s)
-  tab = steps.open_with_party()
+  tab = open_wren_court()
   set_rain_date(tab, "2027-04-10")
-  close_wren_court(tab)
-  steps.paste(tab, "Ada, 1 Wren Court\nBo, 2 Wren Court\nCy, 3 Wren Court\nDi, 4 Wren Court")
+  steps.paste(tab, four_lines)
   when: List<Text> = [
     "Date April 3, 2027",
     "Rain date April 10, 2027",

@@ -1,4 +1,5 @@
-import test_tabs { BrowserTab, css, open_blank_tab, open_tab }
+import test_tabs { BrowserTab, css, open_tab }
+import ../scenes { open_empty, open_example }
 import ../steps { barricade, close_middle_of_maple, close_wren_court, house }
 
 with test_tabs
@@ -55,8 +56,7 @@ test "no chevron touches a street's name" {
 test "the zoom buttons hide no street and no home" {
   set_time_limit(120s)
   (width, height) = each((360, 740), (740, 900), (1024, 600), (1280, 720), (1920, 1080))
-  tab = open_tab("/")
-  tab.resize(width, height)
+  tab = open_empty(window: (width, height))
   buttons = tab.bounding_box(css(".zoomable-buttons"))
   drawn = tab.bounding_boxes(css(".house, .spot, .main-road"))
   expect drawn.size == 89 + 82 + 2 and not drawn.any(it => it.overlaps(buttons))
@@ -115,9 +115,7 @@ test "Escape puts a dragged barricade back" {
 }
 
 test "a finger can place, drag and remove a barricade, and an interrupted drag changes nothing" {
-  tab = open_blank_tab()
-  tab.add_touch_screen()
-  tab.visit("/")
+  tab = open_empty(has_touch_screen: true)
   tab.tap(steps.spot("Wren Court, 10 m north of Maple Street"))
   for is_interrupted in [true, false] {
     tab.finger_down(barricade(1), 10.0, 10.0)
@@ -139,12 +137,10 @@ fn places(tab: BrowserTab) -> List<Text> {
 type Hand = mouse | finger
 
 fn Hand.open_example(self) -> BrowserTab {
-  tab = open_blank_tab()
-  if self == :finger { tab.add_touch_screen() }
-  tab.resize(if self == :finger { 390 } else { 1366 }, 768)
-  tab.visit("/")
-  tab.click("Try an example")
-  tab
+  match self {
+    :mouse => scenes.open_example(window: (1366, 768))
+    :finger => scenes.open_example(window: (390, 768), has_touch_screen: true)
+  }
 }
 
 // Presses a barricade at the path's first point, and lets go at its last. The points are in pixels
@@ -239,9 +235,7 @@ test "a longer drag moves a barricade" {
 
 // The first finger holds Wren Court's barricade halfway up, and another stands on Birch Street.
 fn touch_screen_in_mid_drag() -> BrowserTab {
-  tab = open_blank_tab()
-  tab.add_touch_screen()
-  tab.visit("/")
+  tab = open_empty(has_touch_screen: true)
   tab.tap(steps.spot("Wren Court, 10 m north of Maple Street"))
   tab.tap(steps.spot("Birch Street, 30 m south of Orchard Avenue"))
   tab.finger_down(barricade(1), 10.0, 10.0)
@@ -289,9 +283,7 @@ test "a second finger on the street puts up no barricade, and doesn't end the dr
 }
 
 test "a stray touch that's interrupted doesn't end the mouse's drag" {
-  tab = open_blank_tab()
-  tab.add_touch_screen()
-  tab.visit("/")
+  tab = open_empty(has_touch_screen: true)
   hold_near_dead_end(tab)
   tab.finger_down(barricade(1), 10.0, 10.0)
   tab.cancel_touch()
@@ -346,8 +338,7 @@ test "a tap on a main road says why nothing happens" {
 }
 
 test "arrows point the way that cars go, and barricades are numbered as they're listed" {
-  tab = open_tab("/")
-  tab.click("Try an example")
+  tab = open_example()
   expect tab.texts(css(".barricade text")) == ["1", "2", "3", "4"]
 
   // Mill Lane runs south, and the eastbound detour begins north up Birch Street.

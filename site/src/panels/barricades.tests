@@ -1,4 +1,5 @@
 import test_tabs { css, open_tab }
+import ../scenes { open_example }
 import ../steps { figures }
 
 with test_tabs
@@ -18,8 +19,7 @@ test "barricades can be added, moved and taken down without the map" {
 
 test "a double-click on a barricade's × takes down one, and a later click takes down another" {
   set_time_limit(120s)
-  tab = open_tab("/")
-  tab.click("Try an example")
+  tab = open_example()
   tab.double_click("Take down barricade 1")
   expect tab.count(css(".barricade")) == 3
   test_tabs.wait(1s)

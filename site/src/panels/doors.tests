@@ -1,4 +1,5 @@
 import test_tabs { BrowserTab, css, open_tab, role }
+import ../scenes { open_example, open_with_party, open_wren_court }
 import ../steps { close_middle_of_maple, close_wren_court, figures, house }
 
 with test_tabs
@@ -11,7 +12,7 @@ fn answer(tab: BrowserTab, address: Str, button: Str) {
 }
 
 test "every affected door that hasn't signed is listed under its street" {
-  tab = steps.open_with_party()
+  tab = open_with_party()
   close_middle_of_maple(tab)
   steps.sign(tab, "Ada", "11b maple")
   tab.click("Doors")
@@ -22,8 +23,7 @@ test "every affected door that hasn't signed is listed under its street" {
 }
 
 test "a yes or a no takes a door off the list, and each answer is marked on the map" {
-  tab = steps.open_with_party()
-  close_wren_court(tab)
+  tab = open_wren_court()
   tab.click("Doors")
   tab.click(house("1 Wren Court"))
   expect tab.is_disabled("Sign")
@@ -58,8 +58,7 @@ test "a home that isn't affected isn't asked to sign" {
 }
 
 test "a door says why it's affected and who has signed there" {
-  tab = open_tab("/")
-  tab.click("Try an example")
+  tab = open_example()
   tab.click(house("2 Mill Lane"))
   expect tab.texts(css("dialog p")) == [
     "No way out Cars can arrive, but one-way streets give them no way to leave.",
@@ -70,8 +69,7 @@ test "a door says why it's affected and who has signed there" {
 
 test "a door that has agreed can say no from the list, and one that has said no can say it again" {
   set_time_limit(120s)
-  tab = steps.open_with_party()
-  close_wren_court(tab)
+  tab = open_wren_court()
   steps.sign(tab, "Ada", "1 Wren")
   tab.click("Doors")
   tab.click(css("summary", text: "Doors that have agreed"))

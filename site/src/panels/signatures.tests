@@ -1,12 +1,12 @@
 import test_tabs { BrowserTab, css, open_tab, role }
-import ../steps { close_wren_court, figures, paste, sign }
+import ../scenes { open_example, open_wren_court }
+import ../steps { figures, paste, sign }
 
 with test_tabs
 
 test "each signature says whether it counts, and why not" {
   set_time_limit(120s)
-  tab = steps.open_with_party()
-  close_wren_court(tab)
+  tab = open_wren_court()
   sign(tab, "Ada", "1 Wren Court")
   sign(tab, "Ben", "1 wren ct.")
   sign(tab, "Cy", "14 Maple Street")
@@ -20,8 +20,7 @@ test "each signature says whether it counts, and why not" {
 
 test "a signature stops counting when the barricade moves past its home" {
   set_time_limit(120s)
-  tab = steps.open_with_party()
-  close_wren_court(tab)
+  tab = open_wren_court()
   for number in 1..=4 { sign(tab, "Neighbor {number}", "{number} Wren") }
   expect figures(tab) == "5 4 4" and tab.is_visible("Enough households have agreed.")
   tab.click("Barricades")
@@ -30,8 +29,7 @@ test "a signature stops counting when the barricade moves past its home" {
 }
 
 test "a household still counts when one of its two signatures is removed" {
-  tab = steps.open_with_party()
-  close_wren_court(tab)
+  tab = open_wren_court()
   sign(tab, "Ada", "1 Wren")
   sign(tab, "Ben", "1 Wren")
   tab.click("Remove Ada")
@@ -40,8 +38,7 @@ test "a household still counts when one of its two signatures is removed" {
 
 test "a misspelled address counts once it's corrected" {
   set_time_limit(120s)
-  tab = steps.open_with_party()
-  close_wren_court(tab)
+  tab = open_wren_court()
   sign(tab, "Ada", "1 Wern Court")
   for button in ["Cancel", "Save"] {
     expect figures(tab) == "5 4 0"
@@ -63,8 +60,7 @@ test "half a signature is refused, and what was typed stays" {
 
 test "a pasted list is added whole or not at all, and is one step to undo" {
   set_time_limit(120s)
-  tab = steps.open_with_party()
-  close_wren_court(tab)
+  tab = open_wren_court()
   tab.click("Signatures")
   tab.click("Paste a list")
   tab.type(css("textarea"), "Ada, 1 Wren\nBen")
@@ -102,8 +98,7 @@ fn found_by(tab: BrowserTab, search: Str) -> List<Text> {
 
 test "a search finds a household's signatures however they were written, and no others" {
   set_time_limit(120s)
-  tab = open_tab("/")
-  tab.click("Try an example")
+  tab = open_example()
   tab.click("Signatures")
   expect found_by(tab, "7 Maple Court") == ["Ravi Shah “7 maple ct” → 7 Maple Court"]
   expect found_by(tab, "Sam") == ["Sam Adeyemi 1 Mill Lane"]
@@ -111,8 +106,7 @@ test "a search finds a household's signatures however they were written, and no 
 
 test "a search finds exactly the rows whose name and address show its words" {
   set_time_limit(120s)
-  tab = open_tab("/")
-  tab.click("Try an example")
+  tab = open_example()
   tab.click("Signatures")
   tab.type("Rows per page", "50")
   rows = tab.texts(css(".signer"))
@@ -127,8 +121,7 @@ test "a search finds exactly the rows whose name and address show its words" {
 
 test "a pasted line may end in a tab, but not start with one" {
   set_time_limit(120s)
-  tab = steps.open_with_party()
-  close_wren_court(tab)
+  tab = open_wren_court()
   paste(tab, "Ada, 1 Wren Court\t\nBo\t2 Wren Ct\t\t\nOkafor, Ada\t")
   expect tab.texts(css(".signer"))
     == ["Okafor Ada", "Bo “2 Wren Ct” → 2 Wren Court", "Ada 1 Wren Court"]
@@ -151,8 +144,7 @@ fn button_in(row: Int, verb: Str) -> Text { css("tbody tr:nth-child({row}) [aria
 
 test "a name at two addresses counts at both, with a warning that follows every change" {
   set_time_limit(120s)
-  tab = steps.open_with_party()
-  close_wren_court(tab)
+  tab = open_wren_court()
   sign(tab, "Otis Bell", "1 Wren Court")
   sign(tab, "otis  BELL", "2 Wren Ct")
   sign(tab, "Mei Tanaka", "3 Wren Court")
@@ -190,9 +182,7 @@ test "the warning about a name isn't searched or printed" {
 
 test "a long result leaves room on a phone for the signature's buttons" {
   set_time_limit(120s)
-  tab = open_tab("/")
-  tab.resize(360, 740)
-  tab.click("Try an example")
+  tab = open_example(window: (360, 740))
   steps.set_time(tab, date: "2027-04-10")
   tab.click("Signatures")
   button = tab.bounding_box("Remove Emeka Okafor")
