@@ -14,9 +14,7 @@ test "the example is ready once two addresses are corrected and one more door si
   expect figures(tab) == "35 27 24"
   steps.sign(tab, "Uma", "4 Wren")
   for (name, address) in [("Milo Novak", "3 Maple Ct"), ("Zoë Laurent", "6 Mill Lane")] {
-    tab.click("Correct {name}")
-    tab.type(css("dialog [role=combobox]"), address)
-    tab.press("enter")
+    steps.retype(tab, name, steps.address_field, address)
   }
 
   expect figures(tab) == "35 27 27"

@@ -1,6 +1,6 @@
 import test_tabs { BrowserTab, css, open_tab, role }
 import ./scenes { open_with_party }
-import ./steps { days_from_now, set_rain_date, set_time, stamp }
+import ./steps { set_rain_date, set_time, stamp }
 
 with test_tabs
 
@@ -19,7 +19,7 @@ test "hours that the council won't allow are explained" {
 test "a date that gave just enough notice doesn't on the next day" {
   tab = open_tab("/")
   tab.click("Party")
-  tab.type("Date", days_from_now(14))
+  tab.type("Date", "2027-03-15")
   expect tab.count(css("p.danger")) == 0
   test_tabs.wait(24h)
   expect tab.has_text(css("p.danger"), "The council needs 14 days' notice")
@@ -72,10 +72,7 @@ test "a half-filled form outlasts a reload, and two tabs keep each other's entri
 // This affects no home, so it needs no signatures.
 fn close_the_empty_corner() -> BrowserTab {
   tab = open_with_party()
-  for meters in [10, 30] {
-    tab.click(steps.spot("Maple Street, {meters} m east of Station Road"))
-  }
-
+  steps.put_up(tab, [10, 30].map(meters => "Maple Street, {meters} m east of Station Road"))
   tab
 }
 

@@ -2,31 +2,12 @@
 // form.
 import test_tabs { BrowserTab, css, role }
 import ./scenes { four_have_signed, four_lines, open_with_party, open_wren_court }
-import ./steps { figures, house, paste, set_rain_date, set_time, stamp }
+import ./steps {
+  address_field, answer, date_them, figures, house, listed_doors, name_field, notice, paste,
+  printed_answers, results, retype, set_rain_date, set_time, sign_at, signed_again, stamp,
+}
 
 with test_tabs
-
-// Each signature's result, oldest first.
-fn results(tab: BrowserTab) -> List<Text> {
-  tab.click(role(:tab, "Signatures"))
-  tab.texts(css("td:nth-child(2)")).reversed()
-}
-
-// What the application says of each household.
-fn printed_answers(tab: BrowserTab) -> List<Text> {
-  tab.click("Application")
-  tab.texts(css(".consent td:last-child"))
-}
-
-fn retype(tab: BrowserTab, name: Str, field: Str, text: Str) {
-  tab.click(role(:tab, "Signatures"))
-  tab.click("Correct {name}")
-  tab.type(field, text)
-  tab.press("enter")
-}
-
-const name_field = css("dialog input:not([role])")
-const address_field = css("dialog [role=combobox]")
 
 const for_april_3: Text = "Signed for another time April 3, 2027, 2:00 PM to 8:00 PM"
 const for_april_10: Text = "Signed for another time April 10, 2027, 2:00 PM to 8:00 PM"
@@ -66,16 +47,14 @@ test "signatures for two dates each count on their own" {
   set_time_limit(120s)
   tab = four_have_signed()
   set_time(tab, date: "2027-04-10")
-  tab.click(house("1 Wren Court"))
-  tab.type("Who's signing?", "Eve")
-  tab.click("Sign")
+  sign_at(tab, house("1 Wren Court"), "Eve")
   paste(tab, "Finn, 1 Wren Ct")
   retype(tab, "Bo", name_field, "Bob")
   expect tab.is_visible("Correct Bob") and figures(tab) == "5 4 1"
   expect results(tab) == List.filled(4, for_april_3) + ["Counts", "Same household"]
   expect printed_answers(tab)[0] == "Signed by Eve and Finn"
 
-  answer_at(tab, 3, "Nobody's home")
+  answer(tab, house("3 Wren Court"), "Nobody's home")
   expect listed_doors(tab) == [
     "2: Needs to sign again.",
     "3: Nobody was home.",
@@ -179,8 +158,6 @@ test "a signature is for the time that another tab has just set" {
   expect figures(second) == "5 4 1" and results(second)[4] == "Counts"
 }
 
-const date_them = "These were signed for this date and these hours"
-
 test "dating a signature gives it the rain date that's shown" {
   set_time_limit(120s)
   tab = open_older_save()
@@ -249,29 +226,14 @@ test "an older save opens with undated signatures, which come after its refusals
     == ["Signed by Ada", "Signed by Bo", "Signed by Cy", "Signed by Di", "Said no"]
 }
 
-fn answer_at(tab: BrowserTab, number: Int, button: Str) {
-  tab.click(role(:tab, "Doors"))
-  tab.click(house("{number} Wren Court"))
-  tab.click(button)
-}
-
-// What's said of each door that's worth knocking on.
-fn listed_doors(tab: BrowserTab) -> List<Text> {
-  tab.click(role(:tab, "Doors"))
-  tab.texts(css(".to-ask .door")).map(number => {
-    tip = tab.attribute(role(:button, "{number} Wren Court"), "data-tip") else panic("it has one")
-    "{number}: {tip.replace("Inside the closure. ", "")}"
-  })
-}
-
 test "a refusal withdraws a signature until it's undone, and a later signature counts" {
   set_time_limit(120s)
   tab = four_have_signed()
-  answer_at(tab, 4, "They said no")
+  answer(tab, house("4 Wren Court"), "They said no")
   expect figures(tab) == "5 4 3" and results(tab)[3] == "Withdrawn"
   expect stamp(tab) == "Draft" and printed_answers(tab)[3] == "Said no"
 
-  answer_at(tab, 4, "Ask again")
+  answer(tab, house("4 Wren Court"), "Ask again")
   expect listed_doors(tab) == ["4: Not asked yet.", "5: Not asked yet."]
   expect results(tab)[3] == "Withdrawn"
   tab.click("Undo")
@@ -297,7 +259,7 @@ test "a correction doesn't make a signature newer than a refusal" {
   tab = four_have_signed()
   steps.sign(tab, "Eve", "5 Wern Court")
   expect results(tab)[4] == "No such address"
-  answer_at(tab, 5, "They said no")
+  answer(tab, house("5 Wren Court"), "They said no")
   retype(tab, "Eve", address_field, "5 Wren Court")
   expect results(tab)[4] == "Withdrawn" and figures(tab) == "5 4 4"
   retype(tab, "Eve", address_field, "9 Birch Street")
@@ -307,7 +269,7 @@ test "a correction doesn't make a signature newer than a refusal" {
 test "a new refusal withdraws an older save's signature, and dating it doesn't bring it back" {
   set_time_limit(120s)
   tab = open_older_save()
-  answer_at(tab, 4, "They said no")
+  answer(tab, house("4 Wren Court"), "They said no")
   tab.click(date_them)
   expect results(tab) == ["Counts", "Counts", "Counts", "Withdrawn"] and figures(tab) == "5 4 3"
 }
@@ -317,22 +279,19 @@ test "two tabs put their signatures and refusals in one order" {
   (first, second) = (four_have_signed(), test_tabs.open_tab("/"))
   first.click(house("4 Wren Court"))
   first.type("Who's signing?", "Gus")
-  answer_at(second, 4, "They said no")
+  answer(second, house("4 Wren Court"), "They said no")
   expect figures(first) == "5 4 3"
   first.click("Sign")
   expect results(second)[3..] == ["Withdrawn", "Counts"]
-  answer_at(second, 4, "They said no")
+  answer(second, house("4 Wren Court"), "They said no")
   expect results(first)[3..] == ["Withdrawn", "Withdrawn"]
 }
-
-// The latest notice, which is on top, without the button that dismisses it.
-fn notice(tab: BrowserTab) -> Text? { tab.texts(css(".toast")).first()?.replace(" ×", "") }
 
 test "a list that's pasted again adds only its new line, so a refusal stands" {
   set_time_limit(120s)
   tab = four_have_signed()
   expect notice(tab) == "Added 4 signatures."
-  answer_at(tab, 1, "They said no")
+  answer(tab, house("1 Wren Court"), "They said no")
   expect figures(tab) == "5 4 3"
 
   paste(tab, "{four_lines}\nEd, 5 Wren Court")
@@ -349,8 +308,6 @@ test "a list that's pasted again adds only its new line, so a refusal stands" {
   expect results(tab)[4..] == ["Counts"] and figures(tab) == "5 4 4"
 }
 
-const signed_again = "These people have signed again"
-
 test "an old list is consent for a new rain date only if its people have signed again" {
   set_time_limit(120s)
   tab = four_have_signed()
@@ -359,11 +316,7 @@ test "an old list is consent for a new rain date only if its people have signed 
   paste(tab, four_lines)
   expect figures(tab) == "5 4 0" and stamp(tab) == "Draft"
 
-  tab.click(role(:tab, "Signatures"))
-  tab.click("Paste a list")
-  tab.type(css("textarea"), four_lines)
-  tab.click(signed_again)
-  tab.click("Add them all")
+  paste(tab, four_lines, have_signed_again: true)
   expect figures(tab) == "5 4 4" and notice(tab) == "Added 4 signatures."
 
   // The box starts unticked, however the dialog was closed.
@@ -392,10 +345,8 @@ test "a paste leaves out what another tab has added while its dialog was open" {
 test "the form and the doors add a signature that repeats another" {
   set_time_limit(120s)
   tab = four_have_signed()
-  answer_at(tab, 1, "They said no")
+  answer(tab, house("1 Wren Court"), "They said no")
   steps.sign(tab, "Ada", "1 Wren Court")
-  tab.click(house("2 Wren Court"))
-  tab.type("Who's signing?", "Bo")
-  tab.click("Sign")
+  sign_at(tab, house("2 Wren Court"), "Bo")
   expect results(tab)[4..] == ["Counts", "Same household"]
 }

@@ -1,7 +1,7 @@
-import test_tabs { BrowserTab, css, open_tab }
+import test_tabs { css, open_tab }
 import ../rules/larkfield { town }
 import ../scenes { four_have_signed, open_example, open_with_party, open_wren_court }
-import ../steps { close_middle_of_maple, close_wren_court, figures, paste, stamp }
+import ../steps { close_middle_of_maple, close_wren_court, figures, paste, put_up, stamp }
 
 with test_tabs
 
@@ -30,13 +30,7 @@ test "a finished application has what was entered, and is a draft again when the
   tab.type("Collect trash and recycling", "Ben")
   tab.type("Sweep the street", "Cy")
   tab.type("Take down barricades and signs", "Di")
-  tab.click("Signatures")
-  tab.click("Paste a list")
-  tab.type(
-    css("textarea"),
-    "Ada, 1 Wren\nAl, 1 Wren\nBen, 2 Wren\nCy, 3 Wren\nDi, 5 Wren\nEd, 1 Birch",
-  )
-  tab.click("Add them all")
+  paste(tab, "Ada, 1 Wren\nAl, 1 Wren\nBen, 2 Wren\nCy, 3 Wren\nDi, 5 Wren\nEd, 1 Birch")
   tab.click("Application")
 
   expect tab.texts(css(".stamp")) == ["Ready to file"] and tab.count(css(".to-do")) == 0
@@ -134,15 +128,11 @@ test "the checklist names just the detail that's missing" {
   expect tab.texts(css(".to-do button")) == ["Neighbors agree", check]
 }
 
-fn put_up(tab: BrowserTab, places: [Text]) {
-  tab.click("Barricades")
-  for place in places { tab.click(steps.spot(place)) }
-}
-
 test "a stray barricade keeps an application a draft until it's taken down" {
   set_time_limit(120s)
   tab = four_have_signed()
   expect stamp(tab) == "Ready to file"
+  tab.click("Barricades")
   put_up(tab, ["Birch Street, 50 m south of Orchard Avenue"])
   expect figures(tab) == "5 4 4"
   expect stamp(tab) == "Draft" and tab.is_visible("Print a draft")
@@ -192,6 +182,7 @@ test "barricades that are needed far from a closure don't hold it back, and nor 
   paste(tab, town.homes.map(home => "Neighbor, {home.address.text()}").join("\n"))
   expect figures(tab) == "82 62 82" and stamp(tab) == "Ready to file"
 
+  tab.click("Barricades")
   put_up(tab, ["Chapel Lane, 10 m east of Station Road"])
   expect stamp(tab) == "Draft"
   expect tab.texts(css(".idle")) == ["Barricade 7: Chapel Lane, 10 m east of Station Road."]

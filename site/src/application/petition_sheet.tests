@@ -72,9 +72,7 @@ test "the sheet shows nobody's answer" {
   before = tab.texts(css("body"))
   tab.set_printing(false)
   steps.sign(tab, "Uma", "9 Birch Street")
-  tab.click("Doors")
-  tab.click(role(:button, "15 Maple Street"))
-  tab.click("Nobody's home")
+  steps.answer(tab, steps.door("15 Maple Street"), "Nobody's home")
   expect printed(tab, "body") == before
 }
 

@@ -46,16 +46,14 @@ test "a closure that leaks says where, and can be finished with one press" {
 test "a barricade that keeps cars from a closure further on isn't said to close nothing" {
   set_time_limit(120s)
   tab = open_tab("/")
-  for place in [
+  steps.put_up(tab, [
     "Orchard Avenue, 10 m west of Birch Street",
     "Orchard Avenue, 10 m east of Mill Lane",
     "Orchard Avenue, 50 m south of Maple Street",
     "Chapel Lane, 10 m east of Station Road",
     "Maple Street, 10 m east of Station Road",
     "Maple Street, 30 m east of Tanner Row",
-  ] {
-    tab.click(steps.spot(place))
-  }
+  ])
 
   // Cars can still come up Birch Street from Harbor Road, and then down Mill Lane.
   expect tab.count(css(".alert.success")) == 0

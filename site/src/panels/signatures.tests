@@ -1,6 +1,6 @@
 import test_tabs { BrowserTab, css, open_tab, role }
 import ../scenes { open_example, open_wren_court }
-import ../steps { figures, paste, sign }
+import ../steps { address_field, figures, paste, sign }
 
 with test_tabs
 
@@ -43,7 +43,7 @@ test "a misspelled address counts once it's corrected" {
   for button in ["Cancel", "Save"] {
     expect figures(tab) == "5 4 0"
     tab.click("Correct Ada")
-    tab.type(css("dialog [role=combobox]"), "1 wr")
+    tab.type(address_field, "1 wr")
     tab.click(role(:option, "1 Wren Court"))
     tab.click(button)
   }
@@ -83,7 +83,7 @@ test "a correction doesn't overwrite a signature that another tab has added mean
   second.click("Signatures")
   second.click("Remove Ada")
   sign(second, "Ben", "2 Wren Court")
-  first.type(css("dialog [role=combobox]"), "1 Wren Court")
+  first.type(address_field, "1 Wren Court")
   first.press("enter")
   expect second.texts(css(".signer")) == ["Ben 2 Wren Court", "Cy 3 Wren Court"]
   expect first.is_visible(
@@ -156,7 +156,7 @@ test "a name at two addresses counts at both, with a warning that follows every 
   expect warnings(tab) == [true, true, false, false, false]
 
   tab.click(button_in(1, "Correct"))
-  tab.type(css("dialog [role=combobox]"), "9 Birch Street")
+  tab.type(address_field, "9 Birch Street")
   tab.press("enter")
   expect warnings(tab) == [true, true, true, true, true] and figures(tab) == "5 4 3"
 
