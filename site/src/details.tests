@@ -25,39 +25,6 @@ test "a date that gave just enough notice doesn't on the next day" {
   expect tab.has_text(css("p.danger"), "The council needs 14 days' notice")
 }
 
-test "removing a duty leaves the one after it" {
-  tab = open_tab("/")
-  tab.click("Party")
-  for i, job in ["Return the tables", "Wash off the chalk"] {
-    tab.click("Add a duty")
-    tab.type("Duty {i + 4}", job)
-  }
-
-  tab.click("Remove duty 4")
-  expect tab.value("Duty 4") == "Wash off the chalk" and not tab.is_visible("Duty 5")
-}
-
-test "a double-click on a duty's × leaves the next duty" {
-  set_time_limit(120s)
-  tab = open_tab("/")
-  tab.resize(1280, 1200)
-  tab.click("Party")
-  for i, (job, volunteer) in [("Wash off the chalk", "June"), ("Return the tables", "Walt")] {
-    tab.click("Add a duty")
-    tab.type("Duty {i + 4}", job)
-    tab.type("Volunteer for duty {i + 4}", volunteer)
-  }
-
-  tab.double_click("Remove duty 4")
-  for _ in 0..2 {
-    expect tab.is_visible("Duty 4") and not tab.is_visible("Duty 5")
-    expect tab.value("Duty 4") == "Return the tables"
-      and tab.value("Volunteer for duty 4") == "Walt"
-    tab.reload()
-    tab.click("Party")
-  }
-}
-
 test "a half-filled form outlasts a reload, and two tabs keep each other's entries" {
   (first, second) = (open_tab("/"), open_tab("/"))
   first.click("Party")

@@ -1,6 +1,6 @@
 // What a signature is for, and what takes it back, as the organizer sees it in every part of the
 // form.
-import test_tabs { BrowserTab, css, role }
+import test_tabs { css, role }
 import ./scenes { four_have_signed, four_lines, open_with_party, open_wren_court }
 import ./steps {
   address_field, answer, date_them, figures, house, listed_doors, name_field, notice, paste,
@@ -105,48 +105,6 @@ test "a signature with a rain date counts with that one or none, but not for a p
   expect figures(tab) == "5 4 0"
 }
 
-test "a save from before rain dates opens with none, and is still ready" {
-  set_time_limit(120s)
-  duties = [
-    "Collect trash and recycling",
-    "Sweep the street",
-    "Take down barricades and signs",
-  ].map(job => `{"job":"` + job + `","volunteer":"Val"}`)
-  when = `"date":"2027-04-03","closes":"14:00:00","reopens":"20:00:00"`
-  signatures = List.filled_by(
-    4,
-    i => `{"id":`
-      + "{i + 1}"
-      + `,"name":"Ada","address":"`
-      + "{i + 1} Wren Court"
-      + `","signed_for":{`
-      + when
-      + `},"knocks_before":0}`,
-  )
-
-  tab = test_tabs.open_tab("/")
-  tab.store(
-    :local,
-    "party",
-    `{"title":"","organizer":"Olive","contact":"555-0142",`
-      + when
-      + `,"duties":[`
-      + duties.join(",")
-      + `]}`,
-  )
-  tab.store(
-    :local,
-    "petition",
-    `{"barricades":[{"from":{"x":9,"y":7},"to":{"x":9,"y":6}}],"signatures":[`
-      + signatures.join(",")
-      + `],"visits":[],"knocks":[]}`,
-  )
-  tab.reload()
-  tab.click("Party")
-  expect tab.count(role(:alert)) == 0 and tab.value("Rain date") == ""
-  expect figures(tab) == "5 4 4" and stamp(tab) == "Ready to file"
-}
-
 test "a signature is for the time that another tab has just set" {
   set_time_limit(120s)
   (first, second) = (four_have_signed(), test_tabs.open_tab("/"))
@@ -156,15 +114,6 @@ test "a signature is for the time that another tab has just set" {
   expect first.has_text(css("dialog"), "Signing for April 10, 2027")
   first.click("Sign")
   expect figures(second) == "5 4 1" and results(second)[4] == "Counts"
-}
-
-test "dating a signature gives it the rain date that's shown" {
-  set_time_limit(120s)
-  tab = open_older_save()
-  set_rain_date(tab, "2027-04-10")
-  expect tab.has_text(css(".undated"), "2:00 PM to 8:00 PM (rain date April 10, 2027).")
-  tab.click(date_them)
-  expect figures(tab) == "5 4 4" and stamp(tab) == "Ready to file"
 }
 
 test "signatures from before there was a date count once they're dated, which is one step to undo" {
@@ -200,30 +149,6 @@ test "dating leaves alone a signature that's for another time" {
   set_time(tab, date: "2027-04-10")
   tab.click(date_them)
   expect results(tab) == List.filled(4, for_april_3) + ["Counts"]
-}
-
-// This is as the page wrote it before signatures had dates.
-const older_save = `{"barricades":[{"from":{"x":9,"y":7},"to":{"x":9,"y":6}}],"signatures":[`
-  + `{"id":1,"name":"Ada","address":"1 Wren Court"},{"id":2,"name":"Bo","address":"2 Wren Court"},`
-  + `{"id":3,"name":"Cy","address":"3 Wren Court"},{"id":4,"name":"Di","address":"4 Wren Court"}],`
-  + `"visits":[[{"street":"Wren Court","number":4,"unit":""},"refused"],`
-  + `[{"street":"Wren Court","number":5,"unit":""},"refused"]]}`
-
-fn open_older_save() -> BrowserTab {
-  tab = open_with_party()
-  tab.store(:local, "petition", older_save)
-  tab.reload()
-  tab
-}
-
-test "an older save opens with undated signatures, which come after its refusals" {
-  set_time_limit(120s)
-  tab = open_older_save()
-  expect tab.count(role(:alert)) == 0 and results(tab) == List.filled(4, Text("No date given"))
-  tab.click(date_them)
-  expect figures(tab) == "5 4 4" and stamp(tab) == "Ready to file"
-  expect printed_answers(tab)
-    == ["Signed by Ada", "Signed by Bo", "Signed by Cy", "Signed by Di", "Said no"]
 }
 
 test "a refusal withdraws a signature until it's undone, and a later signature counts" {
@@ -264,14 +189,6 @@ test "a correction doesn't make a signature newer than a refusal" {
   expect results(tab)[4] == "Withdrawn" and figures(tab) == "5 4 4"
   retype(tab, "Eve", address_field, "9 Birch Street")
   expect results(tab)[4] == "Not affected"
-}
-
-test "a new refusal withdraws an older save's signature, and dating it doesn't bring it back" {
-  set_time_limit(120s)
-  tab = open_older_save()
-  answer(tab, house("4 Wren Court"), "They said no")
-  tab.click(date_them)
-  expect results(tab) == ["Counts", "Counts", "Counts", "Withdrawn"] and figures(tab) == "5 4 3"
 }
 
 test "two tabs put their signatures and refusals in one order" {

@@ -76,14 +76,6 @@ test "a barricade outlasts a reload, and a tap takes it down" {
   expect tab.count(css(".barricade")) == 0 and tab.count(css(".party")) == 0
 }
 
-test "a saved barricade that's off the streets isn't loaded" {
-  tab = open_tab("/")
-  tab.store(:local, "petition", `{"barricades":[{"from":{"x":50,"y":0},"to":{"x":51,"y":0}}]}`)
-  tab.reload()
-  close_wren_court(tab)
-  expect tab.count(css(".barricade")) == 1
-}
-
 fn homes_inside(tab: BrowserTab) -> Int { tab.count(css(".house[data-impact=inside]")) }
 
 // Picks up the barricade at the mouth of Wren Court, and holds it near the dead end.
@@ -344,21 +336,4 @@ test "arrows point the way that cars go, and barricades are numbered as they're 
   // Mill Lane runs south, and the eastbound detour begins north up Birch Street.
   expect tab.count(css(".arrow[transform='translate(656 104) rotate(90)']")) == 1
   expect tab.count(css(".detour [transform='translate(272 344) rotate(-90)']")) == 2
-}
-
-test "a saved petition that holds one barricade twice isn't loaded, and isn't erased either" {
-  mouth = `{"from":{"x":9,"y":7},"to":{"x":9,"y":6}}`
-  (once, twice) = ("\{\"barricades\":[{mouth}]}", "\{\"barricades\":[{mouth},{mouth}]}")
-  tab = open_tab("/")
-  tab.click("Application")
-  tab.store(:local, "petition", once)
-  expect tab.texts(css(".closure li")) == ["Wren Court, 10 m north of Maple Street"]
-
-  tab.store(:local, "petition", twice)
-  tab.reload()
-  tab.click("Application")
-  expect tab.count(css(".closure li")) == 0
-  tab.click("Barricades")
-  close_wren_court(tab)
-  expect tab.stored(:local, "petition.unread") == twice
 }

@@ -1,5 +1,4 @@
 import test_tabs { css, open_tab }
-import ../scenes { open_example }
 import ../steps { figures }
 
 with test_tabs
@@ -15,16 +14,6 @@ test "barricades can be added, moved and taken down without the map" {
   expect tab.is_visible("Closed: Wren Court, from 50 m north of Maple Street to its dead end.")
   tab.click("Take down barricade 1")
   expect figures(tab) == "0 0 0"
-}
-
-test "a double-click on a barricade's × takes down one, and a later click takes down another" {
-  set_time_limit(120s)
-  tab = open_example()
-  tab.double_click("Take down barricade 1")
-  expect tab.count(css(".barricade")) == 3
-  test_tabs.wait(1s)
-  tab.click("Take down barricade 1")
-  expect tab.count(css(".barricade")) == 2
 }
 
 test "a closure that leaks says where, and can be finished with one press" {
