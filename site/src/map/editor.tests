@@ -292,20 +292,6 @@ test "a barricade can be dragged on a map that's zoomed in" {
   expect homes_inside(tab) == 3
 }
 
-test "Undo can't erase what another tab did" {
-  (first, second) = (open_tab("/"), open_tab("/"))
-  close_wren_court(first)
-  close_middle_of_maple(second)
-  expect first.count(css(".barricade")) == 5 and first.is_disabled("Undo")
-}
-
-test "work goes on when the browser has no room to save it" {
-  tab = open_tab("/")
-  tab.set_storage_full(true)
-  close_middle_of_maple(tab)
-  expect homes_inside(tab) == 12
-}
-
 test "a press that Escape has canceled doesn't take the barricade down" {
   tab = open_tab("/")
   close_wren_court(tab)

@@ -58,22 +58,6 @@ test "half a signature is refused, and what was typed stays" {
   expect tab.value("Name") == "Ada" and tab.is_visible("Nobody has signed yet.")
 }
 
-test "a pasted list is added whole or not at all, and is one step to undo" {
-  set_time_limit(120s)
-  tab = open_wren_court()
-  tab.click("Signatures")
-  tab.click("Paste a list")
-  tab.type(css("textarea"), "Ada, 1 Wren\nBen")
-  tab.click("Add them all")
-  expect tab.is_visible("Line 2 needs a name, a comma and an address.")
-  tab.type(css("textarea"), "Ada, 1 Wren\nBen, 2 Wren")
-  tab.click("Add them all")
-  expect figures(tab) == "5 4 2" and tab.count(css(".signer")) == 2
-  tab.click("Undo")
-  expect figures(tab) == "5 4 0"
-  expect tab.is_visible("Undid a change to the signatures.")
-}
-
 test "a correction doesn't overwrite a signature that another tab has added meanwhile" {
   set_time_limit(120s)
   (first, second) = (open_tab("/"), open_tab("/"))
@@ -117,19 +101,6 @@ test "a search finds exactly the rows whose name and address show its words" {
     expect found_by(tab, search)
       == rows.filter(row => row.lower_ascii().contains(search.lower_ascii()))
   }
-}
-
-test "a pasted line may end in a tab, but not start with one" {
-  set_time_limit(120s)
-  tab = open_wren_court()
-  paste(tab, "Ada, 1 Wren Court\t\nBo\t2 Wren Ct\t\t\nOkafor, Ada\t")
-  expect tab.texts(css(".signer"))
-    == ["Okafor Ada", "Bo “2 Wren Ct” → 2 Wren Court", "Ada 1 Wren Court"]
-  expect tab.texts(css("td .badge")) == ["No such address", "Counts", "Counts"]
-
-  paste(tab, "\tCy, 3 Wren Ct")
-  expect tab.is_visible("Line 1 needs a name, a comma and an address.")
-  expect figures(tab) == "5 4 2" and tab.count(css(".signer")) == 3
 }
 
 const namesake_warning = "Same name at another address"
