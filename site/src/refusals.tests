@@ -2,8 +2,8 @@
 import test_tabs
 import ./scenes { four_have_signed }
 import ./steps {
-  address_field, answer, figures, house, listed_doors, printed_answers, results, retype, set_time,
-  stamp,
+  address_field, answer, figures, house, listed_doors, printed, printed_answers, results, retype,
+  set_time, stamp,
 }
 
 with test_tabs
@@ -59,4 +59,14 @@ test "two tabs put their signatures and refusals in one order" {
   expect results(second)[3..] == ["Withdrawn", "Counts"]
   answer(second, house("4 Wren Court"), "They said no")
   expect results(first)[3..] == ["Withdrawn", "Withdrawn"]
+}
+
+test "“Nobody's home” replaces a refusal, but doesn't bring back the signature" {
+  set_time_limit(120s)
+  tab = four_have_signed()
+  answer(tab, house("1 Wren Court"), "They said no")
+  answer(tab, house("1 Wren Court"), "Nobody's home")
+  expect results(tab)[0] == "Withdrawn" and figures(tab) == "5 4 3"
+  expect stamp(tab) == "Draft" and printed_answers(tab)[0] == "Nobody was home"
+  expect printed(tab, "tbody td:first-child") == ["1 Wren Court", "5 Wren Court"]
 }

@@ -14,6 +14,7 @@ pub const address_field = css("dialog [role=combobox]")
 
 pub const signed_again = "These people have signed again"
 pub const date_them = "These were signed for this date and these hours"
+pub const print_sheet = "Print a petition sheet"
 
 pub fn put_up(tab: BrowserTab, places: [Text]) {
   for place in places { tab.click(spot(place)) }
@@ -116,3 +117,13 @@ pub fn printed_answers(tab: BrowserTab) -> List<Text> {
 pub fn notice(tab: BrowserTab) -> Text? { tab.texts(css(".toast")).first()?.replace(" ×", "") }
 
 pub fn mentions_rain(texts: [Text]) -> Bool { texts.any(it => it.lower_ascii().contains("rain")) }
+
+// The text of whatever is selected, as the Doors tab prints it.
+pub fn printed(tab: BrowserTab, selector: Str) -> List<Text> {
+  tab.click(role(:tab, "Doors"))
+  tab.click(print_sheet)
+  tab.set_printing(true)
+  found = tab.texts(css(selector))
+  tab.set_printing(false)
+  found
+}

@@ -17,6 +17,19 @@ test "an empty application is a draft, and leads to what it lacks" {
   expect tab.is_visible("Who's cleaning up?")
 }
 
+test "an empty application has a dash for each detail, and says what it doesn't have" {
+  tab = open_tab("/")
+  tab.click("Application")
+  expect tab.texts(css(".paper h2")) == ["Block party"]
+  expect tab.texts(css(".facts div")) == ["Organizer —", "Contact —", "Date —", "Street closed —"]
+  expect tab.texts(css(".duties dd")) == ["—", "—", "—"]
+  expect tab.texts(css(".paper section p")) == [
+    "No street is closed yet.",
+    "No through traffic has to be sent round.",
+    "No household loses its way in or out by car.",
+  ]
+}
+
 test "a finished application has what was entered, and is a draft again when the closure grows" {
   set_time_limit(120s)
   tab = open_tab("/")

@@ -1,20 +1,8 @@
 import test_tabs { BrowserTab, css, open_tab, role }
 import ../scenes { four_lines, open_example, open_wren_court }
-import ../steps { close_wren_court, figures, set_rain_date, set_time }
+import ../steps { close_wren_court, figures, print_sheet, printed, set_rain_date, set_time }
 
 with test_tabs
-
-const print = "Print a petition sheet"
-
-// The text of whatever is selected, as the Doors tab prints it.
-fn printed(tab: BrowserTab, selector: Str) -> List<Text> {
-  tab.click(role(:tab, "Doors"))
-  tab.click(print)
-  tab.set_printing(true)
-  found = tab.texts(css(selector))
-  tab.set_printing(false)
-  found
-}
 
 const example_rows: List<Text> = [
   "15 Maple Street Inside the closure",
@@ -103,7 +91,7 @@ test "moving a barricade voids no signature, and adds the new doors to the sheet
 fn lacks(tab: BrowserTab) -> List<Text> {
   tab.click(role(:tab, "Doors"))
   found = tab.texts(css(".lack"))
-  expect tab.is_disabled(print) == (found.size > 0)
+  expect tab.is_disabled(print_sheet) == (found.size > 0)
   found
 }
 
@@ -199,4 +187,20 @@ test "the pledge covers the rain date, for as long as there is one" {
     expect printed(tab, ".pledge") == [sentence]
     expect printed(tab, ".running-head")[0].ends_with(sentence)
   }
+}
+
+test "a date that's too far off and hours that run backward date no signature, and get no sheet" {
+  set_time_limit(120s)
+  tab = open_wren_court()
+  set_time(tab, date: "2028-03-01", closes: "20:00", reopens: "14:00")
+  steps.paste(tab, "Ada, 1 Wren Court")
+  expect tab.texts(css(".undated"))
+    == ["1 signature has no date. Give the party its date and hours first."]
+  expect tab.count(css(".undated button")) == 0
+  expect lacks(tab) == [
+    "The sheet needs another date. The council's calendar only runs to Feb 29, 2028.",
+    "The sheet needs other hours. The street has to reopen after it closes.",
+  ]
+  expect steps.stamp(tab) == "Draft"
+  expect tab.texts(css(".facts div")).last() == "Street closed 8:00 PM to 2:00 PM"
 }

@@ -218,6 +218,22 @@ test "a press that has got 5 px away is a drag, even if it comes back" {
   expect places(tab).size == 4 and places(tab)[2] == "10 m east of Mill Lane"
 }
 
+test "a press that's never nearer to another spot is a tap, even past 5 px" {
+  set_time_limit(120s)
+  tab = Hand.mouse.open_example()
+  others = places(tab)[1..]
+  Hand.mouse.trace(tab, 1, [(0.0, 0.0), (8.0, 0.0)])
+  expect places(tab) == others and steps.figures(tab) == "18 14 11"
+}
+
+test "a barricade that's dragged away and back stays up, and leaves nothing to undo" {
+  set_time_limit(120s)
+  tab = Hand.mouse.open_example()
+  before = places(tab)
+  Hand.mouse.trace(tab, 1, [(0.0, 0.0), (42.0, 0.0), (0.0, 0.0)])
+  expect before.size == 4 and places(tab) == before and tab.is_disabled("Undo")
+}
+
 test "a longer drag moves a barricade" {
   set_time_limit(120s)
   tab = Hand.mouse.open_example()
@@ -281,6 +297,17 @@ test "a stray touch that's interrupted doesn't end the mouse's drag" {
   tab.cancel_touch()
   tab.pointer_up()
   expect homes_inside(tab) == 3
+}
+
+test "a touch on a barricade during the mouse's press keeps that from being a tap" {
+  tab = open_empty(has_touch_screen: true)
+  close_wren_court(tab)
+  tab.hover(barricade(1))
+  tab.pointer_down()
+  tab.finger_down(barricade(1), 10.0, 10.0)
+  tab.cancel_touch()
+  tab.pointer_up()
+  expect homes_inside(tab) == 5
 }
 
 test "a barricade can be dragged on a map that's zoomed in" {

@@ -78,3 +78,19 @@ test "a door that has agreed can say no from the list, and one that has said no 
   expect tab.texts(css("dialog .row button"))
     == ["Nobody's home", "They said no", "Ask again", "Close"]
 }
+
+test "the advice says when there are no doors yet, when none is needed and when none is left" {
+  set_time_limit(120s)
+  tab = open_with_party()
+  tab.click("Doors")
+  expect tab.is_visible("Once your barricades affect some homes, their doors are listed here.")
+
+  close_wren_court(tab)
+  steps.paste(tab, scenes.four_lines)
+  tab.click("Doors")
+  expect tab.is_visible("You don't need these, but they're affected, so it's kind to ask.")
+
+  answer(tab, door("5 Wren Court"), "They said no")
+  expect tab.is_visible("Every affected household has given its answer.")
+  expect steps.stamp(tab) == "Ready to file"
+}

@@ -99,3 +99,26 @@ test "the form and the doors add a signature that repeats another" {
   sign_at(tab, house("2 Wren Court"), "Bo")
   expect results(tab)[4..] == ["Counts", "Same household"]
 }
+
+test "a household that said no counts once it has signed again" {
+  set_time_limit(120s)
+  tab = four_have_signed()
+  answer(tab, house("1 Wren Court"), "They said no")
+  paste(tab, "Ada, 1 Wren Court\nBo, 2 Wren Court", have_signed_again: true)
+  expect notice(tab) == "Added 2 signatures." and figures(tab) == "5 4 4"
+  expect results(tab) == ["Withdrawn", "Counts", "Counts", "Counts", "Counts", "Same household"]
+  expect stamp(tab) == "Ready to file" and printed_answers(tab)[0] == "Signed by Ada"
+}
+
+test "a line that's twice in one paste is added twice, and one with no household is added again" {
+  set_time_limit(120s)
+  lines = "Ada, 1 Wren Court\nAda, 1 Wren Court\nMo, 3 Maple"
+  tab = open_wren_court()
+  paste(tab, lines)
+  expect results(tab) == ["Counts", "Same household", "Which home?"] and figures(tab) == "5 4 1"
+
+  paste(tab, lines)
+  expect notice(tab) == "Added 1 signature. Left out 2 lines that had been entered before."
+  expect results(tab) == ["Counts", "Same household", "Which home?", "Which home?"]
+  expect figures(tab) == "5 4 1"
+}
