@@ -6,6 +6,7 @@ import ./details
 import ./rules/closure
 import ./rules/consent
 import ./rules/detours
+import ./rules/evidence { Evidence }
 import ./rules/geography { Address }
 import ./rules/grid { Step }
 import ./rules/larkfield { town }
@@ -38,10 +39,7 @@ pub live idle = closure.idle_barricades(town, @barricades)
 pub live diversions = detours.find(town, @barricades)
 pub live traps = detours.trap_entrances(town, @barricades, @closed.access)
 pub live tally = consent.count(town, @petition, details.occasion)
-
-pub live entries =
-  consent.explain(town, @petition.signatures, @petition.knocks, details.occasion, @tally.affected)
-
+pub live entries = consent.explain(Evidence(town, @petition, details.occasion), @tally.affected)
 pub live with_namesakes = namesakes.find(@entries)
 pub live review = permit.review(town, @petition, details.party, details.today)
 pub live sheet_lacks = permit.sheet_lacks(@closed, @tally, details.party, details.today)

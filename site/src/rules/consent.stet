@@ -2,9 +2,10 @@
 import time
 import ./access
 import ./addresses
+import ./evidence { Evidence, Households }
 import ./geography { Address, Town }
 import ./parties { Occasion, Party }
-import ./petitions { Knock, Petition, Signature, Visit }
+import ./petitions { Petition, Signature, Visit }
 
 part proofs/consent
 
@@ -57,73 +58,22 @@ pub fn Tally.is_within_reach(self) -> Bool {
   @missing() <= @to_ask.size
 }
 
-// It was signed for the party's date and any rain date that it has, and for at least its hours.
-pub spec fn is_for(signature: Signature, occasion: Occasion?) -> Bool {
-  signature.signed_for is some(signed)
-    and occasion is some(party)
-    and party.date == signed.date
-    and (party.rain_date is none or party.rain_date == signed.rain_date)
-    and party.closes >= signed.closes
-    and party.reopens <= signed.reopens
-}
-
-pub spec fn is_withdrawn(signature: Signature, knocks: [Knock], address: Address) -> Bool {
-  signature.is_followed_by(:refused, address, knocks)
-}
-
-// The signature is this household's, it's for this party, and they haven't said no since.
-pub spec fn is_consent(
-  town: Town,
-  signature: Signature,
-  knocks: [Knock],
-  occasion: Occasion?,
-  address: Address,
-) -> Bool {
-  addresses.is_meant(town, signature.address, address)
-    and is_for(signature, occasion)
-    and not is_withdrawn(signature, knocks, address)
-}
-
-pub spec fn has_signed(
-  town: Town,
-  signatures: [Signature],
-  knocks: [Knock],
-  occasion: Occasion?,
-  address: Address,
-) -> Bool {
-  any signature in signatures { is_consent(town, signature, knocks, occasion, address) }
-}
-
-// The household's latest answer was a signature, whatever that was for.
-pub spec fn has_signed_last(
-  town: Town,
-  signatures: [Signature],
-  knocks: [Knock],
-  address: Address,
-) -> Bool {
-  any signature in signatures {
-    addresses.is_meant(town, signature.address, address)
-      and every visit: Visit { not signature.is_followed_by(visit, address, knocks) }
-  }
-}
-
 pub fn count(town: Town, petition: Petition, occasion: Occasion?) -> Tally {
+  spec gathered = Evidence(town, petition, occasion)
   claim every address: Address {
     result.affected.has(address) == access.is_affected(town, petition.barricades, address)
   }
 
   // It's a set of households that has agreed, so none is in it twice.
   claim every address: Address {
-    result.agreed.has(address)
-      == (result.affected.has(address)
-        and has_signed(town, petition.signatures, petition.knocks, occasion, address))
+    result.agreed.has(address) == (result.affected.has(address) and gathered.has_signed(address))
   }
 
   claim every address: Address {
     result.to_sign_again.has(address)
       == (result.affected.has(address)
         and not result.agreed.has(address)
-        and has_signed_last(town, petition.signatures, petition.knocks, address))
+        and gathered.has_signed_last(address))
   }
 
   claim every address: Address {
@@ -134,56 +84,19 @@ pub fn count(town: Town, petition: Petition, occasion: Occasion?) -> Tally {
   }
 
   affected = access.affected(town, petition.barricades)
-  (signed, signed_last) = signed_households(town, petition.signatures, petition.knocks, occasion)
+  Households { with_consent, signed_last } = Evidence(town, petition, occasion).households()
   Tally {
     affected,
-    agreed: affected.filter(address => signed.has(address)),
+    agreed: affected.filter(address => with_consent.has(address)),
     to_ask: affected.filter(
-      address => not signed.has(address)
+      address => not with_consent.has(address)
         and (signed_last.has(address) or petition.visits.get(address) != :refused)
     ),
-    to_sign_again: affected.filter(address => not signed.has(address) and signed_last.has(address)),
+    to_sign_again: affected.filter(
+      address => not with_consent.has(address) and signed_last.has(address)
+    ),
     required: (affected.size * percent_required).ceil_div(100),
   }
-}
-
-// Finds the households whose consent stands, and those whose latest answer was a signature.
-fn signed_households(
-  town: Town,
-  signatures: [Signature],
-  knocks: [Knock],
-  occasion: Occasion?,
-) -> (Set<Address>, Set<Address>) {
-  claim every address: Address {
-    result.0.has(address) == has_signed(town, signatures, knocks, occasion, address)
-  }
-
-  claim every address: Address {
-    result.1.has(address) == has_signed_last(town, signatures, knocks, address)
-  }
-
-  var signed = Set<Address>(), signed_last = Set<Address>()
-  for signature in signatures {
-    address = addresses.household(town, signature.address) else continue
-    if flaw(signature, knocks, occasion, address) is none { _ = signed.add(address) }
-    if not signature.is_followed_by(:refused, address, knocks)
-        and not signature.is_followed_by(:not_home, address, knocks) {
-      _ = signed_last.add(address)
-    }
-  }
-
-  (signed, signed_last)
-}
-
-// The first reason, if there is one, that a signature isn't its household's consent.
-fn flaw(signature: Signature, knocks: [Knock], occasion: Occasion?, address: Address) -> Verdict? {
-  if signature.is_followed_by(:refused, address, knocks) { return :withdrawn }
-  signed = signature.signed_for else return :undated
-  party = occasion else return :another_time
-  if party.rain_date is not none and party.rain_date != signed.rain_date { return :another_time }
-  is_within =
-    party.date == signed.date and signed.closes <= party.closes and party.reopens <= signed.reopens
-  if is_within { none } else { :another_time }
 }
 
 // Nobody can pad a petition. A signature adds nothing unless it's an affected home's first for this
@@ -198,8 +111,8 @@ pub proof fn padding_never_helps(
   require padded.barricades == honest.barricades and padded.knocks == honest.knocks
   require padded.signatures == honest.signatures + [extra]
   require if addresses.household(town, extra.address) is some(address) {
-    has_signed(town, honest.signatures, honest.knocks, occasion, address)
-      or not is_for(extra, occasion)
+    Evidence(town, honest, occasion).has_signed(address)
+      or not Evidence(town, honest, occasion).is_for_the_party(extra)
       or not access.is_affected(town, honest.barricades, address)
   }
 
@@ -284,78 +197,71 @@ pub table Verdict | label: Str {
 pub data Entry { signature: Signature, household: Address?, verdict: Verdict }
 
 // The entry is true of a signature that comes after the earlier ones.
-pub spec fn is_true(
+spec fn is_true(
   entry: Entry,
-  town: Town,
+  gathered: Evidence,
   earlier: [Signature],
-  knocks: [Knock],
-  occasion: Occasion?,
   affected: Set<Address>,
 ) -> Bool {
   (signature, written) = (entry.signature, entry.signature.address)
   match entry.household {
     some(address) => {
-      remains = affected.has(address) and not is_withdrawn(signature, knocks, address)
-      is_first = not has_signed(town, earlier, knocks, occasion, address)
-      addresses.is_meant(town, written, address) and match entry.verdict {
-        :counts => remains and is_for(signature, occasion) and is_first
-        :same_household => remains and is_for(signature, occasion) and not is_first
-        :another_time =>
-          remains and signature.signed_for is not none and not is_for(signature, occasion)
+      remains = affected.has(address) and not gathered.is_withdrawn(signature, address)
+      is_for_the_party = gathered.is_for_the_party(signature)
+      is_first = not any it in earlier { gathered.is_consent(it, address) }
+      addresses.is_meant(gathered.town, written, address) and match entry.verdict {
+        :counts => remains and is_for_the_party and is_first
+        :same_household => remains and is_for_the_party and not is_first
+        :another_time => remains and signature.signed_for is not none and not is_for_the_party
         :undated => remains and signature.signed_for is none
-        :withdrawn => affected.has(address) and is_withdrawn(signature, knocks, address)
+        :withdrawn => affected.has(address) and gathered.is_withdrawn(signature, address)
         :not_affected => not affected.has(address)
         :ambiguous | :unknown => false
       }
     }
     none => match entry.verdict {
-      :ambiguous => addresses.homes_that_fit(town, written) > 1
-      :unknown => addresses.homes_that_fit(town, written) == 0
+      :ambiguous => addresses.homes_that_fit(gathered.town, written) > 1
+      :unknown => addresses.homes_that_fit(gathered.town, written) == 0
       else => false
     }
   }
 }
 
 // A household's first signature that has no flaw is the one that's said to count.
-pub fn explain(
-  town: Town,
-  signatures: [Signature],
-  knocks: [Knock],
-  occasion: Occasion?,
-  affected: Set<Address>,
-) -> List<Entry> {
+pub fn explain(gathered: Evidence, affected: Set<Address>) -> List<Entry> {
+  spec signatures = gathered.signatures
   claim result.size == signatures.size
   claim every i, entry in result {
-    entry.signature == signatures[i]
-      and is_true(entry, town, signatures[..i], knocks, occasion, affected)
+    entry.signature == signatures[i] and is_true(entry, gathered, signatures[..i], affected)
   }
 
   claim result.count(entry => entry.verdict == :counts)
-    == affected.keys().count(address => has_signed(town, signatures, knocks, occasion, address))
+    == affected.keys().count(address => gathered.has_signed(address))
 
   var entries = List<Entry>(), counted = Set<Address>()
-  for at, signature in signatures {
+  for at, signature in gathered.signatures {
     invariant entries.size == at and entries.count(it => it.verdict == :counts) == counted.size
     invariant every i, entry in entries {
-      entry.signature == signatures[i]
-        and is_true(entry, town, signatures[..i], knocks, occasion, affected)
+      entry.signature == signatures[i] and is_true(entry, gathered, signatures[..i], affected)
     }
 
     invariant every address: Address {
       counted.has(address)
-        == (affected.has(address) and has_signed(town, signatures[..at], knocks, occasion, address))
+        == (affected.has(address)
+          and any it in signatures[..at] { gathered.is_consent(it, address) })
     }
 
-    household = addresses.household(town, signature.address)
+    household = addresses.household(gathered.town, signature.address)
     verdict: Verdict = match household {
       some(address) if not affected.has(address) => :not_affected
-      some(address) if flaw(signature, knocks, occasion, address) is some(reason) => reason
-      some(address) => if counted.add(address) { :counts } else { :same_household }
-      none => if addresses.candidates(town, signature.address).is_empty() {
-        :unknown
-      } else {
-        :ambiguous
+      some(address) => match gathered.flaw(signature, address) {
+        some(:withdrawn) => :withdrawn
+        some(:undated) => :undated
+        some(:another_time) => :another_time
+        none => if counted.add(address) { :counts } else { :same_household }
       }
+      none if addresses.candidates(gathered.town, signature.address).is_empty() => :unknown
+      none => :ambiguous
     }
 
     entries.push(Entry { signature, household, verdict })
@@ -424,37 +330,33 @@ pub proof fn signers_match_the_tally(
   address: Address,
 ) {
   spec tally = count(town, petition, occasion)
-  spec entries = explain(town, petition.signatures, petition.knocks, occasion, tally.affected)
+  spec gathered = Evidence(town, petition, occasion)
+  spec entries = explain(gathered, tally.affected)
   spec names = signers(entries, address)
   claim if tally.affected.has(address) {
-    names == consenting(town, petition.signatures, petition.knocks, occasion, address)
+    names == consenting(gathered, petition.signatures, address)
   }
 
   claim (names.size > 0) == tally.agreed.has(address)
 
   if tally.affected.has(address) {
-    signers_gave_consent(town, petition.signatures, entries, petition.knocks, occasion, address)
+    signers_gave_consent(gathered, petition.signatures, entries, address)
   }
 }
 
-spec fn consenting(
-  town: Town,
-  signatures: [Signature],
-  knocks: [Knock],
-  occasion: Occasion?,
-  address: Address,
-) -> [Text] {
-  signatures.filter(it => is_consent(town, it, knocks, occasion, address)).map(it => it.name)
+spec fn consenting(gathered: Evidence, signatures: [Signature], address: Address) -> [Text] {
+  signatures.filter(it => gathered.is_consent(it, address)).map(it => it.name)
 }
 
 // And the lists add up to the figures above them.
 pub proof fn totals_match_the_tally(town: Town, petition: Petition, occasion: Occasion?) {
   spec tally = count(town, petition, occasion)
-  spec entries = explain(town, petition.signatures, petition.knocks, occasion, tally.affected)
+  spec gathered = Evidence(town, petition, occasion)
+  spec entries = explain(gathered, tally.affected)
   claim entries.count(entry => entry.verdict == :counts) == tally.agreed.size
   claim tally.affected.keys().count(it => tally.standing(petition.visits, it) == :refused)
     == tally.refusals()
 
-  signed_homes_are_counted(town, petition.signatures, petition.knocks, occasion, tally)
+  signed_homes_are_counted(gathered, tally)
   refusals_are_counted(tally, petition.visits)
 }

@@ -23,8 +23,7 @@ test "only the first signature from an affected household counts" {
   petition = wren_court_signed_by(["1 Wren Court", "wren ct 1", "14 Maple", "3 Maple", "9 Wren"])
   tally = count(town, petition, april_3)
   expect tally.agreed.keys() == [wren(1)]
-  verdicts = explain(town, petition.signatures, petition.knocks, april_3, tally.affected)
-    .map(entry => entry.verdict)
+  verdicts = explain(Evidence(town, petition, april_3), tally.affected).map(entry => entry.verdict)
   expect verdicts == [:counts, :same_household, :not_affected, :ambiguous, :unknown]
 }
 
@@ -43,7 +42,7 @@ test "a signature counts on its own date, for its own hours or fewer" {
   var petition = wren_court_signed_by(["1 Wren"])
   petition.sign("Someone", "2 Wren", none)
   tally = count(town, petition, party)
-  entries = explain(town, petition.signatures, petition.knocks, party, tally.affected)
+  entries = explain(Evidence(town, petition, party), tally.affected)
   expect entries.map(entry => entry.verdict) == [verdict, :undated]
   expect tally.agreed.size == if verdict == :counts { 1 } else { 0 }
 }
@@ -74,7 +73,7 @@ test "a refusal withdraws the signatures before it, and not those after it" {
   petition.sign("Someone", "1 Wren", april_3)
   tally = count(town, petition, april_3)
   expect tally.agreed.size == 2 and tally.refusals() == 0
-  entries = explain(town, petition.signatures, petition.knocks, april_3, tally.affected)
+  entries = explain(Evidence(town, petition, april_3), tally.affected)
   expect entries.map(it => it.verdict) == [:withdrawn, :withdrawn, :counts, :counts]
 
   petition.note(wren(1), :refused)
@@ -91,7 +90,7 @@ test "as many signatures are said to count as households have agreed" (
   }
 
   tally = count(town, petition, april_3)
-  entries = explain(town, petition.signatures, petition.knocks, april_3, tally.affected)
+  entries = explain(Evidence(town, petition, april_3), tally.affected)
   expect entries.count(entry => entry.verdict == :counts) == tally.agreed.size
 }
 
@@ -207,7 +206,7 @@ fn expect_to_match(petition: Petition, diary: [Event], party: Time) {
     )
   }
 
-  entries = explain(town, petition.signatures, petition.knocks, occasion, tally.affected)
+  entries = explain(Evidence(town, petition, occasion), tally.affected)
   expect entries.map(it => Text(it.verdict.label)) == results and tally.agreed.size == counted.size
 }
 

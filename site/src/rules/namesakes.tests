@@ -1,3 +1,4 @@
+import ./evidence { Evidence }
 import ./helpers { april_3 }
 import ./larkfield { town }
 import ./petitions { Petition }
@@ -6,8 +7,7 @@ import ./petitions { Petition }
 fn warned_among(lines: [(Text, Text)]) -> List<Int> {
   var petition = Petition()
   for (name, address) in lines { petition.sign(name, address, april_3) }
-  warned =
-    find(consent.explain(town, petition.signatures, petition.knocks, april_3, Set<Address>()))
+  warned = find(consent.explain(Evidence(town, petition, april_3), Set<Address>()))
   warned.keys().filter_map(signature => petition.signatures.find(signature))
 }
 

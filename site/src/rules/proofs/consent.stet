@@ -10,42 +10,31 @@ proof fn subset_is_counted(part: Set<Address>, whole: Set<Address>) {
 }
 
 proof fn signers_gave_consent(
-  town: Town,
+  gathered: Evidence,
   signatures: [Signature],
   entries: [Entry],
-  knocks: [Knock],
-  occasion: Occasion?,
   address: Address,
 ) {
   require entries.size == signatures.size
   require every i, entry in entries {
     entry.signature == signatures[i]
-      and entry.is_consent_of(address)
-        == is_consent(town, entry.signature, knocks, occasion, address)
+      and entry.is_consent_of(address) == gathered.is_consent(entry.signature, address)
   }
 
   claim entries.filter(it => it.is_consent_of(address)).map(it => it.signature.name)
-    == consenting(town, signatures, knocks, occasion, address)
+    == consenting(gathered, signatures, address)
 
   if entries.size > 0 {
-    signers_gave_consent(town, signatures[1..], entries[1..], knocks, occasion, address)
+    signers_gave_consent(gathered, signatures[1..], entries[1..], address)
   }
 }
 
-proof fn signed_homes_are_counted(
-  town: Town,
-  signatures: [Signature],
-  knocks: [Knock],
-  occasion: Occasion?,
-  tally: Tally,
-) {
+proof fn signed_homes_are_counted(gathered: Evidence, tally: Tally) {
   spec homes = tally.affected.keys()
 
-  require every address in homes {
-    has_signed(town, signatures, knocks, occasion, address) == tally.agreed.has(address)
-  }
+  require every address in homes { gathered.has_signed(address) == tally.agreed.has(address) }
 
-  claim homes.count(it => has_signed(town, signatures, knocks, occasion, it)) == tally.agreed.size
+  claim homes.count(it => gathered.has_signed(it)) == tally.agreed.size
 
   subset_is_counted(tally.agreed, tally.affected)
 }
