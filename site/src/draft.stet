@@ -16,6 +16,8 @@ import ./rules/pasting
 import ./rules/permit
 import ./rules/petitions { Petition, Signature, Visit }
 import ./rules/sheet
+import ./rules/standings { Standing }
+import ./rules/verdicts
 
 // Another tab's change clears the history, since Undo would otherwise erase it.
 live saved = storage.slot("petition", Petition(), on.outside_change: forget_moves())
@@ -39,7 +41,7 @@ pub live idle = closure.idle_barricades(town, @barricades)
 pub live diversions = detours.find(town, @barricades)
 pub live traps = detours.trap_entrances(town, @barricades, @closed.access)
 pub live tally = consent.count(town, @petition, details.occasion)
-pub live entries = consent.explain(Evidence(town, @petition, details.occasion), @tally.affected)
+pub live entries = verdicts.explain(Evidence(town, @petition, details.occasion), @tally.affected)
 pub live with_namesakes = namesakes.find(@entries)
 pub live review = permit.review(town, @petition, details.party, details.today)
 pub live sheet_lacks = permit.sheet_lacks(@closed, @tally, details.party, details.today)
@@ -138,7 +140,7 @@ pub fn date_undated(occasion: Occasion) { change(it => it.date_undated(occasion)
 
 pub fn note(address: Address, visit: Visit?) { change(it => it.note(address, visit)) }
 
-pub fn standing(address: Address) -> consent.Standing { @tally.standing(@petition.visits, address) }
+pub fn standing(address: Address) -> Standing { standings.of(@tally, @petition.visits, address) }
 pub fn impact_on(address: Address) -> closure.Impact { @closed.impact_at(town.curb_of(address)) }
 
 pub fn start_from(fresh: Petition) {

@@ -9,6 +9,7 @@ import ../rules/consent
 import ../rules/geography { Address }
 import ../rules/larkfield { town }
 import ../rules/parties { Party }
+import ../rules/verdicts
 import ../rules/wording
 
 const blank = "—"
@@ -145,7 +146,7 @@ view Answer(address: Address) {
   standing = draft.standing(address)
 
   if standing == :agreed {
-    <strong>"Signed by {locale.list(consent.signers(draft.entries, address))}"</strong>
+    <strong>"Signed by {locale.list(verdicts.signers(draft.entries, address))}"</strong>
   } else {
     {standing.label}
   }

@@ -1,6 +1,6 @@
 import ../rules/closure { Impact }
-import ../rules/consent { Standing }
 import ../rules/geography { Home }
+import ../rules/standings { Standing }
 import ./plot
 
 pub view Driveways(homes: [Home]) {

@@ -2,8 +2,9 @@
 import icons { Icon }
 import ../application/petition_sheet { PrintButton }
 import ../draft
-import ../rules/consent { Standing, Tally }
+import ../rules/consent { Tally }
 import ../rules/geography { Address }
+import ../rules/standings { Standing }
 import ./doorstep
 
 pub view Doors() {

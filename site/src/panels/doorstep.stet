@@ -3,9 +3,9 @@ import locale
 import unicode
 import widgets/dialog { Dialog }
 import ../draft
-import ../rules/consent
 import ../rules/geography { Address }
 import ../rules/petitions { Visit }
+import ../rules/verdicts
 import ./occasions { SigningFor }
 
 var visited: Address? = none
@@ -17,7 +17,7 @@ fn leave() { @visited = none }
 pub view Doorstep() {
   address = @visited else return
   impact = draft.impact_on(address)
-  signers = consent.signers(draft.entries, address)
+  signers = verdicts.signers(draft.entries, address)
   standing = draft.standing(address)
 
   <Dialog aria-label={address.text()} on.close={leave()}>

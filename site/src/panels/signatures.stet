@@ -7,9 +7,9 @@ import widgets/dialog { Dialog }
 import ../details
 import ../draft
 import ../rules/addresses
-import ../rules/consent { Entry, Verdict }
 import ../rules/larkfield { town }
 import ../rules/petitions { Signature }
+import ../rules/verdicts { Entry, Verdict }
 import ./occasions { SigningFor }
 import ./paste { PasteDialog }
 import ./remove_button { RemoveButton }

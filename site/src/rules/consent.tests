@@ -5,6 +5,8 @@ import ./helpers {
 }
 import ./larkfield { town }
 import ./sheet
+import ./standings
+import ./verdicts { Verdict }
 
 fn wren_court_signed_by(written: [Text]) -> Petition {
   var petition = Petition(barricades: [mouth_of_wren_court])
@@ -23,8 +25,9 @@ test "only the first signature from an affected household counts" {
   petition = wren_court_signed_by(["1 Wren Court", "wren ct 1", "14 Maple", "3 Maple", "9 Wren"])
   tally = count(town, petition, april_3)
   expect tally.agreed.keys() == [wren(1)]
-  verdicts = explain(Evidence(town, petition, april_3), tally.affected).map(entry => entry.verdict)
-  expect verdicts == [:counts, :same_household, :not_affected, :ambiguous, :unknown]
+  found =
+    verdicts.explain(Evidence(town, petition, april_3), tally.affected).map(entry => entry.verdict)
+  expect found == [:counts, :same_household, :not_affected, :ambiguous, :unknown]
 }
 
 test "a signature counts on its own date, for its own hours or fewer" {
@@ -42,7 +45,7 @@ test "a signature counts on its own date, for its own hours or fewer" {
   var petition = wren_court_signed_by(["1 Wren"])
   petition.sign("Someone", "2 Wren", none)
   tally = count(town, petition, party)
-  entries = explain(Evidence(town, petition, party), tally.affected)
+  entries = verdicts.explain(Evidence(town, petition, party), tally.affected)
   expect entries.map(entry => entry.verdict) == [verdict, :undated]
   expect tally.agreed.size == if verdict == :counts { 1 } else { 0 }
 }
@@ -73,7 +76,7 @@ test "a refusal withdraws the signatures before it, and not those after it" {
   petition.sign("Someone", "1 Wren", april_3)
   tally = count(town, petition, april_3)
   expect tally.agreed.size == 2 and tally.refusals() == 0
-  entries = explain(Evidence(town, petition, april_3), tally.affected)
+  entries = verdicts.explain(Evidence(town, petition, april_3), tally.affected)
   expect entries.map(it => it.verdict) == [:withdrawn, :withdrawn, :counts, :counts]
 
   petition.note(wren(1), :refused)
@@ -90,7 +93,7 @@ test "as many signatures are said to count as households have agreed" (
   }
 
   tally = count(town, petition, april_3)
-  entries = explain(Evidence(town, petition, april_3), tally.affected)
+  entries = verdicts.explain(Evidence(town, petition, april_3), tally.affected)
   expect entries.count(entry => entry.verdict == :counts) == tally.agreed.size
 }
 
@@ -188,7 +191,7 @@ fn expect_to_match(petition: Petition, diary: [Event], party: Time) {
   tally = count(town, petition, occasion)
   for door in 1..=3 {
     standing = modeled_standing(diary, door, party)
-    expect tally.standing(petition.visits, wren(door)).label == standing
+    expect standings.of(tally, petition.visits, wren(door)).label == standing
     expect tally.to_ask.has(wren(door)) == (standing != "Agreed" and standing != "Said no")
   }
 
@@ -206,7 +209,7 @@ fn expect_to_match(petition: Petition, diary: [Event], party: Time) {
     )
   }
 
-  entries = explain(Evidence(town, petition, occasion), tally.affected)
+  entries = verdicts.explain(Evidence(town, petition, occasion), tally.affected)
   expect entries.map(it => Text(it.verdict.label)) == results and tally.agreed.size == counted.size
 }
 

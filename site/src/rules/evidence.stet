@@ -5,10 +5,14 @@ import ./geography { Address, Town }
 import ./parties { Occasion }
 import ./petitions { Knock, Petition, Signature, Visit }
 
-// This only borrows its parts, so it costs nothing to make.
+// This only borrows its parts, so making one copies nothing.
 pub data Evidence { town: read Town, signatures: [Signature], knocks: [Knock], occasion: Occasion? }
 
 pub fn Evidence.new(town: Town, petition: Petition, occasion: Occasion?) -> Evidence {
+  // The count and its claims both start from this, so they wouldn't notice a slip in it.
+  claim result.signatures == petition.signatures and result.knocks == petition.knocks
+  claim result.town == town and result.occasion == occasion
+
   Evidence { town, signatures: petition.signatures, knocks: petition.knocks, occasion }
 }
 

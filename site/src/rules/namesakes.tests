@@ -7,7 +7,7 @@ import ./petitions { Petition }
 fn warned_among(lines: [(Text, Text)]) -> List<Int> {
   var petition = Petition()
   for (name, address) in lines { petition.sign(name, address, april_3) }
-  warned = find(consent.explain(Evidence(town, petition, april_3), Set<Address>()))
+  warned = find(verdicts.explain(Evidence(town, petition, april_3), Set<Address>()))
   warned.keys().filter_map(signature => petition.signatures.find(signature))
 }
 
