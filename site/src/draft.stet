@@ -15,12 +15,11 @@ import ./rules/parties { Occasion }
 import ./rules/pasting
 import ./rules/permit
 import ./rules/petitions { Petition, Signature, Visit }
-import ./rules/sheet
 import ./rules/standings { Standing }
 import ./rules/verdicts
 
 // Another tab's change clears the history, since Undo would otherwise erase it.
-live saved = storage.slot("petition", Petition(), on.outside_change: forget_moves())
+live saved = storage.slot("petition", Petition(), on.outside_change: forget_history())
 
 var history = History<Petition>.new()
 
@@ -38,7 +37,7 @@ pub live barricades = @petition.barricades
 pub live closed = closure.find(town, @barricades)
 pub live gaps = @closed.gaps(town, @barricades)
 pub live idle = closure.idle_barricades(town, @barricades)
-pub live diversions = detours.find(town, @barricades)
+pub live detours = detours.find(town, @barricades)
 pub live traps = detours.trap_entrances(town, @barricades, @closed.access)
 pub live tally = consent.count(town, @petition, details.occasion)
 pub live entries = verdicts.explain(Evidence(town, @petition, details.occasion), @tally.affected)
@@ -130,7 +129,7 @@ pub fn correct(seen: Signature, name: Str, address: Str) {
 }
 
 // Returns how many of the lines were added.
-pub fn sign_list(lines: [sheet.Line], have_signed_again: Bool) -> Int {
+pub fn sign_list(lines: [pasting.Line], have_signed_again: Bool) -> Int {
   (occasion, earlier) = (details.occasion, latest().signatures.size)
   change(it => pasting.add(edit it, town, lines, occasion, have_signed_again))
   @saved.value.signatures.size - earlier
@@ -145,10 +144,10 @@ pub fn impact_on(address: Address) -> closure.Impact { @closed.impact_at(town.cu
 
 pub fn start_from(fresh: Petition) {
   @saved.set(fresh)
-  forget_moves()
+  forget_history()
 }
 
-fn forget_moves() {
+fn forget_history() {
   @drag = none
   @history.clear()
 }

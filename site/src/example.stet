@@ -3,8 +3,8 @@ import time { Date, TimeOfDay }
 import ./rules/geography { Address }
 import ./rules/grid { Step, at }
 import ./rules/parties { Duty, Occasion, Party }
+import ./rules/pasting
 import ./rules/petitions { Petition }
-import ./rules/sheet
 
 const signatures = """
   Ada Okafor, 14 Maple Street
@@ -45,7 +45,7 @@ pub fn petition(occasion: Occasion?) -> Petition {
     Step { from: at(10, 7), to: at(10, 8) },
   ])
 
-  lines = sheet.parse(signatures) catch _ { panic("every line above is complete") }
+  lines = pasting.parse(signatures) catch _ { panic("every line above is complete") }
   for line in lines { gathered.sign(line.name, line.address, occasion) }
   gathered.note(Address { street: "Mill Lane", number: 4 }, :refused)
   gathered.note(Address { street: "Maple Street", number: 19 }, :not_home)

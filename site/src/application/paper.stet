@@ -81,9 +81,9 @@ view ClosedStreets() {
 view Detours() {
   <section class="detours">
     <h3>"Detour"</h3>
-    if draft.diversions.is_empty() { <p>"No through traffic has to be sent round."</p> }
+    if draft.detours.is_empty() { <p>"No through traffic has to be sent round."</p> }
     <div class="routes">
-      for i, detour in draft.diversions key i {
+      for i, detour in draft.detours key i {
         <div>
           <h4>{wording.detour_title(detour)}</h4>
           <ol>

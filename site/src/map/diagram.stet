@@ -20,14 +20,14 @@ pub view Diagram(shows_answers: Bool = true, children: view()) {
     <scenery.Roads/>
     for i, stretch in draft.closed.stretches key i { <overlays.PartyZone stretch={stretch}/> }
     for i, stretch in draft.closed.stretches key i { <overlays.Bunting stretch={stretch}/> }
-    for i, detour in draft.diversions key i { <overlays.DetourTrail detour={detour}/> }
+    for i, detour in draft.detours key i { <overlays.DetourTrail detour={detour}/> }
     <scenery.Markings/>
     for home in town.homes key home.address.text() {
       <House
         home={home}
         impact={draft.closed.impact_at(home.curb)}
         standing={if shows_answers { draft.standing(home.address) } else { none }}
-        on.click={doorstep.knock(home.address)}
+        on.click={doorstep.open(home.address)}
       />
     }
     for i, lane in draft.traps key i { <overlays.NoEntrySign lane={lane}/> }

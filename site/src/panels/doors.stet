@@ -71,7 +71,7 @@ view Door(address: Address, label: Str) {
     aria-label={address.text()}
     data-impact={impact.name}
     data-tip="{impact.label}. {standing.label}."
-    on.click={doorstep.knock(address)}
+    on.click={doorstep.open(address)}
   >
     {label}
     <Mark standing={standing}/>

@@ -8,19 +8,19 @@ import ../rules/petitions { Visit }
 import ../rules/verdicts
 import ./occasions { SigningFor }
 
-var visited: Address? = none
+var shown: Address? = none
 
-pub fn knock(address: Address) { @visited = address }
+pub fn open(address: Address) { @shown = address }
 
-fn leave() { @visited = none }
+fn close() { @shown = none }
 
 pub view Doorstep() {
-  address = @visited else return
+  address = @shown else return
   impact = draft.impact_on(address)
   signers = verdicts.signers(draft.entries, address)
   standing = draft.standing(address)
 
-  <Dialog aria-label={address.text()} on.close={leave()}>
+  <Dialog aria-label={address.text()} on.close={close()}>
     <div class="stack">
       <h2>{address.text()}</h2>
       <p>
@@ -34,7 +34,7 @@ pub view Doorstep() {
       if standing != :not_needed { <SignHere address={address}/> }
       <div class="row">
         if standing != :not_needed { <Outcomes address={address}/> }
-        <button class="ghost end" on.click={leave()}>"Close"</button>
+        <button class="ghost end" on.click={close()}>"Close"</button>
       </div>
     </div>
   </Dialog>
@@ -45,7 +45,7 @@ view SignHere(address: Address) {
 
   fn sign() {
     draft.sign(@name, address.text())
-    leave()
+    close()
   }
 
   <SigningFor/>
@@ -58,7 +58,7 @@ view SignHere(address: Address) {
 view Outcomes(address: Address) {
   fn note(visit: Visit?) {
     draft.note(address, visit)
-    leave()
+    close()
   }
 
   standing = draft.standing(address)

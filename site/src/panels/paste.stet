@@ -1,7 +1,7 @@
 import widgets/dialog { AlertDialog }
 import widgets/toasts
 import ../draft
-import ../rules/sheet
+import ../rules/pasting
 import ./occasions { SigningFor }
 
 // Adds the signatures in a list, or none of them if a line is incomplete.
@@ -11,7 +11,7 @@ pub view PasteDialog(on.close) {
   var bad_line: Int? = none
 
   fn add() {
-    lines = sheet.parse(@text) catch problem {
+    lines = pasting.parse(@text) catch problem {
       @bad_line = problem.number
       return
     }

@@ -4,7 +4,7 @@ import ./helpers {
   SpotNumber, april_10, april_3, barricades_at, middle_of_maple, mouth_of_wren_court, o_clock, wren,
 }
 import ./larkfield { town }
-import ./sheet
+import ./pasting
 import ./standings
 import ./verdicts { Verdict }
 
@@ -100,7 +100,7 @@ test "as many signatures are said to count as households have agreed" (
 // The households that are said to have agreed to close the middle of Maple Street.
 fn agreed_in(pasted: Str) -> List<Text> {
   var petition = Petition(barricades: middle_of_maple)
-  for line in sheet.parse(pasted) { petition.sign(line.name, line.address, april_3) }
+  for line in pasting.parse(pasted) { petition.sign(line.name, line.address, april_3) }
   count(town, petition, april_3).agreed.keys().map(address => address.text())
 }
 

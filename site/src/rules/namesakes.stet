@@ -1,12 +1,9 @@
 // Finds the names that have signed for more than one household. They still count, since neighbors
-// can share a name, so this only reads what consent has found.
-import unicode
+// can share a name, so this only reads the verdicts.
 import ./geography { Address }
+import ./names { compared_name }
 import ./petitions { Signature }
 import ./verdicts { Entry }
-
-// Two names are the same if they differ only in case, or in extra spaces.
-pub fn compared_name(name: Str) -> Text { unicode.words(unicode.name_key(name)).join(" ") }
 
 fn name_of(entry: Entry) -> Text { compared_name(entry.signature.name) }
 

@@ -1,12 +1,35 @@
-// Adds a pasted list to the petition. A new signature outranks every refusal, and is for the party
-// as it stands, so one that was entered before mustn't be taken for new.
+// Reads a list that was pasted from a message or a spreadsheet, and adds it to the petition.
+import unicode
 import ./addresses
 import ./consent
 import ./geography { Address, Town }
-import ./namesakes { compared_name }
+import ./names { compared_name }
 import ./parties { Occasion }
 import ./petitions { Petition, Signature }
-import ./sheet { Line }
+
+pub data Line { name: Text, address: Text }
+pub data IncompleteLine { number: Int }
+
+// Each line has a name, and then an address after a tab or a comma.
+pub fn parse(text: Str) -> List<Line> {
+  var lines = List<Line>()
+  for index, padded in text.lines() {
+    // A tab at the end is only an empty column, but one at the start is where the name should be.
+    (line, _) = unicode.split_suffix_where(padded, character => character.is_space())
+    if unicode.trim(line).is_empty() { continue }
+    (before, after) = line.cut(if line.has('\t') { '\t' } else { ',' })
+    (name, address) = (unicode.trim(before), unicode.trim(after else ""))
+    if name.is_empty() or address.is_empty() { fail IncompleteLine { number: index + 1 } }
+    lines.push(Line { name, address })
+  }
+
+  lines
+}
+
+expect parse("Ada, Apt B, 11 Maple\r\n\n") == [Line { name: "Ada", address: "Apt B, 11 Maple" }]
+expect parse("Okafor, Ada\t1 Wren") == [Line { name: "Okafor, Ada", address: "1 Wren" }]
+expect parse("Ada, 1 Wren\n\nBen") fails IncompleteLine { number: 3 }
+expect parse(", 1 Wren") fails IncompleteLine { number: 1 }
 
 // One of the signatures has this line's name and household, whatever its result.
 spec fn is_repeat(town: Town, line: Line, signatures: [Signature]) -> Bool {
@@ -22,6 +45,8 @@ spec fn has_signed_as(town: Town, signatures: [Signature], name: Str, home: Addr
   }
 }
 
+// A new signature outranks every refusal, and is for the party as it stands, so one that was
+// entered before mustn't be taken for new.
 pub fn add(
   edit petition: Petition,
   town: Town,
@@ -41,7 +66,7 @@ pub fn add(
     and petition.visits == old petition.visits
     and petition.knocks == old petition.knocks
 
-  known = signers(town, petition.signatures)
+  known = signed_names(town, petition.signatures)
   for at, line in lines {
     spec so_far = lines[..at].filter(it => have_signed_again or not is_repeat(town, it, earlier))
 
@@ -59,7 +84,7 @@ pub fn add(
 }
 
 // Each name, as it's compared, with each household that it has signed for.
-fn signers(town: Town, signatures: [Signature]) -> Set<(Text, Address)> {
+fn signed_names(town: Town, signatures: [Signature]) -> Set<(Text, Address)> {
   claim every name: Text {
     every home: Address {
       result.has((name, home)) == has_signed_as(town, signatures, name, home)
