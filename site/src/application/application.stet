@@ -2,11 +2,10 @@
 import icons { Icon }
 import ../details
 import ../draft
-import ../panels/meter
-import ../panels/party_form
 import ../rules/larkfield { town }
 import ../rules/wording
 import ../sections { Section }
+import ../words/advice
 import ./paper { Paper }
 
 pub view Application() {
@@ -36,19 +35,21 @@ view Checklist() {
         is_done={review.closes_a_street and review.has_consent}
         section={:doors}
       >
-        if review.closes_a_street { {meter.summary(draft.tally)} } else { "Close a street first." }
+        if review.closes_a_street {
+          {advice.on_consent(draft.tally)}
+        } else {
+          "Close a street first."
+        }
       </Check>
       <Check title="Someone's in charge" is_done={review.has_organizer} section={:party}>
         "Give a name, and a phone or email."
       </Check>
       <Check title="The date is allowed" is_done={review.has_date} section={:party}>
-        if party.date_problem(today) is some(problem) {
-          "{party_form.date_advice(problem, today)} "
-        }
-        {party_form.rain_advice(party.rain_problems(today), today)}
+        if party.date_problem(today) is some(problem) { "{advice.on_date(problem, today)} " }
+        {advice.on_rain_date(party.rain_problems(today), today)}
       </Check>
       <Check title="The hours are allowed" is_done={review.has_hours} section={:party}>
-        if party.hours_problem() is some(problem) { {party_form.hours_advice(problem)} }
+        if party.hours_problem() is some(problem) { {advice.on_hours(problem)} }
       </Check>
       <Check title="Cleanup is covered" is_done={review.is_staffed} section={:party}>
         "Every duty needs a description and a volunteer."

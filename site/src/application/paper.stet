@@ -11,6 +11,7 @@ import ../rules/larkfield { town }
 import ../rules/parties { Party }
 import ../rules/verdicts
 import ../rules/wording
+import ../words/occasions
 
 const blank = "—"
 
@@ -58,9 +59,7 @@ pub view Heading(kind: Str, party: Party, children: view()) {
 
 pub fn title(party: Party) -> Text { or_else(party.title, fallback: "Block party") }
 
-pub fn hours(party: Party) -> Text? {
-  "{locale.time(try party.closes)} to {locale.time(try party.reopens)}"
-}
+fn hours(party: Party) -> Text? { occasions.hours(try party.closes, try party.reopens) }
 
 view ClosedStreets() {
   <section class="closure">

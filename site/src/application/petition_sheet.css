@@ -1,6 +1,3 @@
-.print-sheet { display: grid; justify-items: start; gap: .35rem }
-.lack { margin: 0; font-size: .8125rem }
-
 .petition-sheet { --background: #fff; background: #fff; color: #22202a; overflow-wrap: anywhere }
 
 @media screen {

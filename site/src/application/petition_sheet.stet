@@ -1,17 +1,14 @@
 // The sheet that goes round the doors. The whole street sees it, so it shows nobody's answer.
-import icons { Icon }
 import locale
-import time
 import extra/data_table
 import ../details
 import ../draft
 import ../map/diagram { Diagram }
 import ../map/legend { Legend }
-import ../panels/party_form
 import ../rules/larkfield { town }
 import ../rules/parties { Party }
-import ../rules/permit { Lack }
 import ../rules/wording
+import ../words/occasions
 import ./paper { Heading }
 
 // A signature is counted for any rain date too, so its signer has to agree to that.
@@ -44,7 +41,7 @@ view RunningHead(party: Party) {
     <div>
       <div class="party">
         <strong>{paper.title(party)}</strong>
-        <span>"{locale.date(occasion.date, :long)}, {paper.hours(party) else ""}"</span>
+        <span>{occasions.date_and_hours(occasion)}</span>
         if occasion.rain_date is some(day) { <span>"Rain date: {locale.date(day, :long)}"</span> }
       </div>
       <div>{pledge(party)}</div>
@@ -69,28 +66,4 @@ view Rows() {
       }
     }
   </data_table.Table>
-}
-
-pub view PrintButton() {
-  <div class="print-sheet">
-    <button disabled={not draft.sheet_lacks.is_empty()} on.click={Window.print()}>
-      <Icon name={icons.printer}/>"Print a petition sheet"
-    </button>
-    for i, lack in draft.sheet_lacks key i {
-      <p class="lack muted">{advice(lack, details.today)}</p>
-    }
-  </div>
-}
-
-fn advice(lack: Lack, today: time.Date) -> Text {
-  match lack {
-    :closed_street => "The sheet needs a closed street."
-    :date(:missing) => "The sheet needs a date. Choose one on the Party tab."
-    :date(problem) => "The sheet needs another date. {party_form.date_advice(problem, today)}"
-    :rain_date(problems) =>
-      "The sheet needs another rain date. {party_form.rain_advice(problems, today)}"
-    :hours(:missing) => "The sheet needs the party's hours. Choose them on the Party tab."
-    :hours(problem) => "The sheet needs other hours. {party_form.hours_advice(problem)}"
-    :door => "The sheet needs a door to ask."
-  }
 }

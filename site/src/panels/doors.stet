@@ -1,11 +1,11 @@
 // The doors that are still worth knocking on, street by street.
 import icons { Icon }
-import ../application/petition_sheet { PrintButton }
 import ../draft
 import ../rules/consent { Tally }
 import ../rules/geography { Address }
 import ../rules/standings { Standing }
 import ./doorstep
+import ./print_button { PrintButton }
 
 pub view Doors() {
   live refused = draft.tally.affected.keys().filter(address => draft.standing(address) == :refused)

@@ -6,7 +6,7 @@ import ../draft
 import ../rules/geography { Address }
 import ../rules/petitions { Visit }
 import ../rules/verdicts
-import ./occasions { SigningFor }
+import ./signing_for { SigningFor }
 
 var shown: Address? = none
 

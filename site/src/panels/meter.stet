@@ -1,8 +1,9 @@
 // How consent stands, with a square for each affected household.
 import ../details
 import ../draft
-import ../rules/consent { Tally }
-import ./occasions
+import ../rules/consent
+import ../words/advice
+import ../words/occasions
 
 pub view Meter() {
   tally = draft.tally
@@ -26,7 +27,7 @@ pub view Meter() {
         ></span>
       }
     </div>
-    <p role="status">{summary(tally)}</p>
+    <p role="status">{advice.on_consent(tally)}</p>
     <Undated/>
   </section>
 }
@@ -50,14 +51,4 @@ view Undated() {
       </button>
     }
   </div>
-}
-
-pub fn summary(tally: Tally) -> Text {
-  if tally.affected.is_empty() { return "No homes are affected yet." }
-  if tally.is_met() { return "Enough households have agreed." }
-  if not tally.is_within_reach() {
-    return "Too many households have said no. Try moving the barricades."
-  }
-
-  "{tally.missing().with_noun("more household has", "more households have")} to agree."
 }

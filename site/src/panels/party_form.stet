@@ -1,7 +1,7 @@
 import icons { Icon }
-import locale
-import time { Date, TimeOfDay }
-import ../rules/parties { DateProblem, Duty, HoursProblem, Party, RainProblem }
+import time { Date }
+import ../rules/parties { Duty, Party }
+import ../words/advice
 import ./remove_button { RemoveButton }
 
 pub view PartyForm(edit party: Party, today: Date, to_sign_again: Int) {
@@ -25,15 +25,15 @@ pub view PartyForm(edit party: Party, today: Date, to_sign_again: Int) {
     <div class="conditions" role="status">
       if @party.date_problem(today) is some(problem) {
         <p class={if problem == :missing { "muted" } else { "danger" }}>
-          {date_advice(problem, today)}
+          {advice.on_date(problem, today)}
         </p>
       }
       if not @rain_problems.is_empty() {
-        <p class="danger">{rain_advice(@rain_problems, today)}</p>
+        <p class="danger">{advice.on_rain_date(@rain_problems, today)}</p>
       }
       if @party.hours_problem() is some(problem) {
         <p class={if problem == :missing { "muted" } else { "danger" }}>
-          {hours_advice(problem)}
+          {advice.on_hours(problem)}
         </p>
       }
       if to_sign_again > 0 {
@@ -48,37 +48,6 @@ pub view PartyForm(edit party: Party, today: Date, to_sign_again: Int) {
     <Duties duties={edit @party.duties}/>
   </section>
 }
-
-pub fn date_advice(problem: DateProblem, today: Date) -> Text {
-  match problem {
-    :missing | :too_soon => "The council needs {parties.least_notice_days} days' notice, so choose {locale.date(day_after(today, parties.least_notice_days))} or later."
-    :too_far_off => "The council's calendar only runs to {locale.date(day_after(today, parties.most_notice_days))}."
-  }
-}
-
-pub fn rain_advice(problems: [RainProblem], today: Date) -> Text {
-  last_day = locale.date(day_after(today, parties.most_notice_days), :long)
-  sentences = problems.map(problem => match problem {
-    :not_soon_after =>
-      "The rain date has to be 1 to {parties.most_days_to_rain_date} days after the party."
-    :too_far_off => "The rain date is too far off. The council's calendar only runs to {last_day}."
-  })
-
-  sentences.join(" ")
-}
-
-fn day_after(today: Date, days: Int) -> Date {
-  today.plus_days(days) else panic("today is before the year 9999")
-}
-
-pub fn hours_advice(problem: HoursProblem) -> Text {
-  match problem {
-    :missing | :in_quiet_hours => "Choose hours from {o_clock(parties.earliest_hour)} to {o_clock(parties.latest_hour)}, cleanup included."
-    :backward => "The street has to reopen after it closes."
-  }
-}
-
-fn o_clock(hour: time.Hour) -> Text { locale.time(TimeOfDay { hour, minute: 0, second: 0, ms: 0 }) }
 
 view Duties(edit duties: List<Duty>) {
   fn add() {

@@ -2,7 +2,7 @@ import widgets/dialog { AlertDialog }
 import widgets/toasts
 import ../draft
 import ../rules/pasting
-import ./occasions { SigningFor }
+import ./signing_for { SigningFor }
 
 // Adds the signatures in a list, or none of them if a line is incomplete.
 pub view PasteDialog(on.close) {

@@ -10,10 +10,11 @@ import ../rules/addresses
 import ../rules/larkfield { town }
 import ../rules/petitions { Signature }
 import ../rules/verdicts { Entry, Verdict }
-import ./occasions { SigningFor }
+import ../words/occasions
 import ./paste { PasteDialog }
 import ./remove_button { RemoveButton }
 import ./signature_form { SignatureForm }
+import ./signing_for { SigningFor }
 
 pub view Signatures() {
   var is_pasting = false
