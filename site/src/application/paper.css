@@ -4,9 +4,6 @@
   .paper { padding: clamp(1rem, 4vw, 3rem); border-radius: 4px; box-shadow: 0 1px 3px #0003, 0 12px 32px #0001 }
 }
 
-header { display: flex; flex-wrap: wrap; align-items: center; justify-content: space-between; gap: 1rem; padding-bottom: 1rem; border-bottom: 3px double }
-header p { margin: 0; font-size: .75rem; letter-spacing: .06em; text-transform: uppercase }
-h2 { margin: .3rem 0 0; font-size: 2rem }
 h3 { margin: 1.75rem 0 .6rem; padding-bottom: .25rem; border-bottom: 1px solid; font-size: 1.2rem; break-after: avoid }
 h4 { margin: 0; font: 700 1em var(--font-sans) }
 p, ol { margin-block: .4rem }
@@ -25,10 +22,6 @@ li { margin-block: .1rem }
 }
 
 .stamp.ready { color: var(--agreed) }
-
-dl { display: flex; flex-wrap: wrap; gap: .6rem 2.2rem; margin-block: 1rem }
-dt { color: var(--muted-foreground); font-size: .75rem; font-weight: 400 }
-dd { margin: 0; font-weight: 600 }
 
 figure { margin: 0; border: 1px solid var(--border); pointer-events: none }
 .routes { display: grid; grid-template-columns: repeat(auto-fit, minmax(min(18rem, 100%), 1fr)); gap: .75rem 1rem }

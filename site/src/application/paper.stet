@@ -1,6 +1,5 @@
 // The application as the council gets it.
 import locale
-import extra/data_table
 import ../details
 import ../draft
 import ../map/diagram { Diagram }
@@ -11,13 +10,9 @@ import ../rules/larkfield { town }
 import ../rules/parties { Party }
 import ../rules/verdicts
 import ../rules/wording
-import ../words/occasions
-
-const blank = "—"
-
-fn or_else(text: Str, fallback: Str = blank) -> Text {
-  if parties.is_filled(text) { text } else { fallback }
-}
+import ./facts { Fact, Facts }
+import ./heading { Heading }
+import ./household_table { HouseholdTable }
 
 pub view Paper() {
   party = details.party
@@ -36,30 +31,6 @@ pub view Paper() {
     <footer><span>"Organizer's signature"</span><span>"Date signed"</span></footer>
   </article>
 }
-
-// The petition sheet begins with this too. The children stand beside the title.
-pub view Heading(kind: Str, party: Party, children: view()) {
-  <header>
-    <div>
-      <p>{kind}</p>
-      <h2>{title(party)}</h2>
-    </div>
-    children()
-  </header>
-  <dl class="facts">
-    <div><dt>"Organizer"</dt><dd>{or_else(party.organizer)}</dd></div>
-    <div><dt>"Contact"</dt><dd>{or_else(party.contact)}</dd></div>
-    <div><dt>"Date"</dt><dd>{party.date.map(day => locale.date(day, :long)) else blank}</dd></div>
-    if party.rain_date is some(day) {
-      <div><dt>"Rain date"</dt><dd>{locale.date(day, :long)}</dd></div>
-    }
-    <div><dt>"Street closed"</dt><dd>{hours(party) else blank}</dd></div>
-  </dl>
-}
-
-pub fn title(party: Party) -> Text { or_else(party.title, fallback: "Block party") }
-
-fn hours(party: Party) -> Text? { occasions.hours(try party.closes, try party.reopens) }
 
 view ClosedStreets() {
   <section class="closure">
@@ -98,11 +69,9 @@ view Detours() {
 view Cleanup(party: Party) {
   <section>
     <h3>"Cleanup"</h3>
-    <dl class="duties">
-      for i, duty in party.duties key i {
-        <div><dt>{or_else(duty.job)}</dt><dd>{or_else(duty.volunteer)}</dd></div>
-      }
-    </dl>
+    <Facts class="duties">
+      for i, duty in party.duties key i { <Fact label={duty.job} value={duty.volunteer}/> }
+    </Facts>
   </section>
 }
 
@@ -124,21 +93,14 @@ view Consent() {
 }
 
 view Households() {
-  live columns = ["Household", "Effect", "Answer"].map(
-    name => data_table.column(name, name, cell_class: "wrap", has_data: false)
-  )
-  live one_page = data_table.Query { page_size: town.homes.size }
-  live table = data_table.table(draft.tally.affected.keys(), it => it.text(), @columns, @one_page)
-
-  <data_table.Table table={@table} label="Affected households" cards={false}>
-    view cell(address, field) {
-      match field {
-        "Household" => "{address.text()}"
-        "Effect" => "{draft.impact_on(address).label}"
-        else => <Answer address={address}/>
-      }
-    }
-  </data_table.Table>
+  <HouseholdTable
+    label="Affected households"
+    addresses={draft.tally.affected.keys()}
+    headings={["Household", "Effect", "Answer"]}
+    cell_class="wrap"
+  >
+    view rest(address) { <Answer address={address}/> }
+  </HouseholdTable>
 }
 
 view Answer(address: Address) {

@@ -1,6 +1,5 @@
 // The sheet that goes round the doors. The whole street sees it, so it shows nobody's answer.
 import locale
-import extra/data_table
 import ../details
 import ../draft
 import ../map/diagram { Diagram }
@@ -9,7 +8,8 @@ import ../rules/larkfield { town }
 import ../rules/parties { Party }
 import ../rules/wording
 import ../words/occasions
-import ./paper { Heading }
+import ./heading { Heading }
+import ./household_table { HouseholdTable }
 
 // A signature is counted for any rain date too, so its signer has to agree to that.
 fn pledge(party: Party) -> Text {
@@ -40,7 +40,7 @@ view RunningHead(party: Party) {
   <div class="running-head">
     <div>
       <div class="party">
-        <strong>{paper.title(party)}</strong>
+        <strong>{heading.title(party)}</strong>
         <span>{occasions.date_and_hours(occasion)}</span>
         if occasion.rain_date is some(day) { <span>"Rain date: {locale.date(day, :long)}"</span> }
       </div>
@@ -50,20 +50,9 @@ view RunningHead(party: Party) {
 }
 
 view Rows() {
-  live columns = ["Address", "Effect", "Name", "Signature"].map(
-    name => data_table.column(name, name, sortable: false, has_data: false)
-  )
-  live doors = draft.doors_to_ask.values().flat_map(street => street)
-  live one_page = data_table.Query { page_size: town.homes.size }
-  live table = data_table.table(@doors, it => it.text(), @columns, @one_page)
-
-  <data_table.Table table={@table} label="Households to sign" cards={false}>
-    view cell(address, field) {
-      match field {
-        "Address" => "{address.text()}"
-        "Effect" => "{draft.impact_on(address).label}"
-        else => {}
-      }
-    }
-  </data_table.Table>
+  <HouseholdTable
+    label="Households to sign"
+    addresses={draft.doors_to_ask.values().flat_map(street => street)}
+    headings={["Address", "Effect", "Name", "Signature"]}
+  />
 }
