@@ -1,9 +1,9 @@
 // The dialog for one household, which opens from the map or from the list of doors.
 import locale
-import unicode
 import widgets/dialog { Dialog }
 import ../draft
 import ../rules/geography { Address }
+import ../rules/parties { is_filled }
 import ../rules/petitions { Visit }
 import ../rules/verdicts
 import ./signing_for { SigningFor }
@@ -51,7 +51,7 @@ view SignHere(address: Address) {
   <SigningFor/>
   <form class="sign-here" on.submit={sign()}>
     <label>"Who's signing?" <input autocomplete="off" value={edit @name}/></label>
-    <button class="primary" disabled={unicode.trim(@name).is_empty()}>"Sign"</button>
+    <button class="primary" disabled={not is_filled(@name)}>"Sign"</button>
   </form>
 }
 

@@ -1,7 +1,7 @@
-import unicode
 import widgets/combobox { Combobox }
 import ../rules/addresses
 import ../rules/larkfield { town }
+import ../rules/parties { is_filled }
 
 const most_suggestions = 8
 
@@ -19,7 +19,7 @@ pub view SignatureForm(
   live completions = addresses.completions(town, @address)
 
   fn save() {
-    @is_incomplete = unicode.trim(@name).is_empty() or unicode.trim(@address).is_empty()
+    @is_incomplete = not is_filled(@name) or not is_filled(@address)
     if @is_incomplete { return }
     on.save((@name, @address))
     (@name, @address) = ("", "")

@@ -52,6 +52,7 @@ pub fn Party.occasion(self) -> Occasion? {
   if closes < reopens { Occasion { date, closes, reopens, rain_date: @rain_date } } else { none }
 }
 
+// The forms ask this of a signature, and so does a save before it opens.
 pub fn is_filled(text: Str) -> Bool {
   claim if result { text != "" }
 

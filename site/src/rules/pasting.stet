@@ -4,7 +4,7 @@ import ./addresses
 import ./consent
 import ./geography { Address, Town }
 import ./names { compared_name }
-import ./parties { Occasion }
+import ./parties { Occasion, is_filled }
 import ./petitions { Petition, Signature }
 
 pub data Line { name: Text, address: Text }
@@ -16,7 +16,7 @@ pub fn parse(text: Str) -> List<Line> {
   for index, padded in text.lines() {
     // A tab at the end is only an empty column, but one at the start is where the name should be.
     (line, _) = unicode.split_suffix_where(padded, character => character.is_space())
-    if unicode.trim(line).is_empty() { continue }
+    if not is_filled(line) { continue }
     (before, after) = line.cut(if line.has('\t') { '\t' } else { ',' })
     (name, address) = (unicode.trim(before), unicode.trim(after else ""))
     if name.is_empty() or address.is_empty() { fail IncompleteLine { number: index + 1 } }
