@@ -15,6 +15,7 @@ import ./panels/doors { Doors }
 import ./panels/doorstep { Doorstep }
 import ./panels/meter { Meter }
 import ./panels/signatures { Signatures }
+import ./press
 import ./reset
 import ./sections { Section }
 
@@ -30,7 +31,7 @@ fn run(shortcut: Shortcut) {
   match shortcut {
     :undo => draft.step_back()
     :redo => draft.step_forward()
-    :cancel_drag => draft.cancel_drag()
+    :cancel_drag => press.cancel()
   }
 }
 

@@ -3,6 +3,7 @@ import storage
 import extra/undo { History }
 import widgets/toasts
 import ./details
+import ./press { Drag }
 import ./rules/closure
 import ./rules/consent
 import ./rules/detours
@@ -23,16 +24,12 @@ live saved = storage.slot("petition", Petition(), on.outside_change: forget_hist
 
 var history = History<Petition>.new()
 
-// A barricade that's being dragged. The page follows it, but nothing is saved until it's dropped.
-data Drag { from: Step, to: Step }
-var drag: Drag? = none
-
 fn during(drag: Drag?, take petition: Petition) -> Petition {
   if drag is some(held) { petition.move(held.from, held.to) }
   petition
 }
 
-pub live petition = during(@drag, @saved.value)
+pub live petition = during(press.drag, @saved.value)
 pub live barricades = @petition.barricades
 pub live closed = closure.find(town, @barricades)
 pub live gaps = @closed.gaps(town, @barricades)
@@ -47,13 +44,12 @@ pub live sheet_lacks = permit.sheet_lacks(@closed, @tally, details.party, detail
 pub live doors_to_ask = geography.by_street(@tally.to_ask.keys())
 
 pub live is_unreadable = @saved.is_unreadable
-pub live is_dragging = @drag is not none
 pub live can_undo = @history.can_undo()
 pub live can_redo = @history.can_redo()
 
 // Ends any drag, and returns what's saved now, which another tab may just have changed.
 fn latest() -> Petition {
-  @drag = none
+  press.cancel()
   @saved.read_again()
   @saved.value
 }
@@ -91,22 +87,6 @@ pub fn move(from: Step, to: Step) { change(it => it.move(from, to)) }
 pub fn fill_gaps() {
   spots = copy @gaps
   change(it => for spot in spots { it.put_up(spot) })
-}
-
-pub fn pick_up(spot: Step) { @drag = Drag { from: spot, to: spot } }
-pub fn cancel_drag() { @drag = none }
-
-// Returns whether the pointer has left the spot where the drag began. The barricade waits at its
-// last spot while the pointer is over another barricade.
-pub fn drag_to(spot: Step) -> Bool {
-  from = @drag?.from else return false
-  if not @barricades.has(spot) { @drag = Drag { from, to: spot } }
-  spot != from
-}
-
-pub fn drop() {
-  held = copy (@drag else return)
-  move(held.from, held.to)
 }
 
 pub fn sign(name: Str, address: Str) {
@@ -148,6 +128,6 @@ pub fn start_from(fresh: Petition) {
 }
 
 fn forget_history() {
-  @drag = none
+  press.cancel()
   @history.clear()
 }

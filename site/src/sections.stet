@@ -1,5 +1,5 @@
 // The parts of the form, and which of them is open.
-import ./draft
+import ./press
 
 pub table Section | title: Str {
   barricades      | "Barricades"
@@ -13,7 +13,7 @@ pub var current = Section.barricades
 pub live next: Section? = Section.all.get(Int(@current) + 1)
 
 pub fn open(section: Section) {
-  draft.cancel_drag()
+  press.cancel()
   @current = section
 }
 

@@ -3,6 +3,7 @@
 import extra/zoomable { Zoomable }
 import widgets/toasts
 import ../draft
+import ../press
 import ../rules/grid { Step }
 import ../rules/larkfield { town }
 import ../rules/wording
@@ -10,47 +11,7 @@ import ./diagram { Diagram }
 import ./legend { Legend }
 import ./plot
 
-// A hand slips as it taps, so a press isn't a drag until it gets this far from where it began.
-const least_drag_pixels = 5.0
-
 pub view Editor() {
-  // The pointer that picked up the barricade. Any other finger is ignored.
-  var holder: Int? = none
-
-  // Where in the window the press began, until it becomes a drag.
-  var pressed_at: (F64, F64)? = none
-
-  // A drag ends with a click too, which mustn't take the barricade down.
-  var is_tap = false
-
-  fn grab(spot: Step, pointer: PointerEvent) {
-    // The frame would otherwise pan the map along with the barricade.
-    pointer.stop_propagation()
-    @is_tap = pointer.button == 0 and not draft.is_dragging
-    if @is_tap {
-      @holder = pointer.id
-      @pressed_at = (pointer.client_x, pointer.client_y)
-      draft.pick_up(spot)
-    }
-  }
-
-  fn is_holding(pointer: PointerEvent) -> Bool { draft.is_dragging and @holder == pointer.id }
-
-  fn follow(pointer: PointerEvent) {
-    if not is_holding(pointer) { return }
-    if @pressed_at is some((x, y))
-        and (pointer.client_x - x).hypot(pointer.client_y - y) < least_drag_pixels {
-      return
-    }
-
-    @pressed_at = none
-    if draft.drag_to(plot.nearest_spot(pointer)) { @is_tap = false }
-  }
-
-  fn release(pointer: PointerEvent) {
-    if is_holding(pointer) { draft.drop() } else { @is_tap = false }
-  }
-
   <section class="editor" aria-label="Map">
     <Zoomable label="Larkfield" most={4.0}>
       <div class="layers" on.pointermove={follow(event)}>
@@ -64,21 +25,37 @@ pub view Editor() {
             class="handle"
             role="presentation"
             class.upright={spot.from.y == spot.to.y}
-            class.held={draft.is_dragging}
+            class.held={press.is_held}
             data-number={i + 1}
             style.left="{percent(plot.middle_x(spot), plot.width)}%"
             style.top="{percent(plot.middle_y(spot), plot.height)}%"
             on.pointerdown={grab(spot, event)}
+            // This captures the pointer, so its moves and its release are heard wherever it goes.
+            // The moves bubble up to the layers, which measure them against the whole map.
             on.pointermove={}
-            on.pointerup={release(event)}
-            on.pointercancel={if is_holding(event) { draft.cancel_drag() }}
-            on.click={if @is_tap { draft.take_down(spot) }}
+            on.pointerup={drop(event)}
+            on.pointercancel={if press.is_held_by(event) { press.cancel() }}
+            on.click={if press.is_tap() { draft.take_down(spot) }}
           ></div>
         }
       </div>
     </Zoomable>
     <Legend/>
   </section>
+}
+
+fn grab(spot: Step, pointer: PointerEvent) {
+  // The frame would otherwise pan the map along with the barricade.
+  pointer.stop_propagation()
+  press.begin(spot, pointer)
+}
+
+fn follow(pointer: PointerEvent) {
+  if press.is_steered_by(pointer) { press.steer(plot.nearest_spot(pointer), draft.barricades) }
+}
+
+fn drop(pointer: PointerEvent) {
+  if press.release(pointer) is some(drag) { draft.move(drag.from, drag.to) }
 }
 
 fn percent(part: Int, whole: Int) -> F64 { 100.0 * F64(part) / F64(whole) }
