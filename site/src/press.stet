@@ -2,8 +2,7 @@
 // is saved until it's dropped.
 import ./rules/grid { Step }
 
-// A hand slips as it taps, so a barricade stays put until a press gets this far from where it
-// began.
+// A hand slips as it taps, so no barricade moves until a press gets this far from where it began.
 const least_drag_pixels = 5.0
 
 type Press =
@@ -72,14 +71,15 @@ pub fn begin(spot: Step, pointer: PointerEvent) {
 
 // The barricade waits at its last spot while the pointer is over another barricade.
 pub fn steer(nearest: Step, barricades: [Step]) {
-  was_tap = is_tap()
-  if edit @current is :held(grip) {
-    grip.stage = if was_tap and nearest == grip.from {
-      :slipped
-    } else {
-      :dragged(if barricades.has(nearest) { grip.spot() } else { nearest })
-    }
+  :held(grip) = @current else return
+  stage: Stage = if is_tap() and nearest == grip.from {
+    :slipped
+  } else {
+    :dragged(if barricades.has(nearest) { grip.spot() } else { nearest })
   }
+
+  // Most moves change nothing, and any write has the page check all that follows from the drag.
+  if stage != grip.stage { @current = :held(Grip { ..grip, stage }) }
 }
 
 // Returns what was dropped, if this pointer was holding a barricade.
