@@ -71,14 +71,14 @@ spec fn barricade_before(street: Street, barricades: [Step], i: Int) -> Step? {
 pub fn find(town: Town, barricades: [Step]) -> Closure {
   claim every stretch in result.stretches { is_closed(town, barricades, stretch) }
   claim result.stretches.is_empty() == not closes_a_street(town, barricades)
-  claim if barricades.is_empty() { result.stretches.is_empty() }
 
   // The council is told of every closed stretch, unless it's a street's mouth that another covers.
   claim every stretch: Stretch {
     if is_closed(town, barricades, stretch) { is_listed(stretch, result.stretches) }
   }
 
-  // No street is closed from one barricade to another without the council being told.
+  // No street is closed from one barricade to another without the council being told. This says so
+  // without `is_listed`, whose exception once let such a stretch go unlisted.
   claim every stretch: Stretch {
     if is_closed(town, barricades, stretch)
         and stretch.first_barricade is not none

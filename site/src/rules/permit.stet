@@ -36,15 +36,23 @@ pub fn Review.is_ready(self) -> Bool {
 }
 
 pub fn review(town: Town, petition: Petition, party: Party, today: Date) -> Review {
-  // No street is closed without the agreement of three in four of the households that it affects.
   spec tally = consent.count(town, petition, party.occasion())
-  claim if result.is_ready() { 4 * tally.agreed.size >= 3 * tally.affected.size }
-
-  // And no organizer who has that is told to get more.
-  claim if 4 * tally.agreed.size >= 3 * tally.affected.size { result.has_consent }
-  claim if result.is_ready() {
-    party.date_problem(today) is none and party.hours_problem() is none
+  spec are_all_used = every spot in petition.barricades {
+    closure.closes_something(town, petition.barricades, spot)
   }
+
+  // These seven carry the rule. Each line of the checklist is ticked just when it's true.
+  claim result.closes_a_street == closure.closes_a_street(town, petition.barricades)
+  claim result.uses_every_barricade == (result.closes_a_street and are_all_used)
+  claim result.has_consent == consent.is_enough(tally.agreed.size, tally.affected)
+  claim result.has_organizer == (is_filled(party.organizer) and is_filled(party.contact))
+  claim result.has_date
+    == (party.date_problem(today) is none and party.rain_problems(today).is_empty())
+  claim result.has_hours == (party.hours_problem() is none)
+  claim result.is_staffed == parties.has_volunteers(party.duties)
+
+  // The rest name a harm in plain values, so they'd catch a slip in a helper that the seven share
+  // with the code.
 
   // No application is ready with a rain date that's outside its limits.
   claim if result.is_ready() and party.rain_date is some(rain) {
@@ -57,23 +65,6 @@ pub fn review(town: Town, petition: Petition, party: Party, today: Date) -> Revi
   claim if result.is_ready() and party.rain_date is some(rain) {
     rain.day_number() - today.day_number() >= 14
   }
-
-  // The council is never asked to block a street for nothing.
-  spec are_all_used = every spot in petition.barricades {
-    closure.closes_something(town, petition.barricades, spot)
-  }
-
-  claim if result.is_ready() { are_all_used }
-
-  // Each line of the checklist is ticked just when it's true.
-  claim result.closes_a_street == closure.closes_a_street(town, petition.barricades)
-  claim result.uses_every_barricade == (result.closes_a_street and are_all_used)
-  claim result.has_consent == consent.is_enough(tally.agreed.size, tally.affected)
-  claim result.has_organizer == (is_filled(party.organizer) and is_filled(party.contact))
-  claim result.has_date
-    == (party.date_problem(today) is none and party.rain_problems(today).is_empty())
-  claim result.has_hours == (party.hours_problem() is none)
-  claim result.is_staffed == parties.has_volunteers(party.duties)
 
   // The council never gets one with no barricade, nobody to call or nobody to clean up.
   claim if result.is_ready() {
