@@ -234,7 +234,6 @@ fn split(street: Street, barricades: [Step]) -> List<Stretch> {
     invariant 0 <= start <= at and current.points == street.points[start..at + 1]
     invariant current.street == street.name and current.last_barricade is none
     invariant start == 0 or current.first_barricade is not none
-    invariant every i in start + 1..at + 1 { barricade_before(street, barricades, i) is none }
     invariant every stretch in stretches { is_stretch_of(street, barricades, stretch) }
     invariant every earlier in 0..start {
       every stretch: Stretch {

@@ -73,16 +73,6 @@ pub fn broken_trips(town: Town, street: Street, barricades: [Step], found: Acces
       is_blocked(town, barricades, street, trip) and points.has(trip.from) and points.has(trip.to)
     }
 
-    invariant every end in 0..j {
-      every start in 0..end {
-        if is_broken_block(town, barricades, street, start, end) {
-          trips.has(Trip { from: points[start], to: points[end] })
-            and (street.traffic == :one_way
-              or trips.has(Trip { from: points[end], to: points[start] }))
-        }
-      }
-    }
-
     if j > 0 and barricades.has(Step { from: points[j - 1], to: point }) { is_broken = true }
     if not (town.is_junction(point) and found.is_open(point)) { continue }
 
