@@ -1,8 +1,36 @@
 import test_tabs { css, open_tab, role }
+import ./rules/parties
 import ./scenes { open_example }
-import ./steps { figures }
+import ./steps { figures, stamp }
 
 with test_tabs
+
+test "README.md's steps lead from an empty page to an application that's ready" {
+  set_time_limit(120s)
+  tab = open_tab("/")
+  expect figures(tab) == "0 0 0"
+  tab.click("Add a barricade")
+  tab.click("On Wren Court")
+  expect figures(tab) == "5 4 0"
+
+  steps.set_time(tab, date: "2027-04-01")
+  tab.type("Organizer", "Olive")
+  tab.type("Phone or email", "555-0142")
+  for duty in parties.council_duties { tab.type(duty.job, "Val") }
+
+  steps.paste(
+    tab,
+    "Ada, 1 Wren Court\nAl, 1 wren ct\nBo, 2 Wren Court\nCy, 3 Wren Court\nMo, 14 Maple Street",
+  )
+  expect steps.results(tab) == ["Counts", "Same household", "Counts", "Counts", "Not affected"]
+  expect figures(tab) == "5 4 3" and stamp(tab) == "Draft"
+
+  expect steps.listed_doors(tab) == ["4: Not asked yet.", "5: Not asked yet."]
+  expect not tab.is_disabled(steps.print_sheet)
+  steps.sign_at(tab, steps.door("4 Wren Court"), "Di")
+  expect figures(tab) == "5 4 4"
+  expect stamp(tab) == "Ready to file" and tab.is_visible("Print the application")
+}
 
 test "the example is ready once two addresses are corrected and one more door signs" {
   set_time_limit(120s)
